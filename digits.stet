@@ -1,0 +1,111 @@
+// The digits of a number: the placeholders that ask for them in a code, and what a cell then shows.
+
+// A spreadsheet keeps and shows this many significant digits.
+const precision = 15
+
+// A format code can ask for at most 30 decimal places.
+pub type Places = Int where 0 <= it <= 30
+
+// Each digit takes one of a code's 255 characters.
+pub type Width = Int where 1 <= it <= 255
+
+// The number is multiplied by 10 to this power before it's shown. Only `percent` adds a symbol, so
+// give the others a suffix such as "K".
+pub table Scale | power: Int | symbol: Str {
+  percent       | 2          | "%"
+  ones          | 0          | ""
+  thousands     | -3         | ","
+  millions      | -6         | ",,"
+  billions      | -9         | ",,,"
+  trillions     | -12        | ",,,,"
+}
+
+pub data Digits {
+  // The decimal places that are always shown.
+  places: Places = 0,
+  // Places up to this many are shown too, unless they're trailing zeros. A spreadsheet shows the
+  // decimal point even if no digit follows it.
+  max_places: Places = 0,
+  // The whole part is padded with zeros to this many digits.
+  min_width: Width = 1,
+  // Whether the whole part has thousands separators.
+  is_grouped: Bool = false,
+  scale: Scale = :ones,
+}
+
+fn Digits.rounded_places(self) -> Places { max(@places, @max_places) }
+
+// Returns placeholders such as `#,##0.0#,,`.
+pub fn Digits.code(self) -> Text {
+  zeros = "0".repeat(@min_width)
+  whole = if @is_grouped { grouped(zeros.pad_start(4, '#')) } else { zeros }
+  fraction = "0".repeat(@places).pad_end(@rounded_places(), '#')
+  "{whole}{@point()}{fraction}{@scale.symbol}"
+}
+
+// Returns what a cell shows for a finite number, without its sign.
+pub fn Digits.show(self, value: F64) -> Text {
+  places = @rounded_places()
+  all = @rounded(value).pad_start(places + @min_width, '0')
+  whole = all[..all.size - places]
+
+  var fraction = all[all.size - places..]
+  while fraction.size > @places and fraction.ends_with("0") {
+    decreases fraction.size
+
+    fraction = fraction[..fraction.size - 1]
+  }
+
+  percent = if @scale == :percent { "%" } else { "" }
+  "{if @is_grouped { grouped(whole) } else { whole }}{@point()}{fraction}{percent}"
+}
+
+pub fn Digits.rounds_to_zero(self, value: F64) -> Bool { @rounded(value) == "0" }
+
+// Half of the last place. No number that's at least this far from zero rounds to zero.
+pub fn Digits.smallest_visible(self) -> F64 {
+  F64.from_decimal(5, -1 - @rounded_places() - @scale.power)
+}
+
+// Whether a spreadsheet would read this number back unchanged from a condition or a formula.
+pub fn is_writable(value: F64) -> Bool {
+  (digits, _) = value.decimal_digits() else return false
+  is_in_range = value == 0 or F64.smallest_normal() <= value.abs() < 1e308
+  is_in_range and digits.abs() < Int(10).pow(precision)
+}
+
+fn Digits.point(self) -> Str {
+  if @rounded_places() > 0 { "." } else { "" }
+}
+
+// Returns the scaled number's size, counted in units of the last place. A spreadsheet rounds the
+// number's first 15 decimal digits and not its binary value, so 1.005 shows as 1.01.
+fn Digits.rounded(self, value: F64) -> Text {
+  (digits, exponent) = value.abs().decimal_digits() else panic("the number is finite")
+  excess = max("{digits}".size - precision, 0)
+  kept = without_last_digits(digits, excess)
+  shift = exponent + excess + @scale.power + @rounded_places()
+  if kept == 0 { return "0" }
+  if shift >= 0 { "{kept}{"0".repeat(shift)}" } else { "{without_last_digits(kept, -shift)}" }
+}
+
+// Divides by 10 to the power of `count`, and rounds a half up.
+fn without_last_digits(digits: Int, count: Int) -> Int {
+  var left = digits, last_dropped = 0
+  for _ in 0..count {
+    last_dropped = left % 10
+    left /= 10
+  }
+
+  if last_dropped >= 5 { left + 1 } else { left }
+}
+
+fn grouped(whole: Str) -> Text {
+  var text = ""
+  for index, digit in whole.char_list() {
+    if index > 0 and (whole.size - index) % 3 == 0 { text.push(',') }
+    text.push_char(digit)
+  }
+
+  text
+}
