@@ -1,0 +1,14 @@
+test "symbols that would scale or stand for digits are quoted" {
+  expect quoted("%") == `"%"`
+  expect quoted(",0#?.E+;[Red]@*_") == `",0#?.E+;[Red]@*_"`
+  expect quoted("€ 万") == `"€ 万"`
+  expect quoted("") == ""
+}
+
+test "quote marks and backslashes are escaped outside the quotes" {
+  expect quoted(`"`) == `\"`
+  expect quoted(`5"0`) == `"5"\""0"`
+  expect quoted(`é\"%`) == `"é"\\\""%"`
+}
+
+test "any text can be quoted" (text: Text) { expect quoted(text).size >= text.size }
