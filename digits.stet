@@ -36,7 +36,7 @@ pub data Digits {
 fn Digits.rounded_places(self) -> Places { max(@places, @max_places) }
 
 // Returns placeholders such as `#,##0.0#,,`.
-pub fn Digits.code(self) -> Text {
+internal fn Digits.code(self) -> Text {
   zeros = "0".repeat(@min_width)
   whole = if @is_grouped { grouped(zeros.pad_start(4, '#')) } else { zeros }
   fraction = "0".repeat(@places).pad_end(@rounded_places(), '#')
@@ -44,7 +44,7 @@ pub fn Digits.code(self) -> Text {
 }
 
 // Returns what a cell shows for a finite number, without its sign.
-pub fn Digits.show(self, value: F64) -> Text {
+internal fn Digits.show(self, value: F64) -> Text {
   places = @rounded_places()
   all = @rounded(value).pad_start(places + @min_width, '0')
   whole = all[..all.size - places]
@@ -60,10 +60,10 @@ pub fn Digits.show(self, value: F64) -> Text {
   "{if @is_grouped { grouped(whole) } else { whole }}{@point()}{fraction}{percent}"
 }
 
-pub fn Digits.rounds_to_zero(self, value: F64) -> Bool { @rounded(value) == "0" }
+internal fn Digits.rounds_to_zero(self, value: F64) -> Bool { @rounded(value) == "0" }
 
 // Half of the last place. No number that's at least this far from zero rounds to zero.
-pub fn Digits.smallest_visible(self) -> F64 {
+internal fn Digits.smallest_visible(self) -> F64 {
   F64.from_decimal(5, -1 - @rounded_places() - @scale.power)
 }
 

@@ -7,15 +7,15 @@ pub data Cut { at: F64, is_after: Bool }
 pub fn Cut.before(at: F64) -> Cut { Cut { at, is_after: false } }
 pub fn Cut.after(at: F64) -> Cut { Cut { at, is_after: true } }
 
-pub fn Cut.is_below(self, value: F64) -> Bool {
+internal fn Cut.is_below(self, value: F64) -> Bool {
   if @is_after { @at < value } else { @at <= value }
 }
 
-pub fn Cut.is_above(self, value: F64) -> Bool {
+internal fn Cut.is_above(self, value: F64) -> Bool {
   if @is_after { value <= @at } else { value < @at }
 }
 
-pub fn Cut.is_at_most(self, other: Cut) -> Bool {
+internal fn Cut.is_at_most(self, other: Cut) -> Bool {
   @at < other.at or (@at == other.at and (other.is_after or not @is_after))
 }
 
@@ -44,23 +44,23 @@ pub fn Range.has(self, value: F64) -> Bool { @from.is_below(value) and @to.is_ab
 
 pub fn Range.is_empty(self) -> Bool { @to.is_at_most(@from) }
 
-pub fn Range.is_within(self, other: Range) -> Bool {
+internal fn Range.is_within(self, other: Range) -> Bool {
   other.from.is_at_most(@from) and @to.is_at_most(other.to)
 }
 
-pub fn Range.misses(self, other: Range) -> Bool {
+internal fn Range.misses(self, other: Range) -> Bool {
   @to.is_at_most(other.from) or other.to.is_at_most(@from)
 }
 
-pub fn Range.intersection(self, other: Range) -> Range {
+internal fn Range.intersection(self, other: Range) -> Range {
   Range {
     from: if @from.is_at_most(other.from) { other.from } else { @from },
     to: if other.to.is_at_most(@to) { other.to } else { @to },
   }
 }
 
-pub fn Range.has_negatives(self) -> Bool { not Cut.before(0).is_at_most(@from) }
-pub fn Range.has_positives(self) -> Bool { not @to.is_at_most(Cut.after(0)) }
+internal fn Range.has_negatives(self) -> Bool { not Cut.before(0).is_at_most(@from) }
+internal fn Range.has_positives(self) -> Bool { not @to.is_at_most(Cut.after(0)) }
 
 // Prints as an interval, such as `[0, 1000)`.
 Range is Shown {

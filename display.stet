@@ -1,0 +1,80 @@
+// How a caller wants numbers to look.
+
+import ./digits { Digits }
+import ./range { Range }
+
+// A position in the workbook's palette of 56 colors.
+pub type PaletteIndex = Int where 1 <= it <= 56
+
+pub type Color =
+  | black
+  | blue
+  | cyan
+  | green
+  | magenta
+  | red
+  | white
+  | yellow
+  | palette(PaletteIndex)
+
+// How a negative number shows its sign. `minus_unless_zero` is what a spreadsheet does by itself:
+// it leaves the minus out when every digit shown is 0. That often saves a section.
+pub type Sign = minus | minus_unless_zero | parentheses | trailing_minus | hidden
+
+pub data Display {
+  // With none, only the prefix and the suffix are shown.
+  digits: Digits? = Digits {},
+  prefix: Text = "",
+  suffix: Text = "",
+  color: Color? = none,
+  sign: Sign = :minus,
+}
+
+// Shows this text in place of the number. A negative number still gets its sign.
+pub fn Display.only_text(text: Str) -> Display { Display { digits: none, prefix: text } }
+
+// All of a display apart from its sign.
+pub data Look { digits: Digits?, prefix: Text, suffix: Text, color: Color? }
+
+internal fn Display.look(self) -> Look {
+  Look { digits: @digits, prefix: @prefix, suffix: @suffix, color: @color }
+}
+
+// Whether two displays show the numbers in this range alike.
+internal fn Display.agrees_with(self, other: Display, range: Range) -> Bool {
+  @look() == other.look() and (@sign == other.sign or not range.has_negatives())
+}
+
+// Whether the literal text would itself be read as a negative sign.
+internal fn Display.has_sign_in_text(self) -> Bool {
+  before = @prefix.trim()
+  after = @suffix.trim()
+  whole = before + after
+  if before.starts_with("(") and whole.find(')') == whole.size - 1 {
+    return @digits is none or not after.is_empty()
+  }
+
+  // A suffix such as the ".-" of a Swiss price isn't a sign.
+  ["-", "−", "–"].any(
+    minus => before.starts_with(minus) or before.ends_with(minus) or after == minus
+  )
+}
+
+// A control character can't be stored in a workbook's XML, and a NUL could cut a code short.
+internal fn Display.has_control_character(self) -> Bool {
+  (@prefix + @suffix).bytes.any(byte => byte < ' ' and byte != '\t' and byte != '\n')
+}
+
+internal fn Color.code(self) -> Text {
+  match self {
+    :black => "[Black]"
+    :blue => "[Blue]"
+    :cyan => "[Cyan]"
+    :green => "[Green]"
+    :magenta => "[Magenta]"
+    :red => "[Red]"
+    :white => "[White]"
+    :yellow => "[Yellow]"
+    :palette(index) => "[Color{index}]"
+  }
+}

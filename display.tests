@@ -1,0 +1,28 @@
+test "the sign only sets displays apart where there are negative numbers" {
+  losses = Display { sign: :parentheses }
+  expect losses.agrees_with(Display {}, Range.at_least(0))
+  expect not losses.agrees_with(Display {}, Range.at_least(-1))
+  expect not Display { color: :red }.agrees_with(Display {}, Range.at_least(0))
+}
+
+test "text that reads as a sign" {
+  expect Display { prefix: each("-", " −", "$-", "-$", "–") }.has_sign_in_text()
+  expect Display { suffix: " -" }.has_sign_in_text()
+  expect Display { prefix: "($", suffix: "K)" }.has_sign_in_text()
+  expect Display.only_text("(loss)").has_sign_in_text()
+}
+
+test "text that doesn't" {
+  expect not Display {
+    prefix: each("", "$"),
+    suffix: each(".-", " (est.)", "-ish"),
+  }.has_sign_in_text()
+
+  expect not Display { prefix: "(est.) " }.has_sign_in_text()
+  expect not Display { prefix: "(a) ", suffix: " (b)" }.has_sign_in_text()
+}
+
+test "control characters" {
+  expect Display { suffix: "a{Char(u8(0))}" }.has_control_character()
+  expect not Display { prefix: "a\n\té" }.has_control_character()
+}

@@ -1,0 +1,70 @@
+// One section of a format code, and which displays it can stand for.
+
+import ./display { Display, Look }
+import ./literal { quoted }
+import ./range { Range }
+
+// The sign that's written into a section. Every number that reaches the section gets it.
+pub table Mark   | before: Str | after: Str {
+  unmarked       | ""          | ""
+  minus          | "-"         | ""
+  parentheses    | "("         | ")"
+  trailing_minus | ""          | "-"
+}
+
+// What a spreadsheet does with the minus of a negative number that reaches a section. A minus that
+// it adds disappears if the digits round to zero.
+pub type OwnMinus = added | dropped | uncertain
+
+pub data Section { look: Look, mark: Mark = :unmarked }
+
+// Returns a section that shows the range's numbers as the display asks, if there is one.
+pub fn Section.showing(display: Display, range: Range, own_minus: OwnMinus) -> Section? {
+  look = display.look()
+  if not range.has_negatives() { return Section { look } }
+
+  is_always_visible = look.digits is some(digits) and range.to.at <= -digits.smallest_visible()
+  match own_minus {
+    :uncertain => none
+    :added => {
+      is_enough = match display.sign {
+        :minus => is_always_visible
+        :minus_unless_zero => look.digits is not none
+        :parentheses | :trailing_minus | :hidden => false
+      }
+
+      if is_enough { Section { look } } else { none }
+    }
+    :dropped => {
+      // A mark would land on the range's other numbers too.
+      if not range.is_within(Range.below(0)) { return none }
+
+      mark: Mark = match display.sign {
+        :minus_unless_zero if look.digits is not none and not is_always_visible => return none
+        :minus | :minus_unless_zero => :minus
+        :parentheses => :parentheses
+        :trailing_minus => :trailing_minus
+        :hidden => :unmarked
+      }
+
+      Section { look, mark }
+    }
+  }
+}
+
+pub fn Section.code(self, condition: Str) -> Text {
+  color = @look.color.map(color => color.code()) else ""
+  digits = @look.digits.map(digits => digits.code()) else ""
+  body = "{@mark.before}{quoted(@look.prefix)}{digits}{quoted(@look.suffix)}{@mark.after}"
+
+  // An empty code would mean the General format, so showing nothing takes empty quotes.
+  "{color}{condition}{if body.is_empty() { `""` } else { body }}"
+}
+
+// Returns what a cell shows when a finite number reaches this section.
+pub fn Section.show(self, value: F64, own_minus: OwnMinus) -> Text {
+  digits = @look.digits.map(digits => digits.show(value)) else ""
+  is_zero = @look.digits is some(shown) and shown.rounds_to_zero(value)
+  minus = if value < 0 and own_minus == :added and not is_zero { "-" } else { "" }
+  "{minus}{@mark.before}{@look.prefix}{digits}{@look.suffix}{@mark.after}"
+}
