@@ -1,0 +1,155 @@
+// A whole format code: its sections, the conditions that choose among them, and how a spreadsheet
+// follows those.
+
+import ./display { Display }
+import ./range { Range }
+import ./section { OwnMinus, Section }
+
+pub const max_length = 255
+
+pub table Comparison | symbol: Str {
+  at_least           | ">="
+  above              | ">"
+  below              | "<"
+  at_most            | "<="
+  exactly            | "="
+}
+
+pub data Condition { comparison: Comparison, bound: F64 }
+
+pub fn Condition.holds(self, value: F64) -> Bool {
+  match @comparison {
+    :at_least => value >= @bound
+    :above => value > @bound
+    :below => value < @bound
+    :at_most => value <= @bound
+    :exactly => value == @bound
+  }
+}
+
+fn Condition.range(self) -> Range {
+  match @comparison {
+    :at_least => Range.at_least(@bound)
+    :above => Range.above(@bound)
+    :below => Range.below(@bound)
+    :at_most => Range.at_most(@bound)
+    :exactly => Range.exactly(@bound)
+  }
+}
+
+// The smallest range with all the numbers that fail the condition.
+fn Condition.rest(self) -> Range {
+  match @comparison {
+    :at_least => Range.below(@bound)
+    :above => Range.at_most(@bound)
+    :below => Range.at_least(@bound)
+    :at_most => Range.above(@bound)
+    :exactly => Range.everything()
+  }
+}
+
+const not_negative = Condition { comparison: :at_least, bound: 0 }
+const positive = Condition { comparison: :above, bound: 0 }
+const negative = Condition { comparison: :below, bound: 0 }
+
+// A number goes to the section of the first condition that holds, or else to one more section.
+pub data Routing { conditions: List<Condition> } where conditions.size <= 2
+
+pub fn Routing.section_count(self) -> Size { @conditions.size + 1 }
+
+pub fn Routing.index_for(self, value: F64) -> Size {
+  @conditions.find_where(condition => condition.holds(value)) else @conditions.size
+}
+
+// Returns the section that all of a range's numbers go to, or none if they may be split up.
+pub fn Routing.index_for_all(self, range: Range) -> Size? {
+  for index, condition in @conditions {
+    if range.is_within(condition.range()) { return index }
+    if not range.misses(condition.range()) { return none }
+  }
+
+  @conditions.size
+}
+
+// The smallest range with all the numbers that go to a section.
+pub fn Routing.reach(self, index: Size) -> Range {
+  var range = @conditions.get(index).map(condition => condition.range()) else Range.everything()
+  for earlier in @conditions[..index] { range = range.intersection(earlier.rest()) }
+  range
+}
+
+// Excel drops the minus in the second section of `a;b`, and under a condition that only negative
+// numbers meet. It adds one in a section that negative and positive numbers share. In the other
+// cases it guesses at what the author meant, and accounts of that differ.
+pub fn Routing.own_minus(self, index: Size) -> OwnMinus {
+  if @conditions.get(index) is some(condition) {
+    if condition.range().is_within(Range.below(0)) { return :dropped }
+  } else if @conditions is [only] {
+    if only == not_negative { return :dropped }
+    if only.comparison is :below | :at_most { return :uncertain }
+  }
+
+  if @reach(index).has_positives() { :added } else { :uncertain }
+}
+
+// A code with no conditions in it sorts numbers by their sign.
+fn Routing.is_implied(self) -> Bool {
+  @conditions == [not_negative] or @conditions == [positive, negative]
+}
+
+pub data Code { routing: Routing, sections: List<Section> }
+  where sections.size == routing.conditions.size + 1
+
+// Returns a code for just one display, which is right for every number in the range.
+pub fn Code.showing(display: Display, range: Range) -> Code {
+  if Section.showing(display, range, :added) is some(section) {
+    return Code { routing: Routing { conditions: [] }, sections: [section] }
+  }
+
+  signed = Section.showing(display, Range.below(0), :dropped)
+    else panic("a sign that the spreadsheet can't add can be written")
+
+  // If no number will reach the first section, it's as short as it can be.
+  unsigned = if range.is_within(Range.below(0)) { Display {} } else { display }
+  Code {
+    routing: Routing { conditions: [not_negative] },
+    sections: [Section { look: unsigned.look() }, signed],
+  }
+}
+
+// Whether this code shows every number in the range as the display asks.
+pub fn Code.serves(self, display: Display, range: Range) -> Bool {
+  parts_by_sign(range).all(part => @serves_in_one_section(display, part))
+}
+
+pub fn Code.text(self) -> Text {
+  var text = ""
+  for index, section in @sections {
+    if index > 0 { text.push(';') }
+    text.add(section.code(@condition_text(index)))
+  }
+
+  text
+}
+
+// The length as a spreadsheet counts it, in UTF-16 units.
+pub fn Code.length(self) -> Int {
+  @text().char_list().sum(char => if Int(char) > 0xffff { 2 } else { 1 })
+}
+
+// Splits a range into its negative numbers, zero and its positive numbers, where it has them.
+pub fn parts_by_sign(range: Range) -> List<Range> {
+  signs = [Range.below(0), Range.exactly(0), Range.above(0)]
+  signs.map(sign => range.intersection(sign)).filter(part => not part.is_empty())
+}
+
+fn Code.serves_in_one_section(self, display: Display, range: Range) -> Bool {
+  index = @routing.index_for_all(range) else return false
+  Section.showing(display, range, @routing.own_minus(index)) == @sections[index]
+}
+
+fn Code.condition_text(self, index: Size) -> Text {
+  if @routing.is_implied() { return "" }
+  condition = @routing.conditions.get(index) else return ""
+  "[{condition.comparison.symbol}{condition.bound.without_exponent()}]"
+}
