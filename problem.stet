@@ -1,0 +1,26 @@
+// Why a set of rules can't be compiled.
+
+import ./range { Range }
+
+pub type Problem =
+  | unwritable_bound(F64)
+  | empty_range(Range)
+  | overlap(Range)
+  | gap(Range)
+  | sign_in_text(Range)
+  | control_character(Range)
+
+Problem is Shown {
+  fn text(self) -> Text {
+    match self {
+      :unwritable_bound(bound) =>
+        "a spreadsheet can't hold the bound {bound}: it keeps 15 digits, up to 1e308"
+      :empty_range(range) => "the range {range} has no numbers in it"
+      :overlap(range) => "two rules give different displays for {range}"
+      :gap(range) => "no rule covers {range}, and there's no `otherwise` display"
+      :sign_in_text(range) =>
+        "the text for {range} looks like a second sign: remove it, or set the sign to :hidden"
+      :control_character(range) => "the text for {range} has a control character"
+    }
+  }
+}
