@@ -2,17 +2,105 @@
 
 pub module
 
+import ./bands { bands_for }
+import ./code { Code, max_length }
 import ./digits
 import ./display
+import ./problem
 import ./range
 
+pub type Rule = bands.Rule
 pub type Range = range.Range
 pub type Cut = range.Cut
-pub type Digits = digits.Digits
-pub type Places = digits.Places
-pub type Width = digits.Width
-pub type Scale = digits.Scale
 pub type Display = display.Display
 pub type Sign = display.Sign
 pub type Color = display.Color
 pub type PaletteIndex = display.PaletteIndex
+pub type Digits = digits.Digits
+pub type Places = digits.Places
+pub type Width = digits.Width
+pub type Scale = digits.Scale
+pub type Problem = problem.Problem
+
+// A cell's format code, and a conditional rule for each range that the code had no room for.
+pub type Format { main: Code, pub readonly extra_rules: List<ExtraRule> }
+
+// A conditional formatting rule, which gives a cell another format code while its value is in the
+// range. A format's extra rules never overlap, so their order doesn't matter.
+pub type ExtraRule { pub readonly range: Range, own: Code }
+
+pub data Preview { value: F64, text: Text, color: Color? }
+
+// Compiles rules, given in any order. Numbers that no rule covers are shown by `otherwise`.
+pub fn compile(rules: [Rule], otherwise: Display? = none) -> Format fails Problem {
+  all_bands = bands_for(rules, otherwise)
+  center = all_bands.first_where(band => band.range.has(0)) else panic("the bands have no gaps")
+  main = short_code_for(center)
+
+  var extra_rules = List<ExtraRule>()
+  for band in all_bands {
+    if main.serves(band.display, band.range) { continue }
+    extra_rules.push(ExtraRule { range: band.range, own: short_code_for(band) })
+  }
+
+  Format { main, extra_rules }
+}
+
+// Returns the cell's own format code. It's only right by itself if there are no extra rules.
+pub fn Format.code(self) -> Text { @main.text() }
+
+// Returns what a cell with this code and these extra rules would show.
+pub fn Format.preview(self, value: F64) -> Preview fails Problem {
+  if not value.is_finite() { fail :not_finite(value) }
+
+  chosen = @code_for(value)
+  index = chosen.routing.index_for(value)
+  section = chosen.sections[index]
+  Preview {
+    value,
+    text: section.show(value, chosen.routing.own_minus(index)),
+    color: section.look.color,
+  }
+}
+
+pub fn Format.previews(self, values: [F64]) -> List<Preview> fails Problem {
+  values.map(value => @preview(value))
+}
+
+pub fn ExtraRule.code(self) -> Text { @own.text() }
+
+// Returns the rule's condition as a formula about a cell such as "B2". It tests for a number, since
+// a spreadsheet takes a blank as 0 and counts text as greater than any number.
+pub fn ExtraRule.formula(self, cell: Str) -> Text {
+  Range { from, to } = @range
+  var tests: List<Text> = ["ISNUMBER({cell})"]
+  if from.at == to.at {
+    tests.push("{cell}={formula_number(from.at)}")
+  } else {
+    if from.at.is_finite() {
+      tests.push("{cell}{if from.is_after { ">" } else { ">=" }}{formula_number(from.at)}")
+    }
+
+    if to.at.is_finite() {
+      tests.push("{cell}{if to.is_after { "<=" } else { "<" }}{formula_number(to.at)}")
+    }
+  }
+
+  "AND({tests.join(",")})"
+}
+
+fn formula_number(value: F64) -> Text { "{value}".upper_ascii() }
+
+fn Format.code_for(self, value: F64) -> read Code {
+  if @extra_rules.first_where(rule => rule.range.has(value)) is some(rule) {
+    rule.own
+  } else {
+    @main
+  }
+}
+
+fn short_code_for(band: Rule) -> Code fails Problem {
+  own = Code.showing(band.display, band.range)
+  if own.length() > max_length { fail :too_long(band.range) }
+  own
+}

@@ -1,4 +1,4 @@
-// Why a set of rules can't be compiled.
+// Why a set of rules can't be compiled, or a value can't be previewed.
 
 import ./range { Range }
 
@@ -9,6 +9,8 @@ pub type Problem =
   | gap(Range)
   | sign_in_text(Range)
   | control_character(Range)
+  | too_long(Range)
+  | not_finite(F64)
 
 Problem is Shown {
   fn text(self) -> Text {
@@ -21,6 +23,8 @@ Problem is Shown {
       :sign_in_text(range) =>
         "the text for {range} looks like a second sign: remove it, or set the sign to :hidden"
       :control_character(range) => "the text for {range} has a control character"
+      :too_long(range) => "the code for {range} is over a spreadsheet's limit of 255 characters"
+      :not_finite(value) => "a cell can't hold {value}"
     }
   }
 }

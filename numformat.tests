@@ -1,0 +1,64 @@
+fn shown(format: Format, values: [F64]) -> List<Text> {
+  format.previews(values).map(preview => preview.text)
+}
+
+fn labeled(range: Range, suffix: Str) -> Rule { Rule { range, display: Display { suffix } } }
+
+test "one display for every number" {
+  money = Display {
+    digits: Digits { places: 2, is_grouped: true },
+    prefix: "$",
+    sign: :parentheses,
+  }
+
+  format = compile([], money)
+  expect format.code() == `"$"#,##0.00;("$"#,##0.00)`
+  expect format.extra_rules.is_empty()
+  expect shown(format, [1234.5, -0.0, -0.001]) == ["$1,234.50", "$0.00", "($0.00)"]
+}
+
+test "a negative number that rounds to zero keeps its sign unless asked not to" {
+  expect compile([], Display {}).code() == "0;-0"
+  expect shown(compile([], Display {}), [-0.2, -0.5]) == ["-0", "-1"]
+
+  relaxed = compile([], Display { sign: :minus_unless_zero })
+  expect relaxed.code() == "0"
+  expect shown(relaxed, [-0.2, -0.5]) == ["0", "-1"]
+}
+
+test "a literal percent sign doesn't scale" {
+  expect shown(compile([], Display { suffix: "%" }), [5]) == ["5%"]
+  expect shown(compile([], Display { digits: Digits { scale: :percent } }), [5]) == ["500%"]
+}
+
+test "ranges that don't fit the code get extra rules" {
+  format = compile([
+    labeled(Range.below(-1e21), "a"),
+    labeled(Range.at_least(-1e21).and_at_most(-5), "b"),
+    labeled(Range.above(-5).and_below(0), "c"),
+    labeled(Range.exactly(0), "d"),
+    labeled(Range.above(0).and_below(5), "e"),
+    labeled(Range.exactly(5), "f"),
+    labeled(Range.above(5), "g"),
+  ])
+
+  rules = format.extra_rules.map(rule => "{rule.formula("B2")} {rule.code()}")
+  expect rules.has(`AND(ISNUMBER(B2),B2<-1E+21) 0"a"`)
+  expect rules.has(`AND(ISNUMBER(B2),B2>=-1E+21,B2<=-5) 0"b"`)
+  expect rules.has(`AND(ISNUMBER(B2),B2=5) 0"f"`)
+  expect rules.has(`AND(ISNUMBER(B2),B2>5) 0"g"`)
+  expect shown(format, [-5, -4, 0, 4, 5, 6]) == ["-5b", "-4c", "0d", "4e", "5f", "6g"]
+}
+
+test "a preview has the color" {
+  format = compile([Rule { range: Range.below(0), display: Display { color: :red } }], Display {})
+  expect format.preview(-3) == Preview { value: -3, text: "-3", color: :red }
+  expect format.preview(3).color is none
+  expect format.preview(each(F64.nan(), F64.infinity())) fails :not_finite(_)
+}
+
+test "a code may have 255 characters, and no more" {
+  longest = Display { suffix: "x".repeat(252), sign: :minus_unless_zero }
+  expect compile([], longest).code().size == 255
+  expect compile([], Display { ..longest, suffix: "x".repeat(253) }) fails :too_long(_)
+}
