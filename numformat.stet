@@ -6,6 +6,7 @@ import ./bands { bands_for }
 import ./code { Code, max_length }
 import ./digits
 import ./display
+import ./layout { best_code }
 import ./problem
 import ./range
 
@@ -34,8 +35,8 @@ pub data Preview { value: F64, text: Text, color: Color? }
 // Compiles rules, given in any order. Numbers that no rule covers are shown by `otherwise`.
 pub fn compile(rules: [Rule], otherwise: Display? = none) -> Format fails Problem {
   all_bands = bands_for(rules, otherwise)
-  center = all_bands.first_where(band => band.range.has(0)) else panic("the bands have no gaps")
-  main = short_code_for(center)
+  center = all_bands.find_where(band => band.range.has(0)) else panic("the bands have no gaps")
+  main = best_code(all_bands, center) else short_code_for(all_bands[center])
 
   var extra_rules = List<ExtraRule>()
   for band in all_bands {

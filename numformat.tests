@@ -62,3 +62,69 @@ test "a code may have 255 characters, and no more" {
   expect compile([], longest).code().size == 255
   expect compile([], Display { ..longest, suffix: "x".repeat(253) }) fails :too_long(_)
 }
+
+const dash_for_zero = Rule { range: Range.exactly(0), display: Display.only_text("-") }
+
+fn scaled(range: Range, scale: Scale, suffix: Str) -> Rule {
+  Rule { range, display: Display { digits: Digits { places: 1, scale }, suffix } }
+}
+
+const thousands = scaled(Range.at_least(1_000).and_below(1_000_000), :thousands, "K")
+const millions = scaled(Range.at_least(1_000_000), :millions, "M")
+const plain = Display { sign: :minus_unless_zero }
+
+test "losses in parentheses and a dash for zero need no conditions" {
+  grouped = Display { digits: Digits { is_grouped: true } }
+  losses = Rule {
+    range: Range.below(0),
+    display: Display { ..grouped, color: :red, sign: :parentheses },
+  }
+
+  format = compile([dash_for_zero, losses], grouped)
+  expect format.code() == `#,##0;[Red](#,##0);"-"`
+  expect format.extra_rules.is_empty()
+}
+
+test "thousands and millions fit in one code" {
+  format = compile([millions, thousands], plain)
+  expect format.code() == `[<1000]0;[<1000000]0.0,"K";0.0,,"M"`
+  expect format.extra_rules.is_empty()
+  expect shown(format, [-5, 999, 1_000, 1_000_000]) == ["-5", "999", "1.0K", "1.0M"]
+}
+
+test "ranges on both sides of zero share a section" {
+  negative_thousands = scaled(Range.at_most(-1_000), :thousands, "K")
+  format = compile([negative_thousands, Rule { ..thousands, range: Range.at_least(1_000) }], plain)
+  expect format.code() == `[<=-1000]-0.0,"K";[<1000]0;0.0,"K"`
+  expect format.extra_rules.is_empty()
+  expect shown(format, [-1_000, -999, 1_000]) == ["-1.0K", "-999", "1.0K"]
+}
+
+test "single values are picked out of a range" {
+  format = compile([dash_for_zero, labeled(Range.exactly(1), " day")], Display {
+    ..plain,
+    suffix: " days",
+  })
+
+  expect format.code() == `[=0]"-";[=1]0" day";0" days"`
+  expect format.extra_rules.is_empty()
+}
+
+test "when they don't all fit, the code keeps the ranges nearest to zero" {
+  format = compile([millions, thousands, dash_for_zero], Display { sign: :parentheses })
+  expect format.code() == `0;(0);"-"`
+  expect format.extra_rules.map(rule => rule.range) == [thousands.range, millions.range]
+}
+
+test "sections that are too long together are split up" {
+  long = [labeled(Range.exactly(1), "a".repeat(200)), labeled(Range.exactly(2), "b".repeat(200))]
+  format = compile(long, plain)
+  expect format.code().size <= 255 and format.extra_rules.size == 1
+}
+
+test "thousands of ranges" {
+  rules = List.filled_by(5_000, n => labeled(Range.at_least(F64(n)).and_below(F64(n + 1)), "/{n}"))
+  format = compile(rules, plain)
+  expect format.extra_rules.size == 4_999
+  expect shown(format, [0, 1, 4_999, 5_000]) == ["0/0", "1/1", "4999/4999", "5000"]
+}

@@ -1,0 +1,109 @@
+// Searches for the conditions that let one code serve the most bands. Whatever it misses gets an
+// extra rule, so a poor choice here can make a format longer but not wrong.
+
+import ./bands { Rule }
+import ./code { Code, Condition, Routing, max_length, parts_by_sign }
+import ./range { Cut, Range }
+import ./section { Section }
+
+// Two conditions cut the number line into at most five pieces. So when there are more bands than
+// this, extra rules are needed anyway, and the search only considers the ones nearest to zero.
+const searched_bands = 8
+
+// Returns the best code that's short enough, if there is one. `center` is the band with zero in it.
+pub fn best_code(bands: [Rule], center: Size) -> Code? {
+  nearby = nearest_first(bands, center)
+  parts = nearby.flat_map(band => parts_by_sign(band.range).map(range => Rule { ..band, range }))
+
+  var best: (Code, Cost)? = none
+  for routing in routings(conditions_for(parts)) {
+    code = filled(routing, parts) else continue
+    cost = cost_of(code, nearby)
+    if cost.length > max_length { continue }
+    if best is some((_, least)) and least <= cost { continue }
+    best = (code, cost)
+  }
+
+  best.map(((code, _)) => code)
+}
+
+// The fields are compared in order. Serving the bands near zero keeps ordinary numbers right in a
+// viewer that ignores extra rules.
+data Cost { extra_rules: Int, distance_from_zero: Int, length: Int }
+
+Cost is Ordered
+
+fn cost_of(code: Code, nearby: [Rule]) -> Cost {
+  var cost = Cost { extra_rules: 0, distance_from_zero: 0, length: code.length() }
+  for rank, band in nearby {
+    if code.serves(band.display, band.range) {
+      cost.distance_from_zero += rank
+    } else {
+      cost.extra_rules += 1
+    }
+  }
+
+  cost
+}
+
+// Of two bands at the same distance, the positive one comes first.
+fn nearest_first(bands: [Rule], center: Size) -> List<Rule> {
+  var nearby: List<Rule> = [bands[center]]
+  for distance in 1..searched_bands {
+    for index in [center + distance, center - distance] {
+      if nearby.size < searched_bands and bands.get(index) is some(band) { nearby.push(band) }
+    }
+  }
+
+  nearby
+}
+
+// Returns each condition that starts or stops holding just where a part ends.
+fn conditions_for(parts: [Rule]) -> List<Condition> {
+  var conditions = List<Condition>()
+  for part in parts {
+    Range { from, to } = part.range
+    if from.at == to.at {
+      conditions.push_unique(Condition { comparison: :exactly, bound: to.at })
+    }
+
+    for cut in [from, to].filter(cut => cut.at.is_finite()) {
+      for condition in either_side(cut) { conditions.push_unique(condition) }
+    }
+  }
+
+  conditions
+}
+
+fn either_side(cut: Cut) -> [Condition; 2] {
+  [
+    Condition { comparison: if cut.is_after { :above } else { :at_least }, bound: cut.at },
+    Condition { comparison: if cut.is_after { :at_most } else { :below }, bound: cut.at },
+  ]
+}
+
+fn routings(conditions: [Condition]) -> List<Routing> {
+  var all: List<Routing> = [Routing { conditions: [] }]
+  for first in conditions {
+    all.push(Routing { conditions: [first] })
+    for second in conditions { all.push(Routing { conditions: [first, second] }) }
+  }
+
+  all
+}
+
+// Gives each section the display that suits the most of the parts that go to it. Returns none if a
+// section would be of no use, or if a negative number could reach one whose minus is uncertain.
+fn filled(routing: Routing, parts: [Rule]) -> Code? {
+  var sections = List<Section>()
+  for index in 0..routing.section_count() {
+    own_minus = routing.own_minus(index)
+    if own_minus == :uncertain and routing.reach(index).has_negatives() { return none }
+
+    routed = parts.filter(part => routing.index_for_all(part.range) == index)
+    wanted = routed.filter_map(part => Section.showing(part.display, part.range, own_minus))
+    sections.push(try wanted.min_by(section => -wanted.count(other => other == section)))
+  }
+
+  Code { routing, sections }
+}
