@@ -1,0 +1,217 @@
+// Compiles generated rules, and compares three things for many values: what the rules ask for, what
+// the stand-in spreadsheet makes of the compiled text, and the preview.
+
+import numformat { Color, Digits, Display, Format, Range, Rule, compile }
+import ./sheet { Account, Cell }
+
+const bounds = [-1e6, -1000.0, -0.5, -0.004, 0.0, 0.004, 1.0, 1000.0, 1e6]
+
+// Each bound, its two neighbors, and numbers past the ends.
+const probes: List<F64> =
+  bounds.flat_map(x => [x.nextafter(-1e9), x, x.nextafter(1e9)]) + [-1e12, -0.0, 1e12]
+
+// With few looks and bounds, ranges often touch, overlap or look alike.
+const looks: List<Display> = [
+  Display {},
+  Display { digits: Digits { places: 2, is_grouped: true }, prefix: "$", color: :red },
+  Display { digits: Digits { max_places: 1, scale: :thousands }, suffix: `,%";0` },
+  Display.only_text("n/a"),
+]
+
+type LookIndex = Int where 0 <= it < 4
+type BoundIndex = Int where 0 <= it < 9
+data Style { look: LookIndex, sign: numformat.Sign }
+data End { bound: BoundIndex, is_included: Bool }
+data Wish { low: End?, high: End?, style: Style }
+
+fn Style.display(self) -> Display { Display { ..looks[@look], sign: @sign } }
+
+fn Wish.covers(self, x: F64) -> Bool {
+  if @low is some(low)
+      and not (bounds[low.bound] < x or (low.is_included and x == bounds[low.bound])) {
+    return false
+  }
+
+  if @high is some(high) {
+    x < bounds[high.bound] or (high.is_included and x == bounds[high.bound])
+  } else {
+    true
+  }
+}
+
+fn Wish.rule(self) -> Rule {
+  var range = Range.everything()
+  if @low is some(End { bound, is_included }) {
+    range = if is_included { Range.at_least(bounds[bound]) } else { Range.above(bounds[bound]) }
+  }
+
+  if @high is some(End { bound, is_included }) {
+    range = if is_included {
+      range.and_at_most(bounds[bound])
+    } else {
+      range.and_below(bounds[bound])
+    }
+  }
+
+  Rule { range, display: @style.display() }
+}
+
+// What a style asks for, by way of a code that's written by hand for the number's size alone.
+fn asked(style: Style, x: F64) -> Cell {
+  codes = ["0", `[Red]"$"#,##0.00`, `0.#,",%"\"";0"`, `"n/a"`]
+  Cell { text, color } = sheet.show(codes[style.look], x.abs(), :by_wording)
+  is_zero = ["0", "$0.00", `0.,%";0`].has(text)
+  signed = match style.sign {
+    _ if x >= 0 => text
+    :hidden => text
+    :minus_unless_zero if is_zero => text
+    :minus | :minus_unless_zero => "-{text}"
+    :parentheses => "({text})"
+    :trailing_minus => "{text}-"
+  }
+
+  Cell { text: signed, color }
+}
+
+fn in_sheet(format: Format, x: F64, account: Account) -> Cell {
+  codes =
+    format.extra_rules.filter(rule => sheet.is_true(rule.formula("A1"), x)).map(rule => rule.code())
+  if codes.size > 1 { panic("extra rules overlap") }
+  sheet.show(codes.first() else format.code(), x, account)
+}
+
+fn previewed(format: Format, x: F64) -> Cell {
+  preview = format.preview(x)
+  color = match preview.color {
+    none => ""
+    some(:palette(index)) => "Color{index}"
+    some(named) => "{named}"[..1].upper_ascii() + "{named}"[1..]
+  }
+
+  Cell { text: preview.text, color }
+}
+
+fn styles_at(wishes: [Wish], otherwise: Style?, x: F64) -> List<Style> {
+  styles = wishes.filter(wish => wish.covers(x)).map(wish => wish.style)
+  if styles.is_empty() and otherwise is some(style) { [style] } else { styles }
+}
+
+// Rules have to be refused exactly when a range is empty, or some number has no display or two.
+fn is_consistent(wishes: [Wish], otherwise: Style?) -> Bool {
+  wishes.all(wish => probes.any(x => wish.covers(x))) and probes.all(x => {
+    styles = styles_at(wishes, otherwise, x)
+    first = styles.first() else return false
+    styles.all(style => style.look == first.look and (x >= 0 or style.sign == first.sign))
+  })
+}
+
+fn check(wishes: [Wish], otherwise: Style?) {
+  rules = wishes.map(wish => wish.rule())
+  format = compile(rules, otherwise.map(style => style.display())) catch _ {
+    expect not is_consistent(wishes, otherwise)
+    return
+  }
+
+  expect is_consistent(wishes, otherwise)
+  for x in probes {
+    wanted = asked(styles_at(wishes, otherwise, x)[0], x)
+    expect (x, previewed(format, x)) == (x, wanted)
+    for account in Account.all { expect (x, in_sheet(format, x, account)) == (x, wanted) }
+  }
+}
+
+test "any rules are either refused for a reason, or shown as asked" (
+  wishes: List<Wish>,
+  otherwise: Style?,
+) {
+  for count in 0..=min(wishes.size, 3) { check(wishes[..count], otherwise) }
+  check(wishes, otherwise)
+}
+
+test "rules that divide up the numbers are shown as asked" (
+  steps: List<(End, Style)>,
+  last: Style,
+) {
+  var wishes = List<Wish>(), low: End? = none
+  for (high, style) in steps.sorted_by(((end, _)) => (end.bound, end.is_included)) {
+    wish = Wish { low, high, style }
+    if probes.any(x => wish.covers(x)) { wishes.push(wish) }
+    low = End { ..high, is_included: not high.is_included }
+  }
+
+  expect is_consistent(wishes, last)
+  check(wishes.reversed(), last)
+}
+
+test "a preview matches the sheet for any digits, color and number" (
+  digits: Digits,
+  color: Color?,
+  sign: numformat.Sign,
+  value: F64,
+  whole: i32,
+  shift: u8,
+) {
+  display = Display { digits, color, sign }
+  format = compile([], display) catch :too_long(_) {
+    expect digits.min_width > 50
+    return
+  }
+
+  for x in [value, F64.from_decimal(whole, -Int(shift % 12))].filter(x => x.is_finite()) {
+    expect previewed(format, x) == in_sheet(format, x, :by_wording)
+  }
+}
+
+test "literal text is shown as it is, and leaves the number alone" (
+  before: List<Tricky>,
+  after: Text,
+) {
+  prefix = before.map(index => tricky[index]).join("")
+  display = Display { digits: Digits { places: 1 }, prefix, suffix: after, sign: :hidden }
+  format = compile([], display) catch problem {
+    expect problem is :too_long(_) and prefix.size + after.size > 20
+      or problem is :control_character(_) and after.bytes.any(byte => byte < ' ')
+    return
+  }
+
+  expect in_sheet(format, -1234.5, :by_wording).text == "{prefix}1234.5{after}"
+}
+
+const tricky = [`"`, `\`, "%", ",", "0", "#", "?", ";", "[Red]", "E+", "*", "é"]
+type Tricky = Int where 0 <= it < 12
+
+test "whatever one code can show gets no extra rules" {
+  operators = ["<", "<=", "=", ">=", ">"]
+  conditions = [-1000, 0, 1000].flat_map(bound => operators.map(operator => "[{operator}{bound}]"))
+  first = each(conditions)
+  for second in conditions + [""] {
+    check_fits(if second.is_empty() { "{first}0;0" } else { "{first}0;{second}0;0" })
+  }
+}
+
+// Asks for what the code would show if each section had its own suffix, and parentheses wherever
+// the minus is dropped.
+fn check_fits(code: Str) {
+  pieces = [
+    (Range.below(-1000), -2000.0),
+    (Range.exactly(-1000), -1000.0),
+    (Range.above(-1000).and_below(0), -5.0),
+    (Range.exactly(0), 0.0),
+    (Range.above(0).and_below(1000), 5.0),
+    (Range.exactly(1000), 1000.0),
+    (Range.above(1000), 2000.0),
+  ]
+
+  var rules = List<Rule>()
+  for (range, x) in pieces {
+    is_dropped = x < 0 and sheet.drops_minus(code, x, :by_wording)
+
+    // The package doesn't write a code that the two accounts read differently.
+    if x < 0 and is_dropped != sheet.drops_minus(code, x, :by_reach) { return }
+
+    sign: numformat.Sign = if is_dropped { :parentheses } else { :minus_unless_zero }
+    rules.push(Rule { range, display: Display { suffix: "/{sheet.section_for(code, x)}", sign } })
+  }
+
+  expect (code, compile(rules).extra_rules.size) == (code, 0)
+}
