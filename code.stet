@@ -63,6 +63,12 @@ pub fn Routing.index_for(self, value: F64) -> Size {
 
 // Returns the section that all of a range's numbers go to, or none if they may be split up.
 pub fn Routing.index_for_all(self, range: Range) -> Size? {
+  claim if result is some(index) {
+    every value: F64 {
+      if value.is_finite() and range.has(value) { @index_for(value) == index }
+    }
+  }
+
   for index, condition in @conditions {
     if range.is_within(condition.range()) { return index }
     if not range.misses(condition.range()) { return none }
@@ -100,8 +106,18 @@ fn Routing.is_implied(self) -> Bool {
 pub data Code { routing: Routing, sections: List<Section> }
   where sections.size == routing.conditions.size + 1
 
+// Whether the section that a number goes to shows it as the display asks.
+pub spec fn Code.is_right_for(self, value: F64, display: Display) -> Bool {
+  index = @routing.index_for(value)
+  @sections[index].is_right_for(value, @routing.own_minus(index), display)
+}
+
 // Returns a code for just one display, which is right for every number in the range.
 pub fn Code.showing(display: Display, range: Range) -> Code {
+  claim every value: F64 {
+    if value.is_finite() and range.has(value) { result.is_right_for(value, display) }
+  }
+
   if Section.showing(display, range, :added) is some(section) {
     return Code { routing: Routing { conditions: [] }, sections: [section] }
   }
@@ -119,6 +135,12 @@ pub fn Code.showing(display: Display, range: Range) -> Code {
 
 // Whether this code shows every number in the range as the display asks.
 pub fn Code.serves(self, display: Display, range: Range) -> Bool {
+  claim if result {
+    every value: F64 {
+      if value.is_finite() and range.has(value) { @is_right_for(value, display) }
+    }
+  }
+
   parts_by_sign(range).all(part => @serves_in_one_section(display, part))
 }
 
@@ -144,6 +166,12 @@ pub fn parts_by_sign(range: Range) -> List<Range> {
 }
 
 fn Code.serves_in_one_section(self, display: Display, range: Range) -> Bool {
+  claim if result {
+    every value: F64 {
+      if value.is_finite() and range.has(value) { @is_right_for(value, display) }
+    }
+  }
+
   index = @routing.index_for_all(range) else return false
   Section.showing(display, range, @routing.own_minus(index)) == @sections[index]
 }

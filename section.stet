@@ -18,8 +18,37 @@ pub type OwnMinus = added | dropped | uncertain
 
 pub data Section { look: Look, mark: Mark = :unmarked }
 
+// Whether a number that reaches this section is shown as the display asks.
+pub spec fn Section.is_right_for(self, value: F64, own_minus: OwnMinus, display: Display) -> Bool {
+  Display { digits, prefix, suffix, color, sign } = display
+  if @look != (Look { digits, prefix, suffix, color }) { return false }
+  if value >= 0 { return @mark == :unmarked }
+
+  may_round_to_zero = digits is some(shown) and not (value <= -shown.smallest_visible())
+  match own_minus {
+    :uncertain => false
+    :added => {
+      @mark == :unmarked
+        and digits is not none
+        and (sign == :minus_unless_zero or (sign == :minus and not may_round_to_zero))
+    }
+    :dropped => match @mark {
+      :unmarked => sign == :hidden
+      :minus => sign == :minus or (sign == :minus_unless_zero and not may_round_to_zero)
+      :parentheses => sign == :parentheses
+      :trailing_minus => sign == :trailing_minus
+    }
+  }
+}
+
 // Returns a section that shows the range's numbers as the display asks, if there is one.
 pub fn Section.showing(display: Display, range: Range, own_minus: OwnMinus) -> Section? {
+  claim if result is some(section) {
+    every value: F64 {
+      if range.has(value) { section.is_right_for(value, own_minus, display) }
+    }
+  }
+
   look = display.look()
   if not range.has_negatives() { return Section { look } }
 
