@@ -2,18 +2,97 @@
 // can be with one display.
 
 import ./digits { is_writable }
-import ./display { Display }
+import ./display { Display, is_alike_at }
 import ./problem { Problem }
 import ./range { Cut, Range }
 
 // Asks for the numbers in a range to be shown in one way.
 pub data Rule { range: Range, display: Display }
 
+pub spec fn covers(rules: [Rule], value: F64) -> Bool {
+  any rule in rules { rule.range.has(value) }
+}
+
+// Whether the caller asked for this number to be shown by this display.
+pub spec fn asks_for(rules: [Rule], otherwise: Display?, value: F64, display: Display) -> Bool {
+  if covers(rules, value) {
+    any rule in rules { rule.range.has(value) and rule.display == display }
+  } else {
+    value.is_finite() and otherwise == display
+  }
+}
+
+// Whether some band has this number, and each one that does shows it as the display would.
+pub spec fn shows(bands: [Rule], value: F64, display: Display) -> Bool {
+  covers(bands, value) and every band in bands {
+    if band.range.has(value) { is_alike_at(value, band.display, display) }
+  }
+}
+
+// Whether the bands stop at the last one's end, and have all the numbers up to there.
+spec fn is_filled(bands: [Rule]) -> Bool {
+  (every value: F64 {
+    covers(bands, value) == (value.is_finite() and end_of(bands).is_above(value))
+  }) and every index in 0..bands.size - 1 { bands[index].range.to.is_at_most(start_of_last(bands)) }
+}
+
+spec fn start_of_last(bands: [Rule]) -> Cut {
+  if bands.last() is some(last) { last.range.from } else { Range.everything().from }
+}
+
+spec fn is_proper(range: Range) -> Bool {
+  range.is_within(Range.everything())
+    and not range.to.is_at_most(range.from)
+    and range.from.is_at_most(range.to)
+}
+
 pub fn bands_for(rules: [Rule], otherwise: Display?) -> List<Rule> fails Problem {
-  for rule in rules { check_range(rule.range) }
+  claim if succeeds and otherwise is none {
+    every value: F64 {
+      if value.is_finite() { covers(rules, value) }
+    }
+  }
+
+  claim if succeeds {
+    every value: F64, display: Display {
+      if asks_for(rules, otherwise, value, display) {
+        value.is_finite() and shows(result, value, display)
+      }
+    }
+  }
+
+  for at, rule in rules {
+    invariant every checked in rules[..at] { is_proper(checked.range) }
+
+    check_range(rule.range)
+  }
+
+  var sorted = copy rules
+  sorted.sort_with((a, b) => not b.range.from.is_at_most(a.range.from))
+  prove every rule in sorted { is_proper(rule.range) }
+  prove every i in 0..sorted.size {
+    every j in i..sorted.size { sorted[i].range.from.is_at_most(sorted[j].range.from) }
+  }
 
   var bands = List<Rule>()
-  for rule in rules.sorted_by(rule => position(rule.range.from)) {
+  for at, rule in sorted {
+    invariant is_filled(bands)
+    invariant start_of_last(bands).is_at_most(end_of(bands))
+    invariant Range.everything().from.is_at_most(end_of(bands))
+      and end_of(bands).is_at_most(Range.everything().to)
+    invariant every later in sorted[at..] { start_of_last(bands).is_at_most(later.range.from) }
+    invariant every done in sorted[..at] {
+      every value: F64 {
+        if done.range.has(value) { shows(bands, value, done.display) }
+      }
+    }
+
+    invariant every value: F64 {
+      if covers(bands, value) and not covers(sorted, value) {
+        otherwise is some(display) and shows(bands, value, display)
+      }
+    }
+
     fill_gap(edit bands, rule.range.from, otherwise)
     add(edit bands, rule)
   }
@@ -23,14 +102,15 @@ pub fn bands_for(rules: [Rule], otherwise: Display?) -> List<Rule> fails Problem
   bands
 }
 
-// A key to sort cuts by. Adding 0 turns -0 into 0.
-fn position(cut: Cut) -> (F64, Bool) { (cut.at + 0.0, cut.is_after) }
-
 fn end_of(bands: [Rule]) -> Cut {
   if bands.last() is some(last) { last.range.to } else { Range.everything().from }
 }
 
 fn fill_gap(edit bands: List<Rule>, until: Cut, otherwise: Display?) fails Problem {
+  proved require is_filled(bands) and start_of_last(bands).is_at_most(end_of(bands))
+  proved require Range.everything().from.is_at_most(end_of(bands))
+  proved require until.is_at_most(Range.everything().to)
+
   range = Range { from: end_of(bands), to: until }
   if range.is_empty() { return }
   add(edit bands, Rule { range, display: otherwise else fail :gap(range) })
@@ -38,6 +118,29 @@ fn fill_gap(edit bands: List<Rule>, until: Cut, otherwise: Display?) fails Probl
 
 // Adds a rule that starts within the last band, or just where it ends.
 fn add(edit bands: List<Rule>, rule: Rule) fails Problem {
+  proved require is_filled(bands) and is_proper(rule.range)
+  proved require start_of_last(bands).is_at_most(rule.range.from)
+    and rule.range.from.is_at_most(end_of(bands))
+
+  claim if succeeds { is_filled(bands) }
+  claim if succeeds { start_of_last(bands).is_at_most(rule.range.from) }
+  claim if succeeds {
+    end_of(bands)
+      == if end_of(old bands).is_at_most(rule.range.to) { rule.range.to } else { end_of(old bands) }
+  }
+
+  claim if succeeds {
+    every value: F64 {
+      if rule.range.has(value) { shows(bands, value, rule.display) }
+    }
+  }
+
+  claim if succeeds {
+    every value: F64, display: Display {
+      if shows(old bands, value, display) { shows(bands, value, display) }
+    }
+  }
+
   if edit bands.last() is some(last) {
     if last.display.agrees_with(rule.display, rule.range) {
       if last.range.to.is_at_most(rule.range.to) { last.range.to = rule.range.to }

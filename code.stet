@@ -112,11 +112,26 @@ pub spec fn Code.is_right_for(self, value: F64, display: Display) -> Bool {
   @sections[index].is_right_for(value, @routing.own_minus(index), display)
 }
 
+pub spec fn Code.is_right_for_all(self, range: Range, display: Display) -> Bool {
+  every value: F64 {
+    if value.is_finite() and range.has(value) { @is_right_for(value, display) }
+  }
+}
+
+// How many signs a number gets, or none if that's in doubt.
+pub spec fn Code.sign_count(self, value: F64) -> Int? {
+  index = @routing.index_for(value)
+  Section { look, mark } = @sections[index]
+  written = if mark == :unmarked { 0 } else { 1 }
+  if value >= 0 or @routing.own_minus(index) == :dropped { return written }
+
+  is_visible = look.digits is some(digits) and value <= -digits.smallest_visible()
+  if @routing.own_minus(index) == :added and is_visible { written + 1 } else { none }
+}
+
 // Returns a code for just one display, which is right for every number in the range.
 pub fn Code.showing(display: Display, range: Range) -> Code {
-  claim every value: F64 {
-    if value.is_finite() and range.has(value) { result.is_right_for(value, display) }
-  }
+  claim result.is_right_for_all(range, display)
 
   if Section.showing(display, range, :added) is some(section) {
     return Code { routing: Routing { conditions: [] }, sections: [section] }
@@ -135,11 +150,7 @@ pub fn Code.showing(display: Display, range: Range) -> Code {
 
 // Whether this code shows every number in the range as the display asks.
 pub fn Code.serves(self, display: Display, range: Range) -> Bool {
-  claim if result {
-    every value: F64 {
-      if value.is_finite() and range.has(value) { @is_right_for(value, display) }
-    }
-  }
+  claim if result { @is_right_for_all(range, display) }
 
   parts_by_sign(range).all(part => @serves_in_one_section(display, part))
 }
@@ -166,11 +177,7 @@ pub fn parts_by_sign(range: Range) -> List<Range> {
 }
 
 fn Code.serves_in_one_section(self, display: Display, range: Range) -> Bool {
-  claim if result {
-    every value: F64 {
-      if value.is_finite() and range.has(value) { @is_right_for(value, display) }
-    }
-  }
+  claim if result { @is_right_for_all(range, display) }
 
   index = @routing.index_for_all(range) else return false
   Section.showing(display, range, @routing.own_minus(index)) == @sections[index]

@@ -45,6 +45,14 @@ internal fn Display.agrees_with(self, other: Display, range: Range) -> Bool {
   @look() == other.look() and (@sign == other.sign or not range.has_negatives())
 }
 
+pub spec fn is_alike_at(value: F64, a: Display, b: Display) -> Bool {
+  a.digits == b.digits
+    and a.prefix == b.prefix
+    and a.suffix == b.suffix
+    and a.color == b.color
+    and (value >= 0 or a.sign == b.sign)
+}
+
 // Whether the literal text would itself be read as a negative sign.
 internal fn Display.has_sign_in_text(self) -> Bool {
   before = @prefix.trim()

@@ -2,7 +2,7 @@
 
 pub module
 
-import ./bands { bands_for }
+import ./bands { asks_for, bands_for, covers }
 import ./code { Code, max_length }
 import ./digits
 import ./display
@@ -34,17 +34,36 @@ pub data Preview { value: F64, text: Text, color: Color? }
 
 // Compiles rules, given in any order. Numbers that no rule covers are shown by `otherwise`.
 pub fn compile(rules: [Rule], otherwise: Display? = none) -> Format fails Problem {
+  // Every number is shown as its rule asks.
+  claim if succeeds {
+    every value: F64, wanted: Display {
+      if asks_for(rules, otherwise, value, wanted) {
+        result.code_for(value).is_right_for(value, wanted)
+      }
+    }
+  }
+
+  claim if succeeds and otherwise is none {
+    every value: F64 {
+      if value.is_finite() { covers(rules, value) }
+    }
+  }
+
   all_bands = bands_for(rules, otherwise)
   center = all_bands.find_where(band => band.range.has(0)) else panic("the bands have no gaps")
   main = best_code(all_bands, center) else short_code_for(all_bands[center])
+  Format { main, extra_rules: extra_rules_for(all_bands, main) }
+}
 
-  var extra_rules = List<ExtraRule>()
-  for band in all_bands {
-    if main.serves(band.display, band.range) { continue }
-    extra_rules.push(ExtraRule { range: band.range, own: short_code_for(band) })
+// Nobody takes a loss for a gain, or a gain for a loss.
+pub proof fn sign_is_shown_once(rules: [Rule], otherwise: Display?, value: F64, wanted: Display) {
+  require asks_for(rules, otherwise, value, wanted)
+
+  claim if compile(rules, otherwise) returns format {
+    signs = format.code_for(value).sign_count(value)
+    may_hide = wanted.sign is :hidden | :minus_unless_zero
+    if value >= 0 { signs == 0 } else { may_hide or signs == 1 }
   }
-
-  Format { main, extra_rules }
 }
 
 // Returns the cell's own format code. It's only right by itself if there are no extra rules.
@@ -100,7 +119,37 @@ fn Format.code_for(self, value: F64) -> read Code {
   }
 }
 
+fn extra_rules_for(all_bands: [Rule], main: Code) -> List<ExtraRule> fails Problem {
+  claim if succeeds { stand_in_for(result, all_bands, main) }
+
+  var rules = List<ExtraRule>()
+  for at, band in all_bands {
+    invariant stand_in_for(rules, all_bands[..at], main)
+
+    if main.serves(band.display, band.range) { continue }
+    rules.push(ExtraRule { range: band.range, own: short_code_for(band) })
+  }
+
+  rules
+}
+
+// Whether each rule is right for one of the bands, and each band that the main code gets wrong has
+// a rule.
+spec fn stand_in_for(rules: [ExtraRule], all_bands: [Rule], main: Code) -> Bool {
+  (every rule in rules {
+    any band in all_bands {
+      identical(rule.range, band.range) and rule.own.is_right_for_all(band.range, band.display)
+    }
+  })
+    and every band in all_bands {
+      main.is_right_for_all(band.range, band.display)
+        or any rule in rules { identical(rule.range, band.range) }
+    }
+}
+
 fn short_code_for(band: Rule) -> Code fails Problem {
+  claim if succeeds { result.is_right_for_all(band.range, band.display) }
+
   own = Code.showing(band.display, band.range)
   if own.length() > max_length { fail :too_long(band.range) }
   own
