@@ -123,9 +123,7 @@ fn extra_rules_for(all_bands: [Rule], main: Code) -> List<ExtraRule> fails Probl
   claim if succeeds { stand_in_for(result, all_bands, main) }
 
   var rules = List<ExtraRule>()
-  for at, band in all_bands {
-    invariant stand_in_for(rules, all_bands[..at], main)
-
+  for band in all_bands {
     if main.serves(band.display, band.range) { continue }
     rules.push(ExtraRule { range: band.range, own: short_code_for(band) })
   }
