@@ -23,17 +23,17 @@ pub table Scale | power: Int | symbol: Str {
 pub data Digits {
   // The decimal places that are always shown.
   places: Places = 0,
-  // Places up to this many are shown too, unless they're trailing zeros. A spreadsheet shows the
+  // This many more are shown too, unless they're trailing zeros. A spreadsheet shows the
   // decimal point even if no digit follows it.
-  max_places: Places = 0,
+  optional_places: Places = 0,
   // The whole part is padded with zeros to this many digits.
   min_width: Width = 1,
   // Whether the whole part has thousands separators.
   is_grouped: Bool = false,
   scale: Scale = :ones,
-}
+} where places + optional_places <= 30
 
-fn Digits.rounded_places(self) -> Places { max(@places, @max_places) }
+fn Digits.rounded_places(self) -> Places { @places + @optional_places }
 
 // Returns placeholders such as `#,##0.0#,,`.
 internal fn Digits.code(self) -> Text {

@@ -1,7 +1,7 @@
 test "placeholders" {
   expect Digits {}.code() == "0"
   expect Digits { is_grouped: true, places: 2 }.code() == "#,##0.00"
-  expect Digits { places: 1, max_places: 3 }.code() == "0.0##"
+  expect Digits { places: 1, optional_places: 2 }.code() == "0.0##"
   expect Digits { places: 1, scale: :millions }.code() == "0.0,,"
   expect Digits { is_grouped: true, scale: :thousands }.code() == "#,##0,"
   expect Digits { scale: :percent }.code() == "0%"
@@ -23,9 +23,9 @@ test "scaling" {
 }
 
 test "optional places drop their zeros but keep the point" {
-  expect Digits { places: 1, max_places: 3 }.show(1.25) == "1.25"
-  expect Digits { places: 1, max_places: 3 }.show(100) == "100.0"
-  expect Digits { max_places: 2 }.show(50) == "50."
+  expect Digits { places: 1, optional_places: 2 }.show(1.25) == "1.25"
+  expect Digits { places: 1, optional_places: 2 }.show(100) == "100.0"
+  expect Digits { optional_places: 2 }.show(50) == "50."
 }
 
 test "padding" {

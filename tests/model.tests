@@ -14,7 +14,7 @@ const probes: List<F64> =
 const looks: List<Display> = [
   Display {},
   Display { digits: Digits { places: 2, is_grouped: true }, prefix: "$", color: :red },
-  Display { digits: Digits { max_places: 1, scale: :thousands }, suffix: `,%";0` },
+  Display { digits: Digits { optional_places: 1, scale: :thousands }, suffix: `,%";0` },
   Display.only_text("n/a"),
 ]
 
