@@ -31,6 +31,7 @@ pub fn Range.at_most(bound: F64) -> Range { Range.everything().and_at_most(bound
 pub fn Range.above(bound: F64) -> Range { Range { ..Range.everything(), from: Cut.after(bound) } }
 
 pub fn Range.at_least(bound: F64) -> Range {
+  if bound == -F64.infinity() { return Range.everything() }
   Range { ..Range.everything(), from: Cut.before(bound) }
 }
 
@@ -38,9 +39,27 @@ pub fn Range.exactly(value: F64) -> Range { Range.at_least(value).and_at_most(va
 
 // Each of these two sets the range's upper end.
 pub fn Range.and_below(self, bound: F64) -> Range { Range { ..self, to: Cut.before(bound) } }
-pub fn Range.and_at_most(self, bound: F64) -> Range { Range { ..self, to: Cut.after(bound) } }
+
+pub fn Range.and_at_most(self, bound: F64) -> Range {
+  if bound == F64.infinity() { @and_below(bound) } else { Range { ..self, to: Cut.after(bound) } }
+}
 
 pub fn Range.has(self, value: F64) -> Bool { @from.is_below(value) and @to.is_above(value) }
+
+pub proof fn ranges_mean_what_they_say(low: F64, high: F64, value: F64) {
+  require value.is_finite()
+
+  claim Range.everything().has(value)
+  claim Range.below(high).has(value) == (value < high)
+  claim Range.at_most(high).has(value) == (value <= high)
+  claim Range.above(low).has(value) == (value > low)
+  claim Range.at_least(low).has(value) == (value >= low)
+  claim Range.exactly(low).has(value) == (value == low)
+  claim every start in [Range.above(low), Range.at_least(low)] {
+    start.and_below(high).has(value) == (start.has(value) and value < high)
+      and start.and_at_most(high).has(value) == (start.has(value) and value <= high)
+  }
+}
 
 pub fn Range.is_empty(self) -> Bool { @to.is_at_most(@from) }
 

@@ -20,6 +20,11 @@ test "negative zero is zero" {
   expect not Range.below(0).has(-0.0)
 }
 
+test "an infinite bound leaves that end open" {
+  expect Range.at_least(-F64.infinity()).and_at_most(F64.infinity()) == Range.everything()
+  expect Range.above(-F64.infinity()).and_below(F64.infinity()) == Range.everything()
+}
+
 test "everything means every finite number" (value: F64) {
   expect Range.everything().has(value) == value.is_finite()
 }
