@@ -12,3 +12,14 @@
 4. Every code fits a spreadsheet: at most three number sections, two conditions and 255 characters.
 5. I only get extra conditional rules when one code can't do the job.
 6. A preview shows what the code and its extra rules would show in a cell.
+
+## Other rules
+- Ranges that touch or overlap are merged if they look alike. The sign only sets two displays apart where there are negative numbers.
+- A code is only used if no negative number can reach a section whose minus is in doubt, such as the second of `[<-10]a;b`. Rule 5 counts only those codes.
+- `:minus_unless_zero` relies on the spreadsheet's own minus near zero. So if those negative numbers have a look of their own, such as red, they usually take an extra rule.
+- When not everything fits, the code serves as many as it can find room for of the eight ranges nearest to zero, and prefers the nearer ones. That isn't always the fewest extra rules possible.
+- A display with only text still gets the sign, as in `-n/a`, unless it's `:hidden`.
+- Text looks like a sign if the prefix starts or ends with a minus or an en dash, the suffix is just one of those, or the text puts parentheses around everything. Tabs and line feeds don't count as control characters.
+- Negative zero is zero. An infinite bound leaves its end of a range open. NaN and the infinities have no preview.
+- A preview rounds the first 15 significant digits, with halves going away from zero, and uses `,` and `.` as an English spreadsheet does. It doesn't know the column's width.
+- Numbers are compared with bounds exactly. Excel's formulas may compare only 15 digits, so there an extra rule may take a number that's nearer than that to its bound as equal to it.
