@@ -19,7 +19,9 @@
 - `:minus_unless_zero` relies on the spreadsheet's own minus near zero. So if those negative numbers have a look of their own, such as red, they usually take an extra rule.
 - When not everything fits, the code serves as many as it can find room for of the eight ranges nearest to zero, and prefers the nearer ones. That isn't always the fewest extra rules possible.
 - A display with only text still gets the sign, as in `-n/a`, unless it's `:hidden`.
-- Text looks like a sign if the prefix starts or ends with a minus or an en dash, the suffix is just one of those, or the text puts parentheses around everything. Tabs and line feeds don't count as control characters.
+- Text looks like a minus sign if a dash starts or ends the prefix, ends the suffix, or comes straight after the digits with no letter next. So `5K-` and `5-€` have a sign, but `5-day` doesn't, and nor do the prices `5.-`, `5,-` and `5/-`. A dash is a minus, a hyphen or an en dash, and not an em dash.
+- Parentheses look like a sign if they go around the digits, as in `$(5)`, or around all of a display that has only text.
+- Tabs and line feeds don't count as control characters.
 - Negative zero is zero. An infinite bound leaves its end of a range open. NaN and the infinities have no preview.
 - A preview rounds the first 15 significant digits, with halves going away from zero, and uses `,` and `.` as an English spreadsheet does. It doesn't know the column's width.
 - Numbers are compared with bounds exactly. Excel's formulas may compare only 15 digits, so there an extra rule may take a number that's nearer than that to its bound as equal to it.

@@ -168,7 +168,7 @@ fn check_text(band: Rule) fails Problem {
   if band.display.has_control_character() { fail :control_character(band.range) }
   if band.range.has_negatives()
       and band.display.sign != :hidden
-      and band.display.has_sign_in_text() {
+      and band.display.look().has_sign_in_text() {
     fail :sign_in_text(band.range)
   }
 }

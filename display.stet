@@ -2,6 +2,7 @@
 
 import ./digits { Digits }
 import ./range { Range }
+import ./sign_text
 
 // A position in the workbook's palette of 56 colors.
 pub type PaletteIndex = Int where 1 <= it <= 56
@@ -54,18 +55,14 @@ pub spec fn is_alike_at(value: F64, a: Display, b: Display) -> Bool {
 }
 
 // Whether the literal text would itself be read as a negative sign.
-internal fn Display.has_sign_in_text(self) -> Bool {
-  before = @prefix.trim()
-  after = @suffix.trim()
-  whole = before + after
-  if before.starts_with("(") and whole.find(')') == whole.size - 1 {
-    return @digits is none or not after.is_empty()
+internal fn Look.has_sign_in_text(self) -> Bool {
+  is_in_parentheses = if @digits is none {
+    sign_text.is_parenthesized(@prefix + @suffix)
+  } else {
+    sign_text.leaves_open(@prefix) and sign_text.find_close(@suffix) is not none
   }
 
-  // A suffix such as the ".-" of a Swiss price isn't a sign.
-  ["-", "−", "–"].any(
-    minus => before.starts_with(minus) or before.ends_with(minus) or after == minus
-  )
+  is_in_parentheses or sign_text.is_minus_prefix(@prefix) or sign_text.is_minus_suffix(@suffix)
 }
 
 // A control character can't be stored in a workbook's XML, and a NUL could cut a code short.

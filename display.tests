@@ -6,20 +6,18 @@ test "the sign only sets displays apart where there are negative numbers" {
 }
 
 test "text that reads as a sign" {
-  expect Display { prefix: each("-", " −", "$-", "-$", "–") }.has_sign_in_text()
-  expect Display { suffix: " -" }.has_sign_in_text()
-  expect Display { prefix: "($", suffix: "K)" }.has_sign_in_text()
-  expect Display.only_text("(loss)").has_sign_in_text()
+  expect Display { prefix: each("-", " −", "$-", "-$", "–") }.look().has_sign_in_text()
+  expect Display { suffix: " -" }.look().has_sign_in_text()
+  expect Display { prefix: "($", suffix: "K)" }.look().has_sign_in_text()
+  expect Display.only_text("(loss)").look().has_sign_in_text()
 }
 
 test "text that doesn't" {
-  expect not Display {
-    prefix: each("", "$"),
-    suffix: each(".-", " (est.)", "-ish"),
-  }.has_sign_in_text()
+  expect not Display { prefix: each("", "$"), suffix: each(".-", " (est.)", "-ish") }.look()
+    .has_sign_in_text()
 
-  expect not Display { prefix: "(est.) " }.has_sign_in_text()
-  expect not Display { prefix: "(a) ", suffix: " (b)" }.has_sign_in_text()
+  expect not Display { prefix: "(est.) " }.look().has_sign_in_text()
+  expect not Display { prefix: "(a) ", suffix: " (b)" }.look().has_sign_in_text()
 }
 
 test "control characters" {

@@ -1,0 +1,55 @@
+// Recognizes literal text that a reader would take for a negative sign.
+
+import unicode
+
+pub fn is_minus_prefix(prefix: Str) -> Bool {
+  chars = unicode.trim(prefix).char_list()
+  not chars.is_empty() and (is_minus(chars[0]) or is_minus(chars[chars.size - 1]))
+}
+
+pub fn is_minus_suffix(suffix: Str) -> Bool {
+  // The dash in "5-€" is a sign, but the one in "5-day" is a hyphen.
+  if suffix.char_list() is [first, next, ..] and is_minus(first) and not unicode.is_letter(next) {
+    return true
+  }
+
+  // The one in "5K-" is a sign, but those in "5.-", "5,--" and "5/-" mark a price with no cents.
+  trimmed = unicode.trim(suffix)
+  (rest, dashes) = unicode.split_suffix_where(trimmed, is_minus)
+  not dashes.is_empty() and not [".", ",", "/"].any(mark => rest.ends_with(mark))
+}
+
+// Whether one pair of parentheses goes around all of the text.
+pub fn is_parenthesized(text: Str) -> Bool {
+  rest = unicode.trim(text).strip_prefix("(") else return false
+  find_close(rest) == rest.size - 1
+}
+
+// Whether the text opens a parenthesis that it doesn't close.
+pub fn leaves_open(text: Str) -> Bool {
+  var depth = 0
+  for byte in text.bytes {
+    if byte == '(' { depth += 1 }
+    if byte == ')' and depth > 0 { depth -= 1 }
+  }
+
+  depth > 0
+}
+
+// Returns where the text first closes a parenthesis that it didn't open.
+pub fn find_close(text: Str) -> Int? {
+  var depth = 0
+  for at, byte in text.bytes {
+    if byte == '(' { depth += 1 }
+    if byte == ')' { depth -= 1 }
+    if depth < 0 { return at }
+  }
+
+  none
+}
+
+// The ASCII minus, Unicode's own, the hyphens and dashes up to the en dash, and the small and
+// full-width forms.
+fn is_minus(char: Char) -> Bool {
+  char is '-' | '\u{2212}' | '\u{2010}'..='\u{2013}' | '\u{fe63}' | '\u{ff0d}'
+}

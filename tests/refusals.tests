@@ -1,0 +1,68 @@
+// Which literal text `compile` refuses, and which it has to accept.
+
+import numformat { Display, Range, Rule, Sign, compile }
+
+const shown_signs = Sign.all.filter(sign => sign != :hidden)
+const minuses = ["-", "−", "–", "\u{2010}", "\u{2011}", "\u{2012}", "\u{fe63}", "\u{ff0d}"]
+const spaces = [" ", "\u{a0}", "\u{202f}"]
+
+// Makes a display from a picture such as "$(#)", where a # stands for the digits.
+fn pictured(picture: Str, sign: Sign) -> Display {
+  (prefix, after) = picture.cut('#')
+  suffix = after else return Display { digits: none, prefix, sign }
+  Display { prefix, suffix, sign }
+}
+
+// The text has to be refused just where a negative number would get a second sign from it.
+fn expect_sign(picture: Str) {
+  for sign in shown_signs {
+    display = pictured(picture, sign)
+    expect compile([], display) fails :sign_in_text(Range.everything())
+    for range in [Range.below(0), Range.exactly(-5), Range.above(-1e-9)] {
+      expect compile([Rule { range, display }], Display {}) fails :sign_in_text(range)
+    }
+
+    gains = compile([Rule { range: Range.at_least(0), display }], Display {})
+    expect gains.preview(5).text == picture.replace("#", "5")
+  }
+
+  expect compile([], pictured(picture, :hidden)).preview(-5).text == picture.replace("#", "5")
+}
+
+test "a minus of any kind in the text is a second sign" {
+  picture = each("-#", "-$#", "$-#", "#-", "#K-", "#-€", "-", "-n/a", "n/a-")
+  expect_sign(picture.replace("-", each(minuses)))
+}
+
+test "parentheses around the digits are a second sign, whatever is outside them" {
+  expect_sign(each("(#)", "($#K)", "$(#)", "(#)€", "$(#)K", "((#))", "((a)#(b))", "a)(#)(b"))
+}
+
+test "parentheses around all of a text are a second sign" {
+  expect_sign(each("(loss)", "((loss))", "(loss (est.))", "()"))
+  expect compile([], Display { digits: none, prefix: "(lo", suffix: "ss)" }) fails :sign_in_text(_)
+}
+
+test "a space of any kind doesn't hide a second sign" {
+  picture = each(" -$#", "$- #", "# - ", "# €- ", "#- €", " $ ( # ) ", " (loss) ")
+  expect_sign(picture.replace(" ", each(spaces)))
+}
+
+test "other dashes and parentheses are only text" {
+  dashes = ["#.-", "#,--", "#/-", "#-day", "#-й", "# - est.", "year-end #", "write-off"]
+  parentheses = ["(est.) #", "# (est.)", "(a) # (b)", "(a) # b)", "(a # (b)", "(a) or (b)", "a (b)"]
+  picture = each(dashes[..] + parentheses).replace("-", each("-", "–"))
+  for sign in shown_signs { expect compile([], pictured(picture, sign)) succeeds }
+  expect compile([], pictured(picture, :minus)).preview(-5).text == "-" + picture.replace("#", "5")
+}
+
+// Whatever the package itself writes as a sign has to count as one.
+test "a preview's own sign can't be given back as text" {
+  texts = ["", "$", " €", "(est.)", "a-b"]
+  prefix = each(texts)
+  suffix = each(texts)
+  for sign in shown_signs {
+    picture = compile([], Display { prefix, suffix, sign }).preview(-5).text.replace("5", "#")
+    expect compile([], pictured(picture, :minus)) fails :sign_in_text(_)
+  }
+}
