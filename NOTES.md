@@ -21,7 +21,7 @@
 - A display with only text still gets the sign, as in `-n/a`, unless it's `:hidden`.
 - Text looks like a minus sign if a dash starts or ends the prefix, ends the suffix, or comes straight after the digits with no letter next. So `5K-` and `5-€` have a sign, but `5-day` doesn't, and nor do the prices `5.-`, `5,-` and `5/-`. A dash is a minus, a hyphen or an en dash, and not an em dash.
 - Parentheses look like a sign if they go around the digits, as in `$(5)`, or around all of a display that has only text.
-- Tabs and line feeds don't count as control characters.
+- A control character is one below U+0020, other than a tab or a line feed.
 - Negative zero is zero. An infinite bound leaves its end of a range open. NaN and the infinities have no preview.
 - A preview rounds the first 15 significant digits, with halves going away from zero, and uses `,` and `.` as an English spreadsheet does. It doesn't know the column's width.
 - Numbers are compared with bounds exactly. Excel's formulas may compare only 15 digits, so there an extra rule may take a number that's nearer than that to its bound as equal to it.

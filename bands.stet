@@ -2,7 +2,7 @@
 // can be with one display.
 
 import ./digits { is_writable }
-import ./display { Display, is_alike_at }
+import ./display { Display, is_alike_at, is_storable }
 import ./problem { Problem }
 import ./range { Cut, Range }
 
@@ -27,6 +27,13 @@ pub spec fn shows(bands: [Rule], value: F64, display: Display) -> Bool {
   covers(bands, value) and every band in bands {
     if band.range.has(value) { is_alike_at(value, band.display, display) }
   }
+}
+
+// Whether a workbook can store the display's text, and it adds no second sign to this number.
+pub spec fn has_safe_text(display: Display, value: F64) -> Bool {
+  is_storable(display.prefix)
+    and is_storable(display.suffix)
+    and (value >= 0 or display.sign == :hidden or not display.look().has_sign_in_text())
 }
 
 // Whether the bands stop at the last one's end, and have all the numbers up to there.
@@ -58,6 +65,12 @@ pub fn bands_for(rules: [Rule], otherwise: Display?) -> List<Rule> fails Problem
       if asks_for(rules, otherwise, value, display) {
         value.is_finite() and shows(result, value, display)
       }
+    }
+  }
+
+  claim if succeeds {
+    every value: F64, display: Display {
+      if asks_for(rules, otherwise, value, display) { has_safe_text(display, value) }
     }
   }
 

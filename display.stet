@@ -65,8 +65,14 @@ internal fn Look.has_sign_in_text(self) -> Bool {
   is_in_parentheses or sign_text.is_minus_prefix(@prefix) or sign_text.is_minus_suffix(@suffix)
 }
 
+pub spec fn is_storable(text: [u8]) -> Bool {
+  every byte in text { byte is not 0x00..=0x08 | 0x0b..=0x1f }
+}
+
 // A control character can't be stored in a workbook's XML, and a NUL could cut a code short.
 internal fn Display.has_control_character(self) -> Bool {
+  claim result == not (is_storable(@prefix) and is_storable(@suffix))
+
   (@prefix + @suffix).bytes.any(byte => byte < ' ' and byte != '\t' and byte != '\n')
 }
 

@@ -2,7 +2,7 @@
 
 pub module
 
-import ./bands { asks_for, bands_for, covers }
+import ./bands { asks_for, bands_for, covers, has_safe_text }
 import ./code { Code, max_length }
 import ./digits
 import ./display
@@ -46,6 +46,13 @@ pub fn compile(rules: [Rule], otherwise: Display? = none) -> Format fails Proble
   claim if succeeds and otherwise is none {
     every value: F64 {
       if value.is_finite() { covers(rules, value) }
+    }
+  }
+
+  // Text with a control character or a second sign is refused.
+  claim if succeeds {
+    every value: F64, wanted: Display {
+      if asks_for(rules, otherwise, value, wanted) { has_safe_text(wanted, value) }
     }
   }
 

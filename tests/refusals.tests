@@ -1,6 +1,6 @@
 // Which literal text `compile` refuses, and which it has to accept.
 
-import numformat { Display, Range, Rule, Sign, compile }
+import numformat { Display, Problem, Range, Rule, Sign, compile }
 
 const shown_signs = Sign.all.filter(sign => sign != :hidden)
 const minuses = ["-", "−", "–", "\u{2010}", "\u{2011}", "\u{2012}", "\u{fe63}", "\u{ff0d}"]
@@ -65,4 +65,34 @@ test "a preview's own sign can't be given back as text" {
     picture = compile([], Display { prefix, suffix, sign }).preview(-5).text.replace("5", "#")
     expect compile([], pictured(picture, :minus)) fails :sign_in_text(_)
   }
+}
+
+test "each control character is refused on either side, apart from a tab or a line feed" {
+  code_point = each(0..=0xa0)
+  text = "a{Char(u8(code_point))}b"
+  is_refused = code_point is 0..=8 | 11..=31
+  range = Range.above(0)
+  for display in [Display { prefix: text }, Display { suffix: text }, Display.only_text(text)] {
+    rules = [Rule { range, display }]
+    if is_refused {
+      expect compile(rules, Display {}) fails :control_character(range)
+      expect compile([], display) fails :control_character(Range.everything())
+    } else {
+      expect compile(rules, Display {}).preview(5).text.contains(text)
+    }
+  }
+}
+
+fn message(problem: Problem) -> Text { "{problem}" }
+
+test "a message says what's wrong, and names the range or the number" {
+  range = Range.at_least(1).and_below(2)
+  expect message(:empty_range(range)) == "the range [1, 2) has no numbers in it"
+  expect message(:overlap(range)) == "two rules give different displays for [1, 2)"
+  expect message(:gap(range)).starts_with("no rule covers [1, 2)")
+  expect message(:sign_in_text(range)).starts_with("the text for [1, 2) looks like a second sign")
+  expect message(:control_character(range)) == "the text for [1, 2) has a control character"
+  expect message(:too_long(range)).starts_with("the code for [1, 2) is over")
+  expect message(:unwritable_bound(5e-324)).contains("can't hold the bound 5e-324")
+  expect message(:not_finite(F64.nan())) == "a cell can't hold NaN"
 }
