@@ -165,8 +165,17 @@ pub fn Code.text(self) -> Text {
   text
 }
 
+// Whether a spreadsheet has room for this text as a code. A character that takes two UTF-16 units
+// counts twice.
+pub spec fn is_short_enough(code: Str) -> Bool {
+  chars = utf8_chars(code)
+  chars.size + chars.count(char => char >= 0x10000) <= 255
+}
+
 // The length as a spreadsheet counts it, in UTF-16 units.
 pub fn Code.length(self) -> Int {
+  claim (result <= max_length) == is_short_enough(@text())
+
   @text().char_list().sum(char => if Int(char) > 0xffff { 2 } else { 1 })
 }
 

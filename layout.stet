@@ -2,7 +2,7 @@
 // extra rule, so a poor choice here can make a format longer but not wrong.
 
 import ./bands { Rule }
-import ./code { Code, Condition, Routing, max_length, parts_by_sign }
+import ./code { Code, Condition, Routing, is_short_enough, max_length, parts_by_sign }
 import ./range { Cut, Range }
 import ./section { Section }
 
@@ -12,6 +12,8 @@ const searched_bands = 8
 
 // Returns the best code that's short enough, if there is one. `center` is the band with zero in it.
 pub fn best_code(bands: [Rule], center: Size) -> Code? {
+  claim if result is some(code) { is_short_enough(code.text()) }
+
   nearby = nearest_first(bands, center)
   parts = nearby.flat_map(band => parts_by_sign(band.range).map(range => Rule { ..band, range }))
 

@@ -3,7 +3,7 @@
 pub module
 
 import ./bands { asks_for, bands_for, covers, has_safe_text }
-import ./code { Code, max_length }
+import ./code { Code, is_short_enough, max_length }
 import ./digits
 import ./display
 import ./layout { best_code }
@@ -54,6 +54,12 @@ pub fn compile(rules: [Rule], otherwise: Display? = none) -> Format fails Proble
     every value: F64, wanted: Display {
       if asks_for(rules, otherwise, value, wanted) { has_safe_text(wanted, value) }
     }
+  }
+
+  // Every code fits in 255 characters.
+  claim if succeeds {
+    is_short_enough(result.code())
+      and every rule in result.extra_rules { is_short_enough(rule.code()) }
   }
 
   all_bands = bands_for(rules, otherwise)
@@ -128,6 +134,9 @@ fn Format.code_for(self, value: F64) -> read Code {
 
 fn extra_rules_for(all_bands: [Rule], main: Code) -> List<ExtraRule> fails Problem {
   claim if succeeds { stand_in_for(result, all_bands, main) }
+  claim if succeeds {
+    every rule in result { is_short_enough(rule.code()) }
+  }
 
   var rules = List<ExtraRule>()
   for band in all_bands {
@@ -154,6 +163,7 @@ spec fn stand_in_for(rules: [ExtraRule], all_bands: [Rule], main: Code) -> Bool 
 
 fn short_code_for(band: Rule) -> Code fails Problem {
   claim if succeeds { result.is_right_for_all(band.range, band.display) }
+  claim if succeeds { is_short_enough(result.text()) }
 
   own = Code.showing(band.display, band.range)
   if own.length() > max_length { fail :too_long(band.range) }

@@ -122,6 +122,23 @@ test "sections that are too long together are split up" {
   expect format.code().size <= 255 and format.extra_rules.size == 1
 }
 
+test "sections that come to exactly 255 characters stay in one code" {
+  first = labeled(Range.exactly(1), "a".repeat(119))
+  full = compile([first, labeled(Range.exactly(2), "b".repeat(119))], plain)
+  expect full.code().size == 255 and full.extra_rules.is_empty()
+
+  over = compile([first, labeled(Range.exactly(2), "b".repeat(120))], plain)
+  expect over.code() == `[=1]0"` + "a".repeat(119) + `";0`
+  expect over.extra_rules.map(rule => rule.range) == [Range.exactly(2)]
+}
+
+test "an extra rule's code may have 255 characters, counted in UTF-16 units" {
+  suffix = each("x".repeat(252), "€".repeat(252), "😀".repeat(126), `"`.repeat(126))
+  format = compile([labeled(Range.above(1), suffix)], plain)
+  expect format.extra_rules.size == 1 and shown(format, [2]) == ["2{suffix}"]
+  expect compile([labeled(Range.above(1), "{suffix}x")], plain) fails :too_long(Range.above(1))
+}
+
 test "thousands of ranges" {
   rules = List.filled_by(5_000, n => labeled(Range.at_least(F64(n)).and_below(F64(n + 1)), "/{n}"))
   format = compile(rules, plain)
