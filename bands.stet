@@ -36,6 +36,13 @@ pub spec fn has_safe_text(display: Display, value: F64) -> Bool {
     and (value >= 0 or display.sign == :hidden or not display.look().has_sign_in_text())
 }
 
+// Whether each band ends before any later one starts.
+pub spec fn is_in_order(bands: [Rule]) -> Bool {
+  every j in 0..bands.size {
+    every i in 0..j { bands[i].range.to.is_at_most(bands[j].range.from) }
+  }
+}
+
 // Whether the bands stop at the last one's end, and have all the numbers up to there.
 spec fn is_filled(bands: [Rule]) -> Bool {
   (every value: F64 {
@@ -74,6 +81,8 @@ pub fn bands_for(rules: [Rule], otherwise: Display?) -> List<Rule> fails Problem
     }
   }
 
+  claim if succeeds { is_in_order(result) }
+
   for at, rule in rules {
     invariant every checked in rules[..at] { is_proper(checked.range) }
 
@@ -90,6 +99,7 @@ pub fn bands_for(rules: [Rule], otherwise: Display?) -> List<Rule> fails Problem
   var bands = List<Rule>()
   for at, rule in sorted {
     invariant is_filled(bands)
+    invariant is_in_order(bands)
     invariant start_of_last(bands).is_at_most(end_of(bands))
     invariant Range.everything().from.is_at_most(end_of(bands))
       and end_of(bands).is_at_most(Range.everything().to)
@@ -136,6 +146,7 @@ fn add(edit bands: List<Rule>, rule: Rule) fails Problem {
     and rule.range.from.is_at_most(end_of(bands))
 
   claim if succeeds { is_filled(bands) }
+  claim if succeeds and is_in_order(old bands) { is_in_order(bands) }
   claim if succeeds { start_of_last(bands).is_at_most(rule.range.from) }
   claim if succeeds {
     end_of(bands)

@@ -2,7 +2,7 @@
 
 pub module
 
-import ./bands { asks_for, bands_for, covers, has_safe_text }
+import ./bands { asks_for, bands_for, covers, has_safe_text, is_in_order }
 import ./code { Code, is_short_enough, max_length }
 import ./digits
 import ./display
@@ -25,6 +25,8 @@ pub type Problem = problem.Problem
 
 // A cell's format code, and a conditional rule for each range that the code had no room for.
 pub type Format { main: Code, pub readonly extra_rules: List<ExtraRule> }
+  // No number meets two extra rules.
+  claim are_apart(@extra_rules)
 
 // A conditional formatting rule, which gives a cell another format code while its value is in the
 // range. A format's extra rules never overlap, so their order doesn't matter.
@@ -76,6 +78,18 @@ pub proof fn sign_is_shown_once(rules: [Rule], otherwise: Display?, value: F64, 
     signs = format.code_for(value).sign_count(value)
     may_hide = wanted.sign is :hidden | :minus_unless_zero
     if value >= 0 { signs == 0 } else { may_hide or signs == 1 }
+  }
+}
+
+// The other claims are about `code_for`. It's the code of any extra rule that a number meets, or
+// else the cell's own, so they hold in whatever order a spreadsheet tries the rules.
+pub proof fn order_does_not_matter(format: Format, value: F64) {
+  claim every rule in format.extra_rules {
+    if rule.range.has(value) { identical(format.code_for(value), rule.own) }
+  }
+
+  claim if not format.extra_rules.any(rule => rule.range.has(value)) {
+    identical(format.code_for(value), format.main)
   }
 }
 
@@ -134,17 +148,31 @@ fn Format.code_for(self, value: F64) -> read Code {
 
 fn extra_rules_for(all_bands: [Rule], main: Code) -> List<ExtraRule> fails Problem {
   claim if succeeds { stand_in_for(result, all_bands, main) }
+  claim if succeeds and is_in_order(all_bands) { are_apart(result) }
   claim if succeeds {
     every rule in result { is_short_enough(rule.code()) }
   }
 
   var rules = List<ExtraRule>()
-  for band in all_bands {
+  for at, band in all_bands {
+    invariant if is_in_order(all_bands) { are_apart(rules) }
+    invariant stand_in_for(rules, all_bands[..at], main)
+
     if main.serves(band.display, band.range) { continue }
     rules.push(ExtraRule { range: band.range, own: short_code_for(band) })
   }
 
   rules
+}
+
+spec fn are_apart(rules: [ExtraRule]) -> Bool {
+  every j in 0..rules.size {
+    every i in 0..j {
+      every value: F64 {
+        not (rules[i].range.has(value) and rules[j].range.has(value))
+      }
+    }
+  }
 }
 
 // Whether each rule is right for one of the bands, and each band that the main code gets wrong has
