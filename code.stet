@@ -118,15 +118,34 @@ pub spec fn Code.is_right_for_all(self, range: Range, display: Display) -> Bool 
   }
 }
 
-// How many signs a number gets, or none if that's in doubt.
-pub spec fn Code.sign_count(self, value: F64) -> Int? {
+// How many signs a number gets from the section's mark, its literal text and the spreadsheet, or
+// none if that's in doubt. `is_zero` says whether the number's digits round to zero.
+pub spec fn Code.sign_count(self, value: F64, is_zero: Bool) -> Int? {
   index = @routing.index_for(value)
   Section { look, mark } = @sections[index]
-  written = if mark == :unmarked { 0 } else { 1 }
+  marks = if mark == :unmarked { 0 } else { 1 }
+  written = if look.has_sign_in_text() { marks + 1 } else { marks }
   if value >= 0 or @routing.own_minus(index) == :dropped { return written }
+  if @routing.own_minus(index) == :uncertain or look.digits is none { return none }
+  if is_zero { written } else { written + 1 }
+}
 
-  is_visible = look.digits is some(digits) and value <= -digits.smallest_visible()
-  if @routing.own_minus(index) == :added and is_visible { written + 1 } else { none }
+pub proof fn has_one_sign(code: Code, value: F64, display: Display, is_zero: Bool) {
+  require value < 0, code.is_right_for(value, display), not display.look().has_sign_in_text()
+  require display.sign != :hidden, not (display.sign == :minus_unless_zero and is_zero)
+  require if is_zero {
+    display.digits is some(shown) and not (value <= -shown.smallest_visible())
+  }
+
+  claim code.sign_count(value, is_zero) == 1
+
+  index = code.routing.index_for(value)
+  prove identical(code.sections[index].look, display.look())
+  prove not code.sections[index].look.has_sign_in_text()
+  prove code.routing.own_minus(index) != :uncertain
+  prove if code.routing.own_minus(index) == :dropped { code.sections[index].mark != :unmarked }
+  prove if code.routing.own_minus(index) == :added { not is_zero }
+  prove code.routing.own_minus(index) is :added | :dropped
 }
 
 // Returns a code for just one display, which is right for every number in the range.

@@ -60,12 +60,35 @@ internal fn Digits.show(self, value: F64) -> Text {
   "{if @is_grouped { grouped(whole) } else { whole }}{@point()}{fraction}{percent}"
 }
 
-internal fn Digits.rounds_to_zero(self, value: F64) -> Bool { @rounded(value) == "0" }
+// The number that shows as 1.
+pub spec fn Scale.unit(self) -> F64 {
+  match self {
+    :percent => 0.01
+    :ones => 1
+    :thousands => 1e3
+    :millions => 1e6
+    :billions => 1e9
+    :trillions => 1e12
+  }
+}
+
+internal fn Digits.rounds_to_zero(self, value: F64) -> Bool {
+  claim if result { value.abs() < @scale.unit() / 2 }
+  claim if value <= -@smallest_visible() { not result }
+
+  value.abs() < @smallest_visible() and @rounded(value) == "0"
+}
 
 // Half of the last place. No number that's at least this far from zero rounds to zero.
 internal fn Digits.smallest_visible(self) -> F64 {
-  F64.from_decimal(5, -1 - @rounded_places() - @scale.power)
+  claim 0 < result <= @scale.unit() / 2
+
+  half_places[@rounded_places() + @scale.power - Scale.trillions.power]
 }
+
+// Half of each place that can be the last, from whole trillions to a percentage's 30th decimal.
+// It's a table because a proof can't follow `from_decimal`.
+const half_places: List<F64> = List.filled_by(45, index => F64.from_decimal(5, 11 - index))
 
 // Whether a spreadsheet would read this number back unchanged from a condition or a formula.
 pub fn is_writable(value: F64) -> Bool {

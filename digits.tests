@@ -40,10 +40,23 @@ test "only 15 significant digits are shown" {
   expect Digits { places: 30 }.show(5e-324) == "0." + "0".repeat(30)
 }
 
+fn has_only_zeros(shown: Str) -> Bool { not shown.bytes.any(byte => byte is '1'..='9') }
+
 test "nothing from the smallest visible number up rounds to zero" (digits: Digits, value: F64) {
   smallest = digits.smallest_visible()
   expect not digits.rounds_to_zero(smallest) and digits.rounds_to_zero(smallest * 0.999)
   if value.is_finite() and value.abs() >= smallest { expect not digits.rounds_to_zero(value) }
+  if value.is_finite() {
+    expect digits.rounds_to_zero(value) == has_only_zeros(digits.show(value))
+  }
+}
+
+test "at every scale and place, a number rounds to zero just when it shows only zeros" {
+  digits = Digits { places: each(0..=30), scale: each(Scale.all) }
+  smallest = digits.smallest_visible()
+  for size in [smallest, smallest.nextafter(0), smallest * 0.999_999_999_999_99, 5e-324, 1e308] {
+    expect digits.rounds_to_zero(-size) == has_only_zeros(digits.show(-size))
+  }
 }
 
 test "which numbers a spreadsheet reads back" {

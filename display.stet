@@ -54,6 +54,11 @@ pub spec fn is_alike_at(value: F64, a: Display, b: Display) -> Bool {
     and (value >= 0 or a.sign == b.sign)
 }
 
+// Whether there are digits, and all those that are shown for this finite number are 0.
+internal fn Look.shows_zero(self, value: F64) -> Bool {
+  @digits is some(digits) and digits.rounds_to_zero(value)
+}
+
 // Whether the literal text would itself be read as a negative sign.
 internal fn Look.has_sign_in_text(self) -> Bool {
   is_in_parentheses = if @digits is none {

@@ -3,7 +3,7 @@
 pub module
 
 import ./bands { asks_for, bands_for, covers, has_safe_text, is_in_order }
-import ./code { Code, is_short_enough, max_length }
+import ./code { Code, has_one_sign, is_short_enough, max_length }
 import ./digits
 import ./display
 import ./layout { best_code }
@@ -74,10 +74,27 @@ pub fn compile(rules: [Rule], otherwise: Display? = none) -> Format fails Proble
 pub proof fn sign_is_shown_once(rules: [Rule], otherwise: Display?, value: F64, wanted: Display) {
   require asks_for(rules, otherwise, value, wanted)
 
-  claim if compile(rules, otherwise) returns format {
-    signs = format.code_for(value).sign_count(value)
-    may_hide = wanted.sign is :hidden | :minus_unless_zero
-    if value >= 0 { signs == 0 } else { may_hide or signs == 1 }
+  claim if compile(rules, otherwise) returns format
+      and wanted.look().shows_zero(value) returns is_zero {
+    signs = format.code_for(value).sign_count(value, is_zero)
+    if value >= 0 or wanted.sign == :hidden {
+      // Nothing is added to a sign that the caller wrote, such as a dash for zero.
+      signs == if wanted.look().has_sign_in_text() { 1 } else { 0 }
+    } else if wanted.sign == :minus_unless_zero and is_zero {
+      signs == 0
+    } else {
+      signs == 1
+    }
+  }
+
+  // So `:minus_unless_zero` can't hide a loss of half a unit or more, however the rounding goes.
+  claim if wanted.look().shows_zero(value) returns true {
+    wanted.digits is some(shown) and value.abs() < shown.scale.unit() / 2
+  }
+
+  if compile(rules, otherwise) returns format and wanted.look().shows_zero(value) returns is_zero {
+    is_hidden = wanted.sign == :hidden or (wanted.sign == :minus_unless_zero and is_zero)
+    if value < 0 and not is_hidden { has_one_sign(format.code_for(value), value, wanted, is_zero) }
   }
 }
 

@@ -93,7 +93,7 @@ pub fn Section.code(self, condition: Str) -> Text {
 // Returns what a cell shows when a finite number reaches this section.
 pub fn Section.show(self, value: F64, own_minus: OwnMinus) -> Text {
   digits = @look.digits.map(digits => digits.show(value)) else ""
-  is_zero = @look.digits is some(shown) and shown.rounds_to_zero(value)
+  is_zero = @look.shows_zero(value)
   minus = if value < 0 and own_minus == :added and not is_zero { "-" } else { "" }
   "{minus}{@mark.before}{@look.prefix}{digits}{@look.suffix}{@mark.after}"
 }
