@@ -54,6 +54,24 @@ pub spec fn is_alike_at(value: F64, a: Display, b: Display) -> Bool {
     and (value >= 0 or a.sign == b.sign)
 }
 
+// The text that this display asks for, given the number's digits and whether they round to zero.
+pub spec fn Display.text_for(self, value: F64, digits: [u8], is_zero: Bool) -> [u8] {
+  unsigned = @prefix.bytes + digits + @suffix.bytes
+  match @sign {
+    _ if value >= 0 => unsigned
+    :hidden => unsigned
+    :minus_unless_zero if is_zero => unsigned
+    :minus | :minus_unless_zero => "-".bytes + unsigned
+    :parentheses => "(".bytes + unsigned + ")".bytes
+    :trailing_minus => unsigned + "-".bytes
+  }
+}
+
+// Returns the digits that are shown for a finite number, if there are any.
+internal fn Look.show_digits(self, value: F64) -> Text {
+  @digits.map(digits => digits.show(value)) else ""
+}
+
 // Whether there are digits, and all those that are shown for this finite number are 0.
 internal fn Look.shows_zero(self, value: F64) -> Bool {
   @digits is some(digits) and digits.rounds_to_zero(value)

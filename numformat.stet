@@ -98,6 +98,20 @@ pub proof fn sign_is_shown_once(rules: [Rule], otherwise: Display?, value: F64, 
   }
 }
 
+// A preview has the color, the text and the sign that were asked for. How the digits are rounded
+// and written is only tested.
+pub proof fn preview_is_as_asked(rules: [Rule], otherwise: Display?, value: F64, wanted: Display) {
+  require asks_for(rules, otherwise, value, wanted)
+
+  claim if compile(rules, otherwise) returns format and format.preview(value) returns preview {
+    look = wanted.look()
+    preview.value == value
+      and preview.color == wanted.color
+      and preview.text.bytes
+        == wanted.text_for(value, look.show_digits(value), look.shows_zero(value))
+  }
+}
+
 // The other claims are about `code_for`. It's the code of any extra rule that a number meets, or
 // else the cell's own, so they hold in whatever order a spreadsheet tries the rules.
 pub proof fn order_does_not_matter(format: Format, value: F64) {
@@ -115,6 +129,17 @@ pub fn Format.code(self) -> Text { @main.text() }
 
 // Returns what a cell with this code and these extra rules would show.
 pub fn Format.preview(self, value: F64) -> Preview fails Problem {
+  claim fails == not value.is_finite()
+  claim every wanted: Display {
+    if succeeds and @code_for(value).is_right_for(value, wanted) {
+      look = wanted.look()
+      result.value == value
+        and result.color == wanted.color
+        and result.text.bytes
+          == wanted.text_for(value, look.show_digits(value), look.shows_zero(value))
+    }
+  }
+
   if not value.is_finite() { fail :not_finite(value) }
 
   chosen = @code_for(value)
@@ -128,6 +153,11 @@ pub fn Format.preview(self, value: F64) -> Preview fails Problem {
 }
 
 pub fn Format.previews(self, values: [F64]) -> List<Preview> fails Problem {
+  claim fails == values.any(value => not value.is_finite())
+  claim if succeeds {
+    result.size == values.size and every at, value in values { result[at] == @preview(value) }
+  }
+
   values.map(value => @preview(value))
 }
 

@@ -55,6 +55,8 @@ test "a preview has the color" {
   expect format.preview(-3) == Preview { value: -3, text: "-3", color: :red }
   expect format.preview(3).color is none
   expect format.preview(each(F64.nan(), F64.infinity())) fails :not_finite(_)
+  expect format.previews([1, -F64.infinity()]) fails :not_finite(_)
+  expect format.previews([]).is_empty()
 }
 
 test "a code may have 255 characters, and no more" {

@@ -92,7 +92,13 @@ pub fn Section.code(self, condition: Str) -> Text {
 
 // Returns what a cell shows when a finite number reaches this section.
 pub fn Section.show(self, value: F64, own_minus: OwnMinus) -> Text {
-  digits = @look.digits.map(digits => digits.show(value)) else ""
+  claim every display: Display {
+    if value.is_finite() and @is_right_for(value, own_minus, display) {
+      result.bytes == display.text_for(value, @look.show_digits(value), @look.shows_zero(value))
+    }
+  }
+
+  digits = @look.show_digits(value)
   is_zero = @look.shows_zero(value)
   minus = if value < 0 and own_minus == :added and not is_zero { "-" } else { "" }
   "{minus}{@mark.before}{@look.prefix}{digits}{@look.suffix}{@mark.after}"
