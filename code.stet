@@ -2,6 +2,7 @@
 // follows those.
 
 import ./display { Display }
+import ./literal { Token, as_active, has_no_quoting, reads_as }
 import ./range { Range }
 import ./section { OwnMinus, Section }
 
@@ -174,9 +175,21 @@ pub fn Code.serves(self, display: Display, range: Range) -> Bool {
   parts_by_sign(range).all(part => @serves_in_one_section(display, part))
 }
 
+// What a spreadsheet should find in the text of the first `count` sections.
+pub spec fn Code.tokens(self, count: Int) -> [Token] {
+  if not (0 < count <= @sections.size) { return [] }
+  last = @sections[count - 1].tokens(@condition_text(count - 1))
+  if count == 1 { last } else { @tokens(count - 1) + as_active(";") + last }
+}
+
 pub fn Code.text(self) -> Text {
+  claim reads_as(result, @tokens(@sections.size))
+
+  prove has_no_quoting(";") and has_no_quoting("")
   var text = ""
   for index, section in @sections {
+    invariant reads_as(text, @tokens(index))
+
     if index > 0 { text.push(';') }
     text.add(section.code(@condition_text(index)))
   }
@@ -212,6 +225,8 @@ fn Code.serves_in_one_section(self, display: Display, range: Range) -> Bool {
 }
 
 fn Code.condition_text(self, index: Size) -> Text {
+  claim has_no_quoting(result)
+
   if @routing.is_implied() { return "" }
   condition = @routing.conditions.get(index) else return ""
   "[{condition.comparison.symbol}{condition.bound.without_exponent()}]"

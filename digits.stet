@@ -1,5 +1,7 @@
 // The digits of a number: the placeholders that ask for them in a code, and what a cell then shows.
 
+import ./literal { has_no_quoting }
+
 // A spreadsheet keeps and shows this many significant digits.
 const precision = 15
 
@@ -37,6 +39,8 @@ fn Digits.rounded_places(self) -> Places { @places + @optional_places }
 
 // Returns placeholders such as `#,##0.0#,,`.
 internal fn Digits.code(self) -> Text {
+  claim has_no_quoting(result)
+
   zeros = "0".repeat(@min_width)
   whole = if @is_grouped { grouped(zeros.pad_start(4, '#')) } else { zeros }
   fraction = "0".repeat(@places).pad_end(@rounded_places(), '#')
@@ -124,10 +128,12 @@ fn without_last_digits(digits: Int, count: Int) -> Int {
 }
 
 fn grouped(whole: Str) -> Text {
+  claim if has_no_quoting(whole) { has_no_quoting(result) }
+
   var text = ""
-  for index, digit in whole.char_list() {
+  for index, digit in whole.bytes {
     if index > 0 and (whole.size - index) % 3 == 0 { text.push(',') }
-    text.push_char(digit)
+    text.push(digit)
   }
 
   text

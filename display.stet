@@ -1,6 +1,7 @@
 // How a caller wants numbers to look.
 
 import ./digits { Digits }
+import ./literal { has_no_quoting }
 import ./range { Range }
 import ./sign_text
 
@@ -100,6 +101,8 @@ internal fn Display.has_control_character(self) -> Bool {
 }
 
 internal fn Color.code(self) -> Text {
+  claim has_no_quoting(result)
+
   match self {
     :black => "[Black]"
     :blue => "[Blue]"

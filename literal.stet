@@ -3,37 +3,102 @@
 // Where a spreadsheet is as it reads a code.
 type Mode = unquoted | quoted | escaped
 
-// What a spreadsheet has made of a code so far. It shows `literal` as it is, and acts on `active`,
-// which holds the placeholders, the scaling, the conditions and the breaks between sections.
-spec data Reading { mode: Mode, literal: List<u8>, active: List<u8> }
+// A spreadsheet shows a literal byte as it is, and acts on the others. Those are the placeholders,
+// the scaling, the signs, the colors, the conditions and the breaks between sections.
+pub data Token { byte: u8, is_literal: Bool }
+
+pub spec fn as_literal(text: [u8]) -> [Token] { text.map(byte => Token { byte, is_literal: true }) }
+pub spec fn as_active(code: [u8]) -> [Token] { code.map(byte => Token { byte, is_literal: false }) }
+
+// What a spreadsheet has made of a code so far.
+spec data Reading { mode: Mode, tokens: List<Token> }
 
 spec fn Reading.after(self, byte: u8) -> Reading {
   match @mode {
     :unquoted if byte == '"' => Reading { ..self, mode: :quoted }
     :unquoted if byte == '\\' => Reading { ..self, mode: :escaped }
-    :unquoted => Reading { ..self, active: @active + [byte] }
+    :unquoted => Reading { ..self, tokens: @tokens + [Token { byte, is_literal: false }] }
     :quoted if byte == '"' => Reading { ..self, mode: :unquoted }
-    :quoted => Reading { ..self, literal: @literal + [byte] }
-    :escaped => Reading { ..self, mode: :unquoted, literal: @literal + [byte] }
+    :quoted => Reading { ..self, tokens: @tokens + [Token { byte, is_literal: true }] }
+    :escaped => Reading { mode: :unquoted, tokens: @tokens + [Token { byte, is_literal: true }] }
   }
 }
 
 spec fn reading_of(code: [u8]) -> Reading {
-  last = code.last() else return Reading { mode: :unquoted, literal: [], active: [] }
+  last = code.last() else return Reading { mode: :unquoted, tokens: [] }
   reading_of(code[..code.size - 1]).after(last)
+}
+
+pub spec fn tokens_in(code: [u8]) -> [Token] {
+  opaque
+
+  reading_of(code).tokens
+}
+
+// Whether the code leaves no quote or escape open.
+pub spec fn is_closed(code: [u8]) -> Bool {
+  opaque
+
+  reading_of(code).mode == :unquoted
+}
+
+pub spec fn reads_as(code: [u8], tokens: [Token]) -> Bool {
+  is_closed(code) and tokens_in(code) == tokens
+}
+
+pub spec fn has_no_quoting(code: [u8]) -> Bool {
+  every byte in code { byte != '"' and byte != '\\' }
+}
+
+pub proof fn unquoted_code_is_active(code: [u8]) {
+  about has_no_quoting(code)
+
+  claim if has_no_quoting(code) { reads_as(code, as_active(code)) }
+}
+
+pub proof fn readings_join(start: [u8], rest: [u8]) {
+  about is_closed(start + rest)
+
+  claim if is_closed(start) and is_closed(rest) {
+    reads_as(start + rest, tokens_in(start) + tokens_in(rest))
+  }
+
+  if is_closed(start) { reading_goes_on(start, rest) }
+}
+
+pub spec fn active_part(tokens: [Token]) -> [Token] {
+  opaque
+
+  tokens.filter(token => not token.is_literal)
+}
+
+pub proof fn active_parts_join(start: [Token], rest: [Token]) {
+  about active_part(start + rest)
+
+  claim active_part(start + rest) == active_part(start) + active_part(rest)
+}
+
+pub proof fn literal_text_is_not_active(text: [u8]) { claim active_part(as_literal(text)) == [] }
+
+proof fn reading_goes_on(start: [u8], rest: [u8]) {
+  require reading_of(start).mode == :unquoted
+
+  claim reading_of(start + rest)
+    == Reading { ..reading_of(rest), tokens: reading_of(start).tokens + reading_of(rest).tokens }
+
+  if rest.size > 0 { reading_goes_on(start, rest[..rest.size - 1]) }
 }
 
 // Puts the text in quotes. A quote mark can't go inside them, and readers disagree about a
 // backslash there, so those two are escaped outside.
 pub fn quoted(text: Str) -> Text {
-  claim reading_of(result.bytes) == Reading { mode: :unquoted, literal: text.bytes, active: [] }
+  claim reads_as(result, as_literal(text))
 
   var code = List<u8>(), is_open = false
   for at, byte in text.bytes {
     invariant reading_of(code) == Reading {
       mode: if is_open { :quoted } else { :unquoted },
-      literal: text.bytes[..at],
-      active: [],
+      tokens: as_literal(text.bytes[..at]),
     }
 
     needs_escape = byte == '"' or byte == '\\'

@@ -7,6 +7,7 @@ import ./code { Code, has_one_sign, is_short_enough, max_length }
 import ./digits
 import ./display
 import ./layout { best_code }
+import ./literal { reads_as }
 import ./problem
 import ./range
 
@@ -125,7 +126,12 @@ pub proof fn order_does_not_matter(format: Format, value: F64) {
 }
 
 // Returns the cell's own format code. It's only right by itself if there are no extra rules.
-pub fn Format.code(self) -> Text { @main.text() }
+pub fn Format.code(self) -> Text {
+  // Each prefix and suffix is read as literal text, in its place in its own section.
+  claim reads_as(result, @main.tokens(@main.sections.size))
+
+  @main.text()
+}
 
 // Returns what a cell with this code and these extra rules would show.
 pub fn Format.preview(self, value: F64) -> Preview fails Problem {
@@ -161,7 +167,11 @@ pub fn Format.previews(self, values: [F64]) -> List<Preview> fails Problem {
   values.map(value => @preview(value))
 }
 
-pub fn ExtraRule.code(self) -> Text { @own.text() }
+pub fn ExtraRule.code(self) -> Text {
+  claim reads_as(result, @own.tokens(@own.sections.size))
+
+  @own.text()
+}
 
 // Returns the rule's condition as a formula about a cell such as "B2". It tests for a number, since
 // a spreadsheet takes a blank as 0 and counts text as greater than any number.

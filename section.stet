@@ -1,7 +1,9 @@
 // One section of a format code, and which displays it can stand for.
 
 import ./display { Display, Look }
-import ./literal { quoted }
+import ./literal {
+  Token, active_part, as_active, as_literal, has_no_quoting, quoted, reads_as, tokens_in,
+}
 import ./range { Range }
 
 // The sign that's written into a section. Every number that reaches the section gets it.
@@ -81,13 +83,65 @@ pub fn Section.showing(display: Display, range: Range, own_minus: OwnMinus) -> S
   }
 }
 
+// What a spreadsheet should find in a section's code.
+pub spec fn Section.tokens(self, condition: [u8]) -> [Token] {
+  as_active(@color_code()) + as_active(condition) + @body_tokens()
+}
+
+spec fn Section.body_tokens(self) -> [Token] {
+  as_active(@mark.before)
+    + as_literal(@look.prefix)
+    + as_active(@digits_code())
+    + as_literal(@look.suffix)
+    + as_active(@mark.after)
+}
+
 pub fn Section.code(self, condition: Str) -> Text {
-  color = @look.color.map(color => color.code()) else ""
-  digits = @look.digits.map(digits => digits.code()) else ""
-  body = "{@mark.before}{quoted(@look.prefix)}{digits}{quoted(@look.suffix)}{@mark.after}"
+  claim if has_no_quoting(condition) { reads_as(result, @tokens(condition)) }
+
+  "{@color_code()}{condition}{@body()}"
+}
+
+// No text can scale the number or add a placeholder, since the same bytes are active without it.
+pub proof fn text_has_no_effect(section: Section, condition: Str) {
+  require has_no_quoting(condition)
+
+  spec bare = Section { ..section, look: Look { ..section.look, prefix: "", suffix: "" } }
+
+  claim if section.code(condition) returns code and bare.code(condition) returns bare_code {
+    active_part(tokens_in(code)) == active_part(tokens_in(bare_code))
+  }
+
+  literal.literal_text_is_not_active(section.look.prefix)
+  literal.literal_text_is_not_active(section.look.suffix)
+  literal.literal_text_is_not_active("")
+  prove section.color_code() == bare.color_code()
+  prove section.digits_code() == bare.digits_code()
+  prove active_part(section.body_tokens()) == active_part(bare.body_tokens())
+  prove active_part(section.tokens(condition)) == active_part(bare.tokens(condition))
+}
+
+fn Section.body(self) -> Text {
+  claim reads_as(result, @body_tokens())
+
+  prove has_no_quoting(@mark.before) and has_no_quoting(@mark.after)
+  prove reads_as(`""`, []) and reads_as("", [])
+  body = "{@mark.before}{quoted(@look.prefix)}{@digits_code()}{quoted(@look.suffix)}{@mark.after}"
 
   // An empty code would mean the General format, so showing nothing takes empty quotes.
-  "{color}{condition}{if body.is_empty() { `""` } else { body }}"
+  if body.is_empty() { `""` } else { body }
+}
+
+fn Section.color_code(self) -> Text {
+  claim has_no_quoting(result)
+
+  @look.color.map(color => color.code()) else ""
+}
+
+fn Section.digits_code(self) -> Text {
+  claim has_no_quoting(result)
+
+  @look.digits.map(digits => digits.code()) else ""
 }
 
 // Returns what a cell shows when a finite number reaches this section.

@@ -177,6 +177,22 @@ test "literal text is shown as it is, and leaves the number alone" (
   expect in_sheet(format, -1234.5, :by_wording).text == "{prefix}1234.5{after}"
 }
 
+test "literal text stays in its own section, in the code and in extra rules" (
+  texts: [(Tricky, Tricky); 5],
+) {
+  rules = List.filled_by(5, n => Rule {
+    range: Range.exactly(F64(n - 2)),
+    display: Display { prefix: tricky[texts[n].0], suffix: tricky[texts[n].1], sign: :parentheses },
+  })
+
+  format = compile(rules, Display {})
+  for n, rule in rules {
+    unsigned = "{rule.display.prefix}{(n - 2).abs()}{rule.display.suffix}"
+    wanted = if n < 2 { "({unsigned})" } else { unsigned }
+    expect in_sheet(format, F64(n - 2), :by_wording).text == wanted
+  }
+}
+
 const tricky = [`"`, `\`, "%", ",", "0", "#", "?", ";", "[Red]", "E+", "*", "é"]
 type Tricky = Int where 0 <= it < 12
 
