@@ -31,15 +31,18 @@ pub spec fn shows(bands: [Rule], value: F64, display: Display) -> Bool {
 
 // Whether a workbook can store the display's text, and it adds no second sign to this number.
 pub spec fn has_safe_text(display: Display, value: F64) -> Bool {
+  opaque
+
   is_storable(display.prefix)
     and is_storable(display.suffix)
     and (value >= 0 or display.sign == :hidden or not display.look().has_sign_in_text())
 }
 
-// Whether each band ends before any later one starts.
+// Whether each band ends after it starts, and before any later one does.
 pub spec fn is_in_order(bands: [Rule]) -> Bool {
   every j in 0..bands.size {
-    every i in 0..j { bands[i].range.to.is_at_most(bands[j].range.from) }
+    bands[j].range.is_proper()
+      and every i in 0..j { bands[i].range.to.is_at_most(bands[j].range.from) }
   }
 }
 
@@ -52,12 +55,6 @@ spec fn is_filled(bands: [Rule]) -> Bool {
 
 spec fn start_of_last(bands: [Rule]) -> Cut {
   if bands.last() is some(last) { last.range.from } else { Range.everything().from }
-}
-
-spec fn is_proper(range: Range) -> Bool {
-  range.is_within(Range.everything())
-    and not range.to.is_at_most(range.from)
-    and range.from.is_at_most(range.to)
 }
 
 pub fn bands_for(rules: [Rule], otherwise: Display?) -> List<Rule> fails Problem {
@@ -84,14 +81,14 @@ pub fn bands_for(rules: [Rule], otherwise: Display?) -> List<Rule> fails Problem
   claim if succeeds { is_in_order(result) }
 
   for at, rule in rules {
-    invariant every checked in rules[..at] { is_proper(checked.range) }
+    invariant every checked in rules[..at] { checked.range.is_proper() }
 
     check_range(rule.range)
   }
 
   var sorted = copy rules
   sorted.sort_with((a, b) => not b.range.from.is_at_most(a.range.from))
-  prove every rule in sorted { is_proper(rule.range) }
+  prove every rule in sorted { rule.range.is_proper() }
   prove every i in 0..sorted.size {
     every j in i..sorted.size { sorted[i].range.from.is_at_most(sorted[j].range.from) }
   }
@@ -121,7 +118,13 @@ pub fn bands_for(rules: [Rule], otherwise: Display?) -> List<Rule> fails Problem
   }
 
   fill_gap(edit bands, Range.everything().to, otherwise)
-  for band in bands { check_text(band) }
+  for at, band in bands {
+    // Without this, the proof about safe text takes a long search.
+    invariant every done in bands[..at] { is_checked(done) }
+
+    check_text(band)
+  }
+
   bands
 }
 
@@ -141,7 +144,7 @@ fn fill_gap(edit bands: List<Rule>, until: Cut, otherwise: Display?) fails Probl
 
 // Adds a rule that starts within the last band, or just where it ends.
 fn add(edit bands: List<Rule>, rule: Rule) fails Problem {
-  proved require is_filled(bands) and is_proper(rule.range)
+  proved require is_filled(bands) and rule.range.is_proper()
   proved require start_of_last(bands).is_at_most(rule.range.from)
     and rule.range.from.is_at_most(end_of(bands))
 
@@ -188,7 +191,18 @@ fn check_range(range: Range) fails Problem {
   if range.is_empty() { fail :empty_range(range) }
 }
 
+// Whether the text is safe in every display that this band stands for.
+spec fn is_checked(band: Rule) -> Bool {
+  every value: F64, display: Display {
+    if band.range.has(value) and is_alike_at(value, band.display, display) {
+      has_safe_text(display, value)
+    }
+  }
+}
+
 fn check_text(band: Rule) fails Problem {
+  claim if succeeds { is_checked(band) }
+
   if band.display.has_control_character() { fail :control_character(band.range) }
   if band.range.has_negatives()
       and band.display.sign != :hidden

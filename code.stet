@@ -49,6 +49,24 @@ fn Condition.rest(self) -> Range {
   }
 }
 
+// Returns conditions that all hold just where a finite number is in this range, which isn't empty.
+pub fn conditions_of(range: Range) -> List<Condition> {
+  claim if range.is_proper() {
+    every value: F64 {
+      if value.is_finite() {
+        result.all(condition => condition.holds(value)) == range.has(value)
+      }
+    }
+  }
+
+  Range { from, to } = range
+  if from.at == to.at { return [Condition { comparison: :exactly, bound: from.at }] }
+
+  lower = Condition { comparison: if from.is_after { :above } else { :at_least }, bound: from.at }
+  upper = Condition { comparison: if to.is_after { :at_most } else { :below }, bound: to.at }
+  [lower, upper].filter(condition => condition.bound.is_finite())
+}
+
 const not_negative = Condition { comparison: :at_least, bound: 0 }
 const positive = Condition { comparison: :above, bound: 0 }
 const negative = Condition { comparison: :below, bound: 0 }
@@ -101,6 +119,13 @@ pub fn Routing.own_minus(self, index: Size) -> OwnMinus {
 
 // A code with no conditions in it sorts numbers by their sign.
 fn Routing.is_implied(self) -> Bool {
+  claim if result {
+    every value: F64 {
+      by_sign = if value < 0 { 1 } else if value == 0 and @section_count() == 3 { 2 } else { 0 }
+      if value.is_finite() { @index_for(value) == by_sign }
+    }
+  }
+
   @conditions == [not_negative] or @conditions == [positive, negative]
 }
 

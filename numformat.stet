@@ -3,7 +3,7 @@
 pub module
 
 import ./bands { asks_for, bands_for, covers, has_safe_text, is_in_order }
-import ./code { Code, has_one_sign, is_short_enough, max_length }
+import ./code { Code, conditions_of, has_one_sign, is_short_enough, max_length }
 import ./digits
 import ./display
 import ./layout { best_code }
@@ -63,6 +63,18 @@ pub fn compile(rules: [Rule], otherwise: Display? = none) -> Format fails Proble
   claim if succeeds {
     is_short_enough(result.code())
       and every rule in result.extra_rules { is_short_enough(rule.code()) }
+  }
+
+  // The comparisons in an extra rule's formula pick out just the numbers in its range.
+  claim if succeeds {
+    every rule in result.extra_rules {
+      every value: F64 {
+        if value.is_finite() {
+          conditions_of(rule.range).all(condition => condition.holds(value))
+            == rule.range.has(value)
+        }
+      }
+    }
   }
 
   all_bands = bands_for(rules, otherwise)
@@ -176,18 +188,9 @@ pub fn ExtraRule.code(self) -> Text {
 // Returns the rule's condition as a formula about a cell such as "B2". It tests for a number, since
 // a spreadsheet takes a blank as 0 and counts text as greater than any number.
 pub fn ExtraRule.formula(self, cell: Str) -> Text {
-  Range { from, to } = @range
   var tests: List<Text> = ["ISNUMBER({cell})"]
-  if from.at == to.at {
-    tests.push("{cell}={formula_number(from.at)}")
-  } else {
-    if from.at.is_finite() {
-      tests.push("{cell}{if from.is_after { ">" } else { ">=" }}{formula_number(from.at)}")
-    }
-
-    if to.at.is_finite() {
-      tests.push("{cell}{if to.is_after { "<=" } else { "<" }}{formula_number(to.at)}")
-    }
+  for condition in conditions_of(@range) {
+    tests.push("{cell}{condition.comparison.symbol}{formula_number(condition.bound)}")
   }
 
   "AND({tests.join(",")})"

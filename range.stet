@@ -63,6 +63,11 @@ pub proof fn ranges_mean_what_they_say(low: F64, high: F64, value: F64) {
 
 pub fn Range.is_empty(self) -> Bool { @to.is_at_most(@from) }
 
+// Whether the range's ends are in order, and it leaves out the infinities.
+internal spec fn Range.is_proper(self) -> Bool {
+  @is_within(Range.everything()) and not @to.is_at_most(@from) and @from.is_at_most(@to)
+}
+
 internal fn Range.is_within(self, other: Range) -> Bool {
   other.from.is_at_most(@from) and @to.is_at_most(other.to)
 }
