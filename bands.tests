@@ -48,6 +48,12 @@ test "bad ranges are refused" {
   expect outline([rule(Range.above(1).and_at_most(1), "a")], Display {}) fails :empty_range(_)
 }
 
+test "a bound that a spreadsheet would change is refused at either end" {
+  bound = each(0.1 + 0.2, 5e-324, -1e308)
+  range = each(Range.above(bound), Range.at_least(bound), Range.below(bound), Range.at_most(bound))
+  expect outline([rule(range, "a")], Display {}) fails :unwritable_bound(_)
+}
+
 test "a dash is fine for zero, but not as a negative number's second sign" {
   dash = Display.only_text("-")
   near_zero = Range.above(-1).and_below(1)

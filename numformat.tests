@@ -118,6 +118,22 @@ test "when they don't all fit, the code keeps the ranges nearest to zero" {
   expect format.extra_rules.map(rule => rule.range) == [thousands.range, millions.range]
 }
 
+test "of two ranges as near to zero, the code keeps the positive one" {
+  loss = labeled(Range.at_most(-1), "a".repeat(200))
+  format = compile([loss, labeled(Range.at_least(1), "b".repeat(200))], plain)
+  expect format.extra_rules.map(rule => rule.range) == [loss.range]
+}
+
+test "the search reaches the eighth range from zero" {
+  // The six in between are too long to share a code.
+  between = List.filled_by(
+    6,
+    n => labeled(Range.above(F64(n + 1)).and_at_most(F64(n + 2)), "{n}".repeat(250)),
+  )
+  format = compile(between + [labeled(Range.above(7), "far")], plain)
+  expect format.code() == `[>7]0"far";0` and format.extra_rules.size == 6
+}
+
 test "sections that are too long together are split up" {
   long = [labeled(Range.exactly(1), "a".repeat(200)), labeled(Range.exactly(2), "b".repeat(200))]
   format = compile(long, plain)

@@ -117,6 +117,9 @@ fn check(wishes: [Wish], otherwise: Style?) {
     wanted = asked(styles_at(wishes, otherwise, x)[0], x)
     expect (x, previewed(format, x)) == (x, wanted)
     for account in Account.all { expect (x, in_sheet(format, x, account)) == (x, wanted) }
+
+    // Even without its extra rules, the code leaves no minus in doubt.
+    expect sheet.show(format.code(), x, :by_wording) == sheet.show(format.code(), x, :by_reach)
   }
 }
 
@@ -141,6 +144,34 @@ test "rules that divide up the numbers are shown as asked" (
 
   expect is_consistent(wishes, last)
   check(wishes.reversed(), last)
+}
+
+// Gives each bound a display of its own. Only two fit in the code, so any others need formulas.
+fn check_bounds(exact: [F64]) {
+  rules = exact.map(x => Rule { range: Range.exactly(x), display: Display { suffix: "!" } })
+  format = compile(rules, Display { sign: :minus_unless_zero })
+  for bound in exact {
+    for x in [bound.nextafter(-1e308), bound, bound.nextafter(1e308)] {
+      expect (x, in_sheet(format, x, :by_wording).text.ends_with("!")) == (x, x == bound)
+    }
+  }
+}
+
+type Significand = Int where -999_999_999_999_999 <= it <= 999_999_999_999_999
+type Exponent = Int where -307 <= it <= 293
+
+test "any bound reads back exactly, from a code or a formula" (
+  parts: [(Significand, Exponent); 4],
+) {
+  exact = parts.map(((digits, exponent)) => F64.from_decimal(digits, exponent))
+  check_bounds(exact[..1])
+  check_bounds(exact)
+}
+
+test "all 15 digits of a bound are written" {
+  exponent = each(-321, -30, -15, -7, 0, 10, 293)
+  sign = each(1, -1)
+  check_bounds(List.filled_by(4, n => F64.from_decimal(sign * (123_456_789_012_345 + n), exponent)))
 }
 
 test "a preview matches the sheet for any digits, color and number" (
