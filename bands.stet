@@ -95,11 +95,13 @@ pub fn bands_for(rules: [Rule], otherwise: Display?) -> List<Rule> fails Problem
 
   var bands = List<Rule>()
   for at, rule in sorted {
-    invariant is_filled(bands)
-    invariant is_in_order(bands)
+    // The bands so far have no gaps or overlaps.
+    invariant is_filled(bands) and is_in_order(bands)
     invariant start_of_last(bands).is_at_most(end_of(bands))
     invariant Range.everything().from.is_at_most(end_of(bands))
       and end_of(bands).is_at_most(Range.everything().to)
+
+    // Since the rules are sorted, those that are left can only overlap the last band.
     invariant every later in sorted[at..] { start_of_last(bands).is_at_most(later.range.from) }
     invariant every done in sorted[..at] {
       every value: F64 {

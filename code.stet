@@ -164,14 +164,6 @@ pub proof fn has_one_sign(code: Code, value: F64, display: Display, is_zero: Boo
   }
 
   claim code.sign_count(value, is_zero) == 1
-
-  index = code.routing.index_for(value)
-  prove identical(code.sections[index].look, display.look())
-  prove not code.sections[index].look.has_sign_in_text()
-  prove code.routing.own_minus(index) != :uncertain
-  prove if code.routing.own_minus(index) == :dropped { code.sections[index].mark != :unmarked }
-  prove if code.routing.own_minus(index) == :added { not is_zero }
-  prove code.routing.own_minus(index) is :added | :dropped
 }
 
 // Returns a code for just one display, which is right for every number in the range.

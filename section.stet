@@ -114,18 +114,14 @@ pub proof fn text_has_no_effect(section: Section, condition: Str) {
 
   literal.literal_text_is_not_active(section.look.prefix)
   literal.literal_text_is_not_active(section.look.suffix)
-  literal.literal_text_is_not_active("")
-  prove section.color_code() == bare.color_code()
   prove section.digits_code() == bare.digits_code()
   prove active_part(section.body_tokens()) == active_part(bare.body_tokens())
-  prove active_part(section.tokens(condition)) == active_part(bare.tokens(condition))
 }
 
 fn Section.body(self) -> Text {
   claim reads_as(result, @body_tokens())
 
   prove has_no_quoting(@mark.before) and has_no_quoting(@mark.after)
-  prove reads_as(`""`, []) and reads_as("", [])
   body = "{@mark.before}{quoted(@look.prefix)}{@digits_code()}{quoted(@look.suffix)}{@mark.after}"
 
   // An empty code would mean the General format, so showing nothing takes empty quotes.
