@@ -4,6 +4,8 @@
 - **Which spreadsheet?** SPEC.md doesn't name one. The codes are Excel's, as an .xlsx file stores them. No spreadsheet was at hand to try them in, so the rules for reading a code are written down from what's commonly known of Excel, and the package avoids the shapes of code where that's in doubt. Other spreadsheets may treat the minus sign differently in a code that has conditions.
 - **Does a negative number that rounds to zero keep its sign?** SPEC.md makes no exception, so it does: -0.2 shows as `-0`. That often costs a section. A caller who wants `0` hides that sign with `:minus_unless_zero`.
 - **What if ranges overlap, or leave a gap?** Both are refused, since either would be a guess at what was intended. Ranges may overlap where they show numbers alike, and an `otherwise` display fills the gaps.
+- **Is text that looks like a sign allowed on a number that isn't negative?** It is, as a dash for zero has to be, and so it is under `:hidden`. So the prefix `-` shows 5 as `-5` in a range with no negative numbers. Rule 2 is read as saying that the package adds no sign there.
+- **Should a range be split to save an extra rule?** It's only split at zero. Red negative numbers under `:minus_unless_zero` take an extra rule, though a condition at -0.5, where the rounding changes, could fit them in one code. Rule 5 is read as counting only conditions at zero or at the caller's bounds.
 
 ## Rules that must always hold
 1. Every number is shown the way I asked for its range, even when it's exactly on a boundary.

@@ -45,15 +45,30 @@ With `:minus`, -0.2 rounds to `-0`. With `:minus_unless_zero` it rounds to `0`, 
 `compile` fails with a `Problem` that names the range or the bound, if:
 - two rules give one number different displays, or a number has no rule and there's no `otherwise`
 - a range is empty, or has a bound that a spreadsheet can't hold, such as one with over 15 digits
-- a negative number's text looks like a second sign, as the prefix `-` does, and the sign isn't `:hidden`
+- a negative number's text looks like a second sign, as in `-5`, `5K-` or `$(5)`, and the sign isn't `:hidden`
 - text has a control character, or one display needs a code of over 255 characters.
 
 ## What's proved
 These hold for every finite number, whenever `compile` succeeds and the extra rules are applied:
 - The number reaches a section with the digits, text, color and sign that its rule asked for, even on a boundary.
-- A negative number gets exactly one sign, unless that's `:hidden` or `:minus_unless_zero`. No other number gets one.
+- It's in the range of at most one extra rule, so their order doesn't matter. The comparisons that a rule's formula is written from pick out just that range.
+- A negative number has exactly one sign, counting any in its literal text. With `:minus_unless_zero` it has none just when it rounds to zero, which never happens from half a unit on: -0.5, or -500 in thousands. A number that's `:hidden`, zero or positive gets no sign, though it keeps your text, such as a dash for zero.
+- Its text has no control character, other than a tab or a line feed.
+- Its preview has the color, the text and the sign that were asked for. Only NaN and the infinities are refused one.
 
-Both are about the conditions and sections before they're written out as text, and rest on this package's account of how Excel picks a section and when it adds a minus. It's also proved that a piece of literal text, once quoted, reads back as just that text, with nothing in it that acts as code.
+These hold for the text that `format.code()` and each extra rule's `code()` return:
+- Each section's prefix and suffix read back as literal text, exactly as written and on either side of its placeholders. Nothing in them acts as code.
+- It has at most 255 characters, counted in UTF-16 units.
+
+### Where the proofs stop
+- They rest on this package's account of Excel: how it picks a section, when it adds a minus, and how it reads quotes and backslashes. **Nothing has been tried in a real spreadsheet.**
+- The first list is about conditions and sections before they're written as text. That a bound, a comparison, a color, a placeholder or a formula is then spelled correctly is only tested.
+- They count a sign in literal text where the package recognizes one. Which text it recognizes is only tested.
+- A preview's digits are only tested, and so is which numbers under half a unit round to zero.
+- They're about calls that return, and don't say that `compile` accepts good rules or never panics.
 
 ## What's only tested
-The text of the codes and formulas, the previews and their rounding (which says when a minus would vanish), which rules are refused, the limit of 255 characters, that extra rules never overlap, and that there are none when one code would do. Generated rules are compared with a stand-in spreadsheet in tests/, which reads only the text. **Nothing has been tried in a real spreadsheet.**
+Besides the above: that good rules are accepted, which `Problem` bad ones get, that empty ranges and bad bounds are refused, which ranges the code keeps, and that there are no extra rules when one code would do, with its conditions at zero or at your bounds. Generated rules are compared with a stand-in spreadsheet in tests/, which reads only the text.
+
+## What's checked at run time
+A code's type allows at most two conditions and three sections, and `Digits` at most 30 places. Those are checked whenever one is made, unless the compiler can tell that they hold. Asking for more places panics.
