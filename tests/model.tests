@@ -77,7 +77,7 @@ fn in_sheet(format: Format, x: F64, account: Account) -> Cell {
   codes =
     format.extra_rules.filter(rule => sheet.is_true(rule.formula("A1"), x)).map(rule => rule.code())
   if codes.size > 1 { panic("extra rules overlap") }
-  sheet.show(codes.first() else format.code(), x, account)
+  sheet.show(sheet.reopened(codes.first() else format.code()), x, account)
 }
 
 fn previewed(format: Format, x: F64) -> Cell {
@@ -222,6 +222,11 @@ test "literal text stays in its own section, in the code and in extra rules" (
     wanted = if n < 2 { "({unsigned})" } else { unsigned }
     expect in_sheet(format, F64(n - 2), :by_wording).text == wanted
   }
+}
+
+test "text that looks like one of a workbook's escapes stays as it is" {
+  suffix = each("_x0022_%_x0022_", " per_x0020_unit")
+  expect in_sheet(compile([], Display { suffix }), 5, :by_wording).text == "5{suffix}"
 }
 
 const tricky = [`"`, `\`, "%", ",", "0", "#", "?", ";", "[Red]", "E+", "*", "é"]

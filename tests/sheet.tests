@@ -30,6 +30,18 @@ pub fn show(code: Str, value: F64, account: Account) -> Cell {
   }
 }
 
+// Returns the code that's read back from an .xlsx file, where _xHHHH_ stands for the character with
+// that hex number (ST_Xstring in ECMA-376).
+pub fn reopened(code: Str) -> Text {
+  (before, after) = code.cut_text("_x")
+  rest = after else return code
+  if rest.get(4) == '_' and rest.bytes[..4].parse_digits(16) is some(number) {
+    "{before}{Char.of(u32(number)) else '\u{fffd}'}{reopened(rest[5..])}"
+  } else {
+    "{before}_x{reopened(rest)}"
+  }
+}
+
 pub fn section_for(code: Str, value: F64) -> Int { chosen(parse(code), value) }
 
 // Whether the section that this negative value goes to shows it without a minus.
@@ -158,6 +170,8 @@ fn round_at(edit digits: List<u8>, end: Int) {
     digits[at] = if has_carry { '0' } else { digits[at] + 1 }
   }
 }
+
+expect reopened("_x0041__x00e9_ _x005F_x0041_ _x41_ _x") == "Aé _x0041_ _x41_ _x"
 
 test "codes that are well known show what Excel shows" {
   account = each(Account.all)
