@@ -42,12 +42,20 @@ pub spec fn is_closed(code: [u8]) -> Bool {
   reading_of(code).mode == :unquoted
 }
 
+// In an .xlsx file, _xHHHH_ stands for another character, even inside quotes. This says that
+// nothing in the code could start one of those, whatever is added after it.
+pub spec fn survives_storage(code: [u8]) -> Bool {
+  every at in 0..code.size {
+    if code[at] == '_' { at + 1 < code.size and code[at + 1] != 'x' }
+  }
+}
+
 pub spec fn reads_as(code: [u8], tokens: [Token]) -> Bool {
-  is_closed(code) and tokens_in(code) == tokens
+  survives_storage(code) and is_closed(code) and tokens_in(code) == tokens
 }
 
 pub spec fn has_no_quoting(code: [u8]) -> Bool {
-  every byte in code { byte != '"' and byte != '\\' }
+  every byte in code { byte != '"' and byte != '\\' and byte != '_' }
 }
 
 pub proof fn unquoted_code_is_active(code: [u8]) {
@@ -60,7 +68,7 @@ pub proof fn readings_join(start: [u8], rest: [u8]) {
   about is_closed(start + rest)
 
   claim if is_closed(start) and is_closed(rest) {
-    reads_as(start + rest, tokens_in(start) + tokens_in(rest))
+    is_closed(start + rest) and tokens_in(start + rest) == tokens_in(start) + tokens_in(rest)
   }
 
   if is_closed(start) { reading_goes_on(start, rest) }

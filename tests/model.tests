@@ -229,8 +229,8 @@ test "text that looks like one of a workbook's escapes stays as it is" {
   expect in_sheet(compile([], Display { suffix }), 5, :by_wording).text == "5{suffix}"
 }
 
-const tricky = [`"`, `\`, "%", ",", "0", "#", "?", ";", "[Red]", "E+", "*", "é"]
-type Tricky = Int where 0 <= it < 12
+const tricky = [`"`, `\`, "%", ",", "0", "#", "?", ";", "[Red]", "E+", "*", "é", "_", "x0022_"]
+type Tricky = Int where 0 <= it < 14
 
 test "whatever one code can show gets no extra rules" {
   operators = ["<", "<=", "=", ">=", ">"]
