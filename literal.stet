@@ -98,7 +98,8 @@ proof fn reading_goes_on(start: [u8], rest: [u8]) {
 }
 
 // Puts the text in quotes. A quote mark can't go inside them, and readers disagree about a
-// backslash there, so those two are escaped outside.
+// backslash there, so those two are escaped outside. So is an underscore before an x, which puts a
+// quote mark between the two.
 pub fn quoted(text: Str) -> Text {
   claim reads_as(result, as_literal(text))
 
@@ -109,7 +110,10 @@ pub fn quoted(text: Str) -> Text {
       tokens: as_literal(text.bytes[..at]),
     }
 
-    needs_escape = byte == '"' or byte == '\\'
+    invariant every i in 0..code.size - 1 { code[i] != '_' or code[i + 1] != 'x' }
+    invariant if code.last() == '_' { is_open != (text.get(at) == 'x') }
+
+    needs_escape = byte == '"' or byte == '\\' or (byte == '_' and text.get(at + 1) == 'x')
     if is_open == needs_escape {
       code.push('"')
       is_open = not is_open

@@ -11,4 +11,10 @@ test "quote marks and backslashes are escaped outside the quotes" {
   expect quoted(`é\"%`) == `"é"\\\""%"`
 }
 
+test "an underscore is only escaped where it could start one of a workbook's escapes" {
+  expect quoted("_x0041_") == `\_"x0041_"`
+  expect quoted("a__x") == `"a_"\_"x"`
+  expect quoted("a_b_") == `"a_b_"`
+}
+
 test "any text can be quoted" (text: Text) { expect quoted(text).size >= text.size }
