@@ -83,6 +83,11 @@ test "each control character is refused on either side, apart from a tab or a li
   }
 }
 
+test "the two other characters that XML can't hold are refused, and not their neighbors" {
+  expect compile([], Display { suffix: each("\u{fffe}", "a\u{ffff}") }) fails :control_character(_)
+  expect compile([], Display { prefix: "\u{d7ff}\u{e000}\u{fffd}\u{10000}\u{10ffff}" }) succeeds
+}
+
 fn message(problem: Problem) -> Text { "{problem}" }
 
 test "a message says what's wrong, and names the range or the number" {
