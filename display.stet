@@ -89,8 +89,9 @@ internal fn Look.has_sign_in_text(self) -> Bool {
   is_in_parentheses or sign_text.is_minus_prefix(@prefix) or sign_text.is_minus_suffix(@suffix)
 }
 
-pub spec fn is_storable(text: [u8]) -> Bool {
-  every byte in text { byte is not 0x00..=0x08 | 0x0b..=0x1f }
+// These are the characters of XML 1.0, apart from a carriage return, which its readers change.
+pub spec fn is_storable(text: Str) -> Bool {
+  every char in utf8_chars(text) { char is 0x09 | 0x0a | 0x20..=0xfffd | 0x10000..=0x10ffff }
 }
 
 // A control character can't be stored in a workbook's XML, and a NUL could cut a code short.
