@@ -205,7 +205,7 @@ spec fn is_checked(band: Rule) -> Bool {
 fn check_text(band: Rule) fails Problem {
   claim if succeeds { is_checked(band) }
 
-  if band.display.has_control_character() { fail :control_character(band.range) }
+  if band.display.has_unstorable_text() { fail :control_character(band.range) }
   if band.range.has_negatives()
       and band.display.sign != :hidden
       and band.display.look().has_sign_in_text() {

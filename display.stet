@@ -94,11 +94,15 @@ pub spec fn is_storable(text: Str) -> Bool {
   every char in utf8_chars(text) { char is 0x09 | 0x0a | 0x20..=0xfffd | 0x10000..=0x10ffff }
 }
 
-// A control character can't be stored in a workbook's XML, and a NUL could cut a code short.
-internal fn Display.has_control_character(self) -> Bool {
+internal fn Display.has_unstorable_text(self) -> Bool {
   claim result == not (is_storable(@prefix) and is_storable(@suffix))
 
-  (@prefix + @suffix).bytes.any(byte => byte < ' ' and byte != '\t' and byte != '\n')
+  @prefix.char_list().any(is_unstorable) or @suffix.char_list().any(is_unstorable)
+}
+
+// A workbook's XML can't hold these, and a NUL could cut a code short.
+fn is_unstorable(char: Char) -> Bool {
+  (char < ' ' and char != '\t' and char != '\n') or char is '\u{fffe}' | '\u{ffff}'
 }
 
 internal fn Color.code(self) -> Text {

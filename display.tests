@@ -21,6 +21,6 @@ test "text that doesn't" {
 }
 
 test "control characters" {
-  expect Display { suffix: "a{Char(u8(0))}" }.has_control_character()
-  expect not Display { prefix: "a\n\té" }.has_control_character()
+  expect Display { suffix: "a{Char(u8(0))}" }.has_unstorable_text()
+  expect not Display { prefix: "a\n\té" }.has_unstorable_text()
 }

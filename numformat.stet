@@ -52,7 +52,7 @@ pub fn compile(rules: [Rule], otherwise: Display? = none) -> Format fails Proble
     }
   }
 
-  // Text with a control character or a second sign is refused.
+  // Text that a workbook can't store, or that has a second sign, is refused.
   claim if succeeds {
     every value: F64, wanted: Display {
       if asks_for(rules, otherwise, value, wanted) { has_safe_text(wanted, value) }

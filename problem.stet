@@ -22,7 +22,8 @@ Problem is Shown {
       :gap(range) => "no rule covers {range}, and there's no `otherwise` display"
       :sign_in_text(range) =>
         "the text for {range} looks like a second sign: remove it, or set the sign to :hidden"
-      :control_character(range) => "the text for {range} has a control character"
+      :control_character(range) =>
+        "the text for {range} has a character that a workbook can't store"
       :too_long(range) => "the code for {range} is over a spreadsheet's limit of 255 characters"
       :not_finite(value) => "a cell can't hold {value}"
     }

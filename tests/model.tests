@@ -201,7 +201,8 @@ test "literal text is shown as it is, and leaves the number alone" (
   display = Display { digits: Digits { places: 1 }, prefix, suffix: after, sign: :hidden }
   format = compile([], display) catch problem {
     expect problem is :too_long(_) and prefix.size + after.size > 20
-      or problem is :control_character(_) and after.bytes.any(byte => byte < ' ')
+      or problem is :control_character(_)
+        and after.char_list().any(char => char < ' ' or char is '\u{fffe}' | '\u{ffff}')
     return
   }
 

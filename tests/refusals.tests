@@ -96,7 +96,8 @@ test "a message says what's wrong, and names the range or the number" {
   expect message(:overlap(range)) == "two rules give different displays for [1, 2)"
   expect message(:gap(range)).starts_with("no rule covers [1, 2)")
   expect message(:sign_in_text(range)).starts_with("the text for [1, 2) looks like a second sign")
-  expect message(:control_character(range)) == "the text for [1, 2) has a control character"
+  expect message(:control_character(range))
+    == "the text for [1, 2) has a character that a workbook can't store"
   expect message(:too_long(range)).starts_with("the code for [1, 2) is over")
   expect message(:unwritable_bound(5e-324)).contains("can't hold the bound 5e-324")
   expect message(:not_finite(F64.nan())) == "a cell can't hold NaN"
