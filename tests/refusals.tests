@@ -48,6 +48,10 @@ test "a space of any kind doesn't hide a second sign" {
   expect_sign(picture.replace(" ", each(spaces)))
 }
 
+test "a sign is found beside a direction mark, and in full-width parentheses" {
+  expect_sign(each("\u{200e}-₪#", "#\u{200f}-\u{200f}", "（#）"))
+}
+
 test "other dashes and parentheses are only text" {
   dashes = ["#.-", "#,--", "#/-", "#-day", "#-й", "# - est.", "year-end #", "write-off"]
   parentheses = ["(est.) #", "# (est.)", "(a) # (b)", "(a) # b)", "(a # (b)", "(a) or (b)", "a (b)"]
