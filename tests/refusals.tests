@@ -60,6 +60,40 @@ test "other dashes and parentheses are only text" {
   expect compile([], pictured(picture, :minus)).preview(-5).text == "-" + picture.replace("#", "5")
 }
 
+fn is_refused(picture: Str) -> Bool {
+  _ = compile([], pictured(picture, :minus)) catch :sign_in_text(_) { return true }
+  false
+}
+
+const pieces = ["-", "(", ")", " ", ".", "$", "a"]
+type Piece = Int where 0 <= it < 7
+
+fn text_of(drawn: [Piece]) -> Text { drawn.first_items(4).map(piece => pieces[piece]).join("") }
+
+// Direction marks, an isolate, a zero-width space, a word joiner and a byte order mark.
+const invisibles = [
+  "\u{200e}",
+  "\u{200f}",
+  "\u{61c}",
+  "\u{2066}",
+  "\u{200b}",
+  "\u{2060}",
+  "\u{feff}",
+]
+
+test "text that looks the same is judged the same" (before: List<Piece>, after: List<Piece>) {
+  for picture in ["{text_of(before)}#{text_of(after)}", text_of(before)] {
+    var lookalikes: List<Text> = [picture.replace("(", "（"), picture.replace(")", "）")]
+    for at in 0..=picture.size {
+      lookalikes.append(invisibles.map(mark => "{picture[..at]}{mark}{picture[at..]}"))
+    }
+
+    for other in lookalikes {
+      expect (other, is_refused(other)) == (other, is_refused(picture))
+    }
+  }
+}
+
 // Whatever the package itself writes as a sign has to count as one.
 test "a preview's own sign can't be given back as text" {
   texts = ["", "$", " €", "(est.)", "a-b"]
