@@ -80,13 +80,15 @@ internal fn Look.shows_zero(self, value: F64) -> Bool {
 
 // Whether the literal text would itself be read as a negative sign.
 internal fn Look.has_sign_in_text(self) -> Bool {
+  prefix = sign_text.as_seen(@prefix)
+  suffix = sign_text.as_seen(@suffix)
   is_in_parentheses = if @digits is none {
-    sign_text.is_parenthesized(@prefix + @suffix)
+    sign_text.is_parenthesized(prefix + suffix)
   } else {
-    sign_text.leaves_open(@prefix) and sign_text.find_close(@suffix) is not none
+    sign_text.leaves_open(prefix) and sign_text.find_close(suffix) is not none
   }
 
-  is_in_parentheses or sign_text.is_minus_prefix(@prefix) or sign_text.is_minus_suffix(@suffix)
+  is_in_parentheses or sign_text.is_minus_prefix(prefix) or sign_text.is_minus_suffix(suffix)
 }
 
 // These are the characters of XML 1.0, apart from a carriage return, which its readers change.

@@ -2,6 +2,22 @@
 
 import unicode
 
+// Returns the text as a reader sees it, which is what the functions below expect. It has nothing
+// invisible, such as a direction mark, and its full-width parentheses are plain ones.
+pub fn as_seen(text: Str) -> Text {
+  var seen = ""
+  for char in text.chars {
+    match char {
+      '（' => seen.push('(')
+      '）' => seen.push(')')
+      _ if unicode.is_default_ignorable(char) => {}
+      else => seen.push_char(char)
+    }
+  }
+
+  seen
+}
+
 pub fn is_minus_prefix(prefix: Str) -> Bool {
   chars = unicode.trim(prefix).char_list()
   not chars.is_empty() and (is_minus(chars[0]) or is_minus(chars[chars.size - 1]))
