@@ -52,6 +52,8 @@ test "a sign is found beside a direction mark, and in full-width parentheses" {
   expect_sign(each("\u{200e}-₪#", "#\u{200f}-\u{200f}", "（#）"))
 }
 
+test "a minus is found between a label and the currency" { expect_sign(each("Loss: -$#", "#K- €")) }
+
 test "other dashes and parentheses are only text" {
   dashes = ["#.-", "#,--", "#/-", "#-day", "#-й", "# - est.", "year-end #", "write-off"]
   parentheses = ["(est.) #", "# (est.)", "(a) # (b)", "(a) # b)", "(a # (b)", "(a) or (b)", "a (b)"]
