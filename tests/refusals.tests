@@ -107,6 +107,18 @@ test "a preview's own sign can't be given back as text" {
   }
 }
 
+test "a number's sign is still one with other words around it" {
+  number = Display { prefix: each("", "$", "US$"), suffix: each("", "K", "€") }
+  for sign in shown_signs {
+    picture = compile([], Display { ..number, sign }).preview(-5).text.replace("5", "#")
+    for space in spaces {
+      for sentence in ["Net loss: @", "@ a year", "year-end @ (est.)"] {
+        expect is_refused(sentence.replace(" ", space).replace("@", picture))
+      }
+    }
+  }
+}
+
 test "each control character is refused on either side, apart from a tab or a line feed" {
   code_point = each(0..=0xa0)
   text = "a{Char(u8(code_point))}b"
