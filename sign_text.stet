@@ -19,8 +19,12 @@ pub fn as_seen(text: Str) -> Text {
 }
 
 pub fn is_minus_prefix(prefix: Str) -> Bool {
-  chars = unicode.trim(prefix).char_list()
-  not chars.is_empty() and (is_minus(chars[0]) or is_minus(chars[chars.size - 1]))
+  words = unicode.words(prefix)
+  last = words.last() else return false
+
+  // These are the dashes in "-US $5", "Loss: -$5" and "$-5".
+  last_chars = last.char_list()
+  [words[0].char_list()[0], last_chars[0], last_chars[last_chars.size - 1]].any(is_minus)
 }
 
 pub fn is_minus_suffix(suffix: Str) -> Bool {
@@ -29,9 +33,15 @@ pub fn is_minus_suffix(suffix: Str) -> Bool {
     return true
   }
 
-  // The one in "5K-" is a sign, but those in "5.-", "5,--" and "5/-" mark a price with no cents.
-  trimmed = unicode.trim(suffix)
-  (rest, dashes) = unicode.split_suffix_where(trimmed, is_minus)
+  // A word that touches the digits can end in a sign too, as in "5K- a year".
+  words = unicode.words(suffix)
+  last = words.last() else return false
+  ends_in_minus(last) or (suffix.starts_with(words[0]) and ends_in_minus(words[0]))
+}
+
+// The dash in "5K-" is a sign, but those in "5.-", "5,--" and "5/-" mark a price with no cents.
+fn ends_in_minus(word: Str) -> Bool {
+  (rest, dashes) = unicode.split_suffix_where(word, is_minus)
   not dashes.is_empty() and not [".", ",", "/"].any(mark => rest.ends_with(mark))
 }
 

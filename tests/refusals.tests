@@ -57,7 +57,8 @@ test "a minus is found between a label and the currency" { expect_sign(each("Los
 test "other dashes and parentheses are only text" {
   dashes = ["#.-", "#,--", "#/-", "#-day", "#-й", "# - est.", "year-end #", "write-off"]
   parentheses = ["(est.) #", "# (est.)", "(a) # (b)", "(a) # b)", "(a # (b)", "(a) or (b)", "a (b)"]
-  picture = each(dashes[..] + parentheses).replace("-", each("-", "–"))
+  labels = ["Total - $#", "#.- net", "# short- or long-term"]
+  picture = each(dashes[..] + parentheses + labels).replace("-", each("-", "–"))
   for sign in shown_signs { expect compile([], pictured(picture, sign)) succeeds }
   expect compile([], pictured(picture, :minus)).preview(-5).text == "-" + picture.replace("#", "5")
 }
