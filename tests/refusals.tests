@@ -54,6 +54,11 @@ test "a sign is found beside a direction mark, and in full-width parentheses" {
 
 test "a minus is found between a label and the currency" { expect_sign(each("Loss: -$#", "#K- €")) }
 
+test "with no digits, a minus that starts the suffix is a sign" {
+  expect compile([], Display { digits: none, suffix: "-n/a" }) fails :sign_in_text(_)
+  expect compile([], Display { digits: none, prefix: "write-", suffix: "off" }) succeeds
+}
+
 test "other dashes and parentheses are only text" {
   dashes = ["#.-", "#,--", "#/-", "#-day", "#-й", "# - est.", "year-end #", "write-off"]
   parentheses = ["(est.) #", "# (est.)", "(a) # (b)", "(a) # b)", "(a # (b)", "(a) or (b)", "a (b)"]
