@@ -68,10 +68,12 @@ test "other dashes and parentheses are only text" {
   expect compile([], pictured(picture, :minus)).preview(-5).text == "-" + picture.replace("#", "5")
 }
 
-fn is_refused(picture: Str) -> Bool {
-  _ = compile([], pictured(picture, :minus)) catch :sign_in_text(_) { return true }
+fn has_second_sign(display: Display) -> Bool {
+  _ = compile([], display) catch :sign_in_text(_) { return true }
   false
 }
+
+fn is_refused(picture: Str) -> Bool { has_second_sign(pictured(picture, :minus)) }
 
 const pieces = ["-", "(", ")", " ", ".", "$", "a"]
 type Piece = Int where 0 <= it < 7
@@ -99,6 +101,16 @@ test "text that looks the same is judged the same" (before: List<Piece>, after: 
     for other in lookalikes {
       expect (other, is_refused(other)) == (other, is_refused(picture))
     }
+  }
+}
+
+test "with no digits, it doesn't matter where the prefix ends and the suffix starts" (
+  drawn: List<Piece>,
+) {
+  text = text_of(drawn)
+  for at in 0..=text.size {
+    display = Display { digits: none, prefix: text[..at], suffix: text[at..] }
+    expect (display, has_second_sign(display)) == (display, is_refused(text))
   }
 }
 
