@@ -82,12 +82,12 @@ internal fn Look.shows_zero(self, value: F64) -> Bool {
 internal fn Look.has_sign_in_text(self) -> Bool {
   prefix = sign_text.as_seen(@prefix)
   suffix = sign_text.as_seen(@suffix)
-  is_in_parentheses = if @digits is none {
-    sign_text.is_parenthesized(prefix + suffix)
-  } else {
-    sign_text.leaves_open(prefix) and sign_text.find_close(suffix) is not none
+  if @digits is none {
+    whole = prefix + suffix
+    return sign_text.is_parenthesized(whole) or sign_text.is_minus_prefix(whole)
   }
 
+  is_in_parentheses = sign_text.leaves_open(prefix) and sign_text.find_close(suffix) is not none
   is_in_parentheses or sign_text.is_minus_prefix(prefix) or sign_text.is_minus_suffix(suffix)
 }
 
