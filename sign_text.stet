@@ -19,12 +19,12 @@ pub fn as_seen(text: Str) -> Text {
 }
 
 pub fn is_minus_prefix(prefix: Str) -> Bool {
-  words = unicode.words(prefix)
-  last = words.last() else return false
+  trimmed = unicode.trim(prefix)
+  (_, last_word) = unicode.split_suffix_where(trimmed, char => not char.is_space())
 
   // These are the dashes in "-US $5", "Loss: -$5" and "$-5".
-  last_chars = last.char_list()
-  [words[0].char_list()[0], last_chars[0], last_chars[last_chars.size - 1]].any(is_minus)
+  ends = [trimmed.char_list().first(), last_word.char_list().first(), trimmed.char_list().last()]
+  ends.any(end => end is some(char) and is_minus(char))
 }
 
 pub fn is_minus_suffix(suffix: Str) -> Bool {
@@ -34,14 +34,13 @@ pub fn is_minus_suffix(suffix: Str) -> Bool {
   }
 
   // A word that touches the digits can end in a sign too, as in "5K- a year".
-  words = unicode.words(suffix)
-  last = words.last() else return false
-  ends_in_minus(last) or (suffix.starts_with(words[0]) and ends_in_minus(words[0]))
+  (touching, _) = unicode.split_prefix_where(suffix, char => not char.is_space())
+  ends_in_minus(unicode.trim(suffix)) or ends_in_minus(touching)
 }
 
 // The dash in "5K-" is a sign, but those in "5.-", "5,--" and "5/-" mark a price with no cents.
-fn ends_in_minus(word: Str) -> Bool {
-  (rest, dashes) = unicode.split_suffix_where(word, is_minus)
+fn ends_in_minus(text: Str) -> Bool {
+  (rest, dashes) = unicode.split_suffix_where(text, is_minus)
   not dashes.is_empty() and not [".", ",", "/"].any(mark => rest.ends_with(mark))
 }
 
