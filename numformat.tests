@@ -157,6 +157,15 @@ test "an extra rule's code may have 255 characters, counted in UTF-16 units" {
   expect compile([labeled(Range.above(1), "{suffix}x")], plain) fails :too_long(Range.above(1))
 }
 
+test "losses and gains that only fit apart aren't refused for looking alike" {
+  gains = Display { suffix: "x".repeat(130) }
+  losses = Rule { range: Range.below(0), display: Display { ..gains, sign: :parentheses } }
+  format = compile([losses], gains)
+  expect format.code() == `0"` + gains.suffix + `"`
+  expect format.extra_rules.map(rule => rule.range) == [losses.range]
+  expect shown(format, [-5, 0]) == ["(5{gains.suffix})", "0{gains.suffix}"]
+}
+
 test "thousands of ranges" {
   rules = List.filled_by(5_000, n => labeled(Range.at_least(F64(n)).and_below(F64(n + 1)), "/{n}"))
   format = compile(rules, plain)
