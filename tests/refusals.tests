@@ -1,6 +1,6 @@
 // Which literal text `compile` refuses, and which it has to accept.
 
-import numformat { Display, Problem, Range, Rule, Sign, compile }
+import numformat { Digits, Display, Problem, Range, Rule, Sign, compile }
 
 const shown_signs = Sign.all.filter(sign => sign != :hidden)
 const minuses = ["-", "−", "–", "\u{2010}", "\u{2011}", "\u{2012}", "\u{fe63}", "\u{ff0d}"]
@@ -156,6 +156,31 @@ test "each control character is refused on either side, apart from a tab or a li
 test "the two other characters that XML can't hold are refused, and not their neighbors" {
   expect compile([], Display { suffix: each("\u{fffe}", "a\u{ffff}") }) fails :control_character(_)
   expect compile([], Display { prefix: "\u{d7ff}\u{e000}\u{fffd}\u{10000}\u{10ffff}" }) succeeds
+}
+
+fn is_too_long(rules: [Rule]) -> Bool {
+  _ = compile(rules, Display {}) catch :too_long(_) { return true }
+  false
+}
+
+test "rules are only too long together if one of them is by itself" {
+  // One section has room for 252 characters of text, and two for 124 each at most.
+  look = Display {
+    digits: each(some(Digits {}), none),
+    suffix: "x".repeat(each(123, 126, 249, 253)),
+  }
+
+  (low, high) = each(
+    (Range.below(0), Range.at_least(0)),
+    (Range.at_least(-1).and_below(0), Range.exactly(0)),
+    (Range.at_most(-1), Range.above(-1).and_below(0)),
+    (Range.exactly(0), Range.above(0)),
+  )
+
+  for sign in Sign.all {
+    rules = [low, high].map(range => Rule { range, display: Display { ..look, sign } })
+    expect (sign, is_too_long(rules)) == (sign, rules.any(rule => is_too_long([rule])))
+  }
 }
 
 fn message(problem: Problem) -> Text { "{problem}" }
