@@ -130,6 +130,21 @@ pub fn bands_for(rules: [Rule], otherwise: Display?) -> List<Rule> fails Problem
   bands
 }
 
+// Makes two bands of the one at `center`: its negative numbers, and then the rest.
+pub fn split_at_zero(edit bands: List<Rule>, center: Size) {
+  proved require center < bands.size
+  proved require bands[center].range.has_negatives() and bands[center].range.has(0)
+
+  claim if is_in_order(old bands) { is_in_order(bands) }
+  claim every value: F64, display: Display {
+    if shows(old bands, value, display) { shows(bands, value, display) }
+  }
+
+  Rule { range, display } = bands[center]
+  bands.insert(center, Rule { range: range.and_below(0), display })
+  bands[center + 1].range.from = Cut.before(0)
+}
+
 fn end_of(bands: [Rule]) -> Cut {
   if bands.last() is some(last) { last.range.to } else { Range.everything().from }
 }

@@ -2,7 +2,7 @@
 
 pub module
 
-import ./bands { asks_for, bands_for, covers, has_safe_text, is_in_order }
+import ./bands { asks_for, bands_for, covers, has_safe_text, is_in_order, split_at_zero }
 import ./code { Code, conditions_of, has_one_sign, is_short_enough, max_length }
 import ./digits
 import ./display
@@ -77,8 +77,22 @@ pub fn compile(rules: [Rule], otherwise: Display? = none) -> Format fails Proble
     }
   }
 
-  all_bands = bands_for(rules, otherwise)
-  center = all_bands.find_where(band => band.range.has(0)) else panic("the bands have no gaps")
+  var all_bands = bands_for(rules, otherwise)
+  var center = all_bands.find_where(band => band.range.has(0)) else panic("the bands have no gaps")
+
+  // A band on both sides of zero may need its text twice, which can be too much for one code.
+  Rule { range, display } = all_bands[center]
+  if range.has_negatives() and Code.showing(display, range).length() > max_length {
+    split_at_zero(edit all_bands, center)
+    center += 1
+  }
+
+  prove every value: F64, wanted: Display {
+    if asks_for(rules, otherwise, value, wanted) {
+      value.is_finite() and bands.shows(all_bands, value, wanted)
+    }
+  }
+
   main = best_code(all_bands, center) else short_code_for(all_bands[center])
   Format { main, extra_rules: extra_rules_for(all_bands, main) }
 }
