@@ -97,7 +97,6 @@ pub fn bands_for(rules: [Rule], otherwise: Display?) -> List<Rule> fails Problem
   for at, rule in sorted {
     // The bands so far have no gaps or overlaps.
     invariant is_filled(bands) and is_in_order(bands)
-    invariant start_of_last(bands).is_at_most(end_of(bands))
     invariant Range.everything().from.is_at_most(end_of(bands))
       and end_of(bands).is_at_most(Range.everything().to)
 

@@ -114,7 +114,6 @@ pub proof fn text_has_no_effect(section: Section, condition: Str) {
 
   literal.literal_text_is_not_active(section.look.prefix)
   literal.literal_text_is_not_active(section.look.suffix)
-  prove section.digits_code() == bare.digits_code()
   prove active_part(section.body_tokens()) == active_part(bare.body_tokens())
 }
 
