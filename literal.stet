@@ -54,6 +54,7 @@ pub spec fn reads_as(code: [u8], tokens: [Token]) -> Bool {
   survives_storage(code) and is_closed(code) and tokens_in(code) == tokens
 }
 
+// Whether the code has nothing that starts a quote or an escape, a workbook's included.
 pub spec fn has_no_quoting(code: [u8]) -> Bool {
   every byte in code { byte != '"' and byte != '\\' and byte != '_' }
 }
@@ -98,8 +99,8 @@ proof fn reading_goes_on(start: [u8], rest: [u8]) {
 }
 
 // Puts the text in quotes. A quote mark can't go inside them, and readers disagree about a
-// backslash there, so those two are escaped outside. So is an underscore before an x, which puts a
-// quote mark between the two.
+// backslash there, so those two are escaped outside. So is an underscore before an x, which a
+// workbook could take for one of its own escapes.
 pub fn quoted(text: Str) -> Text {
   claim reads_as(result, as_literal(text))
 
@@ -110,6 +111,7 @@ pub fn quoted(text: Str) -> Text {
       tokens: as_literal(text.bytes[..at]),
     }
 
+    // An underscore before an x is left outside the quotes, so a quote mark comes next.
     invariant every i in 0..code.size - 1 { code[i] != '_' or code[i + 1] != 'x' }
     invariant if code.last() == '_' { is_open != (text.get(at) == 'x') }
 

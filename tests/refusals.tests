@@ -73,7 +73,7 @@ fn has_second_sign(display: Display) -> Bool {
   false
 }
 
-fn is_refused(picture: Str) -> Bool { has_second_sign(pictured(picture, :minus)) }
+fn pictures_a_sign(picture: Str) -> Bool { has_second_sign(pictured(picture, :minus)) }
 
 const pieces = ["-", "(", ")", " ", ".", "$", "a"]
 type Piece = Int where 0 <= it < 7
@@ -99,7 +99,7 @@ test "text that looks the same is judged the same" (before: List<Piece>, after: 
     }
 
     for other in lookalikes {
-      expect (other, is_refused(other)) == (other, is_refused(picture))
+      expect (other, pictures_a_sign(other)) == (other, pictures_a_sign(picture))
     }
   }
 }
@@ -110,7 +110,7 @@ test "with no digits, it doesn't matter where the prefix ends and the suffix sta
   text = text_of(drawn)
   for at in 0..=text.size {
     display = Display { digits: none, prefix: text[..at], suffix: text[at..] }
-    expect (display, has_second_sign(display)) == (display, is_refused(text))
+    expect (display, has_second_sign(display)) == (display, pictures_a_sign(text))
   }
 }
 
@@ -131,7 +131,7 @@ test "a number's sign is still one with other words around it" {
     picture = compile([], Display { ..number, sign }).preview(-5).text.replace("5", "#")
     for space in spaces {
       for sentence in ["Net loss: @", "@ a year", "year-end @ (est.)"] {
-        expect is_refused(sentence.replace(" ", space).replace("@", picture))
+        expect pictures_a_sign(sentence.replace(" ", space).replace("@", picture))
       }
     }
   }
