@@ -28,7 +28,7 @@ fn main() {
 }
 ```
 
-Give the cells `format.code()` as their number format, and **add each extra rule** as a conditional format, in any order. A code has room for only three sections, and the ranges that didn't fit are shown wrongly without their rules. Escape both as you would any text in XML. demo/main.stet is another example.
+Give the cells `format.code()` as their number format, and **add each extra rule** as a conditional format, in any order. A code has room for only three sections, and the ranges that didn't fit are shown wrongly without their rules. If you write the XML yourself, a code goes in an attribute, so escape its quote marks, tabs and line feeds as well as `&` and `<`. demo/main.stet is another example.
 
 ## Describing a display
 A **Range** is `everything()`, `exactly(x)`, `below(x)`, `at_most(x)`, `above(x)` or `at_least(x)`. The last two can go on with `.and_below(y)` or `.and_at_most(y)`. It's about the cell's value, before any scaling or rounding.
@@ -46,29 +46,31 @@ With `:minus`, -0.2 rounds to `-0`. With `:minus_unless_zero` it rounds to `0`, 
 - two rules give one number different displays, or a number has no rule and there's no `otherwise`
 - a range is empty, or has a bound that a spreadsheet can't hold, such as one with over 15 digits
 - a negative number's text looks like a second sign, as in `-5`, `5K-` or `$(5)`, and the sign isn't `:hidden`
-- text has a control character, or one display needs a code of over 255 characters.
+- text has a character that a workbook can't store: one below U+0020 other than a tab or a line feed, or U+FFFE or U+FFFF
+- one display needs a code of over 255 characters, for its negative numbers or for its others.
 
 ## What's proved
 These hold for every finite number, whenever `compile` succeeds and the extra rules are applied:
 - The number reaches a section with the digits, text, color and sign that its rule asked for, even on a boundary.
 - It's in the range of at most one extra rule, so their order doesn't matter. The comparisons that a rule's formula is written from pick out just that range.
 - A negative number has exactly one sign, counting any in its literal text. With `:minus_unless_zero` it has none just when it rounds to zero, which never happens from half a unit on: -0.5, or -500 in thousands. A number that's `:hidden`, zero or positive gets no sign, though it keeps your text, such as a dash for zero.
-- Its text has no control character, other than a tab or a line feed.
+- Its text has only characters that XML can hold.
 - Its preview has the color, the text and the sign that were asked for. Only NaN and the infinities are refused one.
 
 These hold for the text that `format.code()` and each extra rule's `code()` return:
-- Each section's prefix and suffix read back as literal text, exactly as written and on either side of its placeholders. Nothing in them acts as code.
+- Each section's prefix and suffix read back as literal text, exactly as written and on either side of its placeholders. Nothing in them acts as code, or as one of an .xlsx file's `_x0022_` escapes.
 - It has at most 255 characters, counted in UTF-16 units.
 
 ### Where the proofs stop
-- They rest on this package's account of Excel: how it picks a section, when it adds a minus, and how it reads quotes and backslashes. **Nothing has been tried in a real spreadsheet.**
+- They rest on this package's account of Excel: how it picks a section, when it adds a minus, and how it reads quotes and escapes. **Nothing has been tried in a real spreadsheet.**
 - The first list is about conditions and sections before they're written as text. That a bound, a comparison, a color, a placeholder or a formula is then spelled correctly is only tested.
-- They count a sign in literal text where the package recognizes one. Which text it recognizes is only tested.
+- They count a sign in literal text where the package recognizes one. Which text it recognizes is only tested, and it misses some: with the prefix `+` or `▲`, -5 shows as `-+5` or `-▲5`.
+- They take comparisons to be exact. Excel's formulas may compare only 15 digits, and then an extra rule would treat 0.1 + 0.2 as 0.3, where a preview has it just above.
 - A preview's digits are only tested, and so is which numbers under half a unit round to zero.
 - They're about calls that return, and don't say that `compile` accepts good rules or never panics.
 
 ## What's only tested
-Besides the above: that good rules are accepted, which `Problem` bad ones get, that empty ranges and bad bounds are refused, which ranges the code keeps, and that there are no extra rules when one code would do, with its conditions at zero or at your bounds. Generated rules are compared with a stand-in spreadsheet in tests/, which reads only the text.
+Besides the above: that good rules are accepted, which `Problem` bad ones get, that empty ranges and bad bounds are refused, which ranges the code keeps, and that there are no extra rules when one code would do, with its conditions at zero or at your bounds (NOTES.md has two exceptions). Generated rules are compared with a stand-in spreadsheet in tests/, which reads only the text.
 
 ## What's checked at run time
-A code's type allows at most two conditions and three sections, and `Digits` at most 30 places. Those are checked whenever one is made, unless the compiler can tell that they hold. Asking for more places panics.
+A code's type allows at most two conditions and three sections, and `Digits` at most 30 places. Those are checked whenever one is made, unless the compiler can tell that they hold. Asking for more places panics, and so does a `min_width` outside 1 to 255 or a palette color outside 1 to 56.
