@@ -137,6 +137,27 @@ test "a number's sign is still one with other words around it" {
   }
 }
 
+const percent = Digits { places: 1, scale: :percent }
+
+test "a plus on a loss is refused" {
+  prefix = each("+", "＋", "$+", "Change: +$", "\u{200e}+")
+  expect compile([], Display { digits: percent, prefix }) fails _
+  expect compile([], Display { prefix: "+$", sign: :parentheses }) fails _
+}
+
+test "a plus can be given to just the gains" {
+  gains = Rule { range: Range.above(0), display: Display { digits: percent, prefix: "+" } }
+  format = compile([gains], Display { digits: percent })
+  expect format.code() == `"+"0.0%;-0.0%;0.0%` and format.extra_rules.is_empty()
+  expect format.previews([-0.052, 0, 0.052]).map(it => it.text) == ["-5.2%", "0.0%", "+5.2%"]
+}
+
+test "a plus is allowed after the digits, inside a word, and where the sign is hidden" {
+  expect compile([], Display { suffix: "+" }).preview(-5).text == "-5+"
+  expect compile([], Display { prefix: "A+B: " }).preview(-5).text == "-A+B: 5"
+  expect compile([], Display { prefix: "+", sign: :hidden }).preview(-5).text == "+5"
+}
+
 test "each control character is refused on either side, apart from a tab or a line feed" {
   code_point = each(0..=0xa0)
   text = "a{Char(u8(code_point))}b"
