@@ -150,14 +150,14 @@ pub spec fn Code.sign_count(self, value: F64, is_zero: Bool) -> Int? {
   index = @routing.index_for(value)
   Section { look, mark } = @sections[index]
   marks = if mark == :unmarked { 0 } else { 1 }
-  written = if look.has_sign_in_text() { marks + 1 } else { marks }
+  written = marks + look.signs_in_text()
   if value >= 0 or @routing.own_minus(index) == :dropped { return written }
   if @routing.own_minus(index) == :uncertain or look.digits is none { return none }
   if is_zero { written } else { written + 1 }
 }
 
 pub proof fn has_one_sign(code: Code, value: F64, display: Display, is_zero: Bool) {
-  require value < 0, code.is_right_for(value, display), not display.look().has_sign_in_text()
+  require value < 0, code.is_right_for(value, display), display.look().signs_in_text() == 0
   require display.sign != :hidden, not (display.sign == :minus_unless_zero and is_zero)
   require if is_zero {
     display.digits is some(shown) and not (value <= -shown.smallest_visible())

@@ -91,6 +91,18 @@ internal fn Look.has_sign_in_text(self) -> Bool {
   is_in_parentheses or sign_text.is_minus_prefix(prefix) or sign_text.is_minus_suffix(suffix)
 }
 
+// Whether the literal text would be read as a plus sign. One after the digits, as in "5+", isn't.
+internal fn Look.has_plus_in_text(self) -> Bool {
+  prefix = sign_text.as_seen(@prefix)
+  if @digits is not none { return sign_text.is_plus_prefix(prefix) }
+  sign_text.is_plus_prefix(prefix + sign_text.as_seen(@suffix))
+}
+
+// How many kinds of sign the literal text has, of a negative sign and a plus.
+pub spec fn Look.signs_in_text(self) -> Int {
+  (if @has_sign_in_text() { 1 } else { 0 }) + (if @has_plus_in_text() { 1 } else { 0 })
+}
+
 // These are the characters of XML 1.0, apart from a carriage return, which its readers change.
 pub spec fn is_storable(text: Str) -> Bool {
   every char in utf8_chars(text) { char is 0x09 | 0x0a | 0x20..=0xfffd | 0x10000..=0x10ffff }

@@ -106,7 +106,7 @@ pub proof fn sign_is_shown_once(rules: [Rule], otherwise: Display?, value: F64, 
     signs = format.code_for(value).sign_count(value, is_zero)
     if value >= 0 or wanted.sign == :hidden {
       // Nothing is added to a sign that the caller wrote, such as a dash for zero.
-      signs == if wanted.look().has_sign_in_text() { 1 } else { 0 }
+      signs == wanted.look().signs_in_text()
     } else if wanted.sign == :minus_unless_zero and is_zero {
       signs == 0
     } else {

@@ -1,4 +1,4 @@
-// Recognizes literal text that a reader would take for a negative sign.
+// Recognizes literal text that a reader would take for a sign.
 
 import unicode
 
@@ -18,13 +18,17 @@ pub fn as_seen(text: Str) -> Text {
   seen
 }
 
-pub fn is_minus_prefix(prefix: Str) -> Bool {
+pub fn is_minus_prefix(prefix: Str) -> Bool { sign_places(prefix).any(is_minus) }
+pub fn is_plus_prefix(prefix: Str) -> Bool { sign_places(prefix).any(is_plus) }
+
+// Returns the characters of a prefix that stand where a sign can.
+fn sign_places(prefix: Str) -> List<Char> {
   trimmed = unicode.trim(prefix)
   (_, last_word) = unicode.split_suffix_where(trimmed, char => not char.is_space())
 
   // These are the dashes in "-US $5", "Loss: -$5" and "$-5".
   ends = [trimmed.char_list().first(), last_word.char_list().first(), trimmed.char_list().last()]
-  ends.any(end => end is some(char) and is_minus(char))
+  ends.filter_map(end => end)
 }
 
 pub fn is_minus_suffix(suffix: Str) -> Bool {
@@ -78,3 +82,6 @@ pub fn find_close(text: Str) -> Int? {
 fn is_minus(char: Char) -> Bool {
   char is '-' | '\u{2212}' | '\u{2010}'..='\u{2013}' | '\u{fe63}' | '\u{ff0d}'
 }
+
+// The ASCII plus, and the full-width form.
+fn is_plus(char: Char) -> Bool { char is '+' | '\u{ff0b}' }

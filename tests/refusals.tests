@@ -158,6 +158,40 @@ test "a plus is allowed after the digits, inside a word, and where the sign is h
   expect compile([], Display { prefix: "+", sign: :hidden }).preview(-5).text == "+5"
 }
 
+fn is_refused(rule: Rule) -> Bool {
+  _ = compile([rule], Display {}) catch _ { return true }
+  false
+}
+
+test "a plus is refused just where a dash in the prefix is" (
+  before: List<Piece>,
+  after: List<Piece>,
+  sign: Sign,
+) {
+  prefix = text_of(before)
+  suffix = text_of(after)
+  for plus in ["+", "＋", "\u{200e}+\u{200f}"] {
+    with_plus = Display {
+      prefix: prefix.replace("-", plus),
+      suffix: suffix.replace("-", plus),
+      sign,
+    }
+
+    pairs = [
+      // After digits, a plus is text like any other.
+      (with_plus, Display { prefix, suffix: suffix.replace("-", "a"), sign }),
+      (Display { ..with_plus, digits: none }, Display { digits: none, prefix, suffix, sign }),
+    ]
+
+    for range in [Range.everything(), Range.exactly(-5), Range.above(-1e-9), Range.at_least(0)] {
+      for (display, with_dash) in pairs {
+        rule = Rule { range, display }
+        expect (rule, is_refused(rule)) == (rule, is_refused(Rule { range, display: with_dash }))
+      }
+    }
+  }
+}
+
 test "each control character is refused on either side, apart from a tab or a line feed" {
   code_point = each(0..=0xa0)
   text = "a{Char(u8(code_point))}b"
