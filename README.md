@@ -46,6 +46,7 @@ With `:minus`, -0.2 rounds to `-0`. With `:minus_unless_zero` it rounds to `0`, 
 - two rules give one number different displays, or a number has no rule and there's no `otherwise`
 - a range is empty, or has a bound that a spreadsheet can't hold, such as one with over 15 digits
 - a negative number's text looks like a second sign, as in `-5`, `5K-` or `$(5)`, and the sign isn't `:hidden`
+- a negative number's prefix has a plus in such a place, as in `+5`, `$+5` or `Change: +$5`, and the sign isn't `:hidden`. Give the plus only to a range above zero
 - text has a character that a workbook can't store: one below U+0020 other than a tab or a line feed, or U+FFFE or U+FFFF
 - one display needs a code of over 255 characters, for its negative numbers or for its others.
 
@@ -53,7 +54,7 @@ With `:minus`, -0.2 rounds to `-0`. With `:minus_unless_zero` it rounds to `0`, 
 These hold for every finite number, whenever `compile` succeeds and the extra rules are applied:
 - The number reaches a section with the digits, text, color and sign that its rule asked for, even on a boundary.
 - It's in the range of at most one extra rule, so their order doesn't matter. The comparisons that a rule's formula is written from pick out just that range.
-- A negative number has exactly one sign, counting any in its literal text. With `:minus_unless_zero` it has none just when it rounds to zero, which never happens from half a unit on: -0.5, or -500 in thousands. A number that's `:hidden`, zero or positive gets no sign, though it keeps your text, such as a dash for zero.
+- A negative number has exactly one sign, counting any in its literal text, even a plus. With `:minus_unless_zero` it has none just when it rounds to zero, which never happens from half a unit on: -0.5, or -500 in thousands. A number that's `:hidden`, zero or positive gets no sign, though it keeps your text, such as a dash for zero.
 - Its text has only characters that XML can hold.
 - Its preview has the color, the text and the sign that were asked for. Only NaN and the infinities are refused one.
 
@@ -64,7 +65,7 @@ These hold for the text that `format.code()` and each extra rule's `code()` retu
 ### Where the proofs stop
 - They rest on this package's account of Excel: how it picks a section, when it adds a minus, and how it reads quotes and escapes. **Nothing has been tried in a real spreadsheet.**
 - The first list is about conditions and sections before they're written as text. That a bound, a comparison, a color, a placeholder or a formula is then spelled correctly is only tested.
-- They count a sign in literal text where the package recognizes one. Which text it recognizes is only tested, and it misses some: with the prefix `+` or `▲`, -5 shows as `-+5` or `-▲5`.
+- They count a sign in literal text where the package recognizes one. Which text it recognizes is only tested. It knows only dashes, parentheses and a plus before the digits. Other marks are only text, so -5 can show as `-▲5`, `-5 CR` or `-5+`.
 - They take comparisons to be exact. Excel's formulas may compare only 15 digits, and then an extra rule would treat 0.1 + 0.2 as 0.3, where a preview has it just above.
 - A preview's digits are only tested, and so is which numbers under half a unit round to zero.
 - They're about calls that return, and don't say that `compile` accepts good rules or never panics.

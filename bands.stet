@@ -38,6 +38,11 @@ pub spec fn has_safe_text(display: Display, value: F64) -> Bool {
     and (value >= 0 or display.sign == :hidden or not display.look().has_sign_in_text())
 }
 
+// Whether this number would get a plus from the display's text, as well as its own sign.
+pub spec fn has_plus_on_loss(display: Display, value: F64) -> Bool {
+  value < 0 and display.sign != :hidden and display.look().has_plus_in_text()
+}
+
 // Whether each band ends after it starts, and before any later one does.
 pub spec fn is_in_order(bands: [Rule]) -> Bool {
   every j in 0..bands.size {
@@ -127,6 +132,21 @@ pub fn bands_for(rules: [Rule], otherwise: Display?) -> List<Rule> fails Problem
   }
 
   bands
+}
+
+// Returns the range of the first band whose text has a plus where the sign of a loss is shown too.
+pub fn find_plus_on_loss(bands: [Rule]) -> Range? {
+  claim if result is none {
+    every value: F64, display: Display {
+      if shows(bands, value, display) { not has_plus_on_loss(display, value) }
+    }
+  }
+
+  for band in bands {
+    if band.signs_negatives() and band.display.look().has_plus_in_text() { return band.range }
+  }
+
+  none
 }
 
 // Makes two bands of the one at `center`: its negative numbers, and then the rest.
@@ -220,9 +240,10 @@ fn check_text(band: Rule) fails Problem {
   claim if succeeds { is_checked(band) }
 
   if band.display.has_unstorable_text() { fail :control_character(band.range) }
-  if band.range.has_negatives()
-      and band.display.sign != :hidden
-      and band.display.look().has_sign_in_text() {
+  if band.signs_negatives() and band.display.look().has_sign_in_text() {
     fail :sign_in_text(band.range)
   }
 }
+
+// Whether the range has negative numbers, and their sign isn't hidden.
+fn Rule.signs_negatives(self) -> Bool { @range.has_negatives() and @display.sign != :hidden }

@@ -2,7 +2,10 @@
 
 pub module
 
-import ./bands { asks_for, bands_for, covers, has_safe_text, is_in_order, split_at_zero }
+import ./bands {
+  asks_for, bands_for, covers, find_plus_on_loss, has_plus_on_loss, has_safe_text, is_in_order,
+  split_at_zero,
+}
 import ./code { Code, conditions_of, has_one_sign, is_short_enough, max_length }
 import ./digits
 import ./display
@@ -55,7 +58,9 @@ pub fn compile(rules: [Rule], otherwise: Display? = none) -> Format fails Proble
   // Text that a workbook can't store, or that has a second sign, is refused.
   claim if succeeds {
     every value: F64, wanted: Display {
-      if asks_for(rules, otherwise, value, wanted) { has_safe_text(wanted, value) }
+      if asks_for(rules, otherwise, value, wanted) {
+        has_safe_text(wanted, value) and not has_plus_on_loss(wanted, value)
+      }
     }
   }
 
@@ -78,6 +83,7 @@ pub fn compile(rules: [Rule], otherwise: Display? = none) -> Format fails Proble
   }
 
   var all_bands = bands_for(rules, otherwise)
+  plus_on_loss = find_plus_on_loss(all_bands)
   var center = all_bands.find_where(band => band.range.has(0)) else panic("the bands have no gaps")
 
   // A band on both sides of zero may need its text twice, which can be too much for one code.
@@ -94,7 +100,11 @@ pub fn compile(rules: [Rule], otherwise: Display? = none) -> Format fails Proble
   }
 
   main = best_code(all_bands, center) else short_code_for(all_bands[center])
-  Format { main, extra_rules: extra_rules_for(all_bands, main) }
+  extra_rules = extra_rules_for(all_bands, main)
+
+  // This is reported last, so that rules with any other problem get that one.
+  if plus_on_loss is some(refused) { fail :plus_in_text(refused) }
+  Format { main, extra_rules }
 }
 
 // Nobody takes a loss for a gain, or a gain for a loss.

@@ -8,6 +8,7 @@ pub type Problem =
   | overlap(Range)
   | gap(Range)
   | sign_in_text(Range)
+  | plus_in_text(Range)
   | control_character(Range)
   | too_long(Range)
   | not_finite(F64)
@@ -22,6 +23,8 @@ Problem is Shown {
       :gap(range) => "no rule covers {range}, and there's no `otherwise` display"
       :sign_in_text(range) =>
         "the text for {range} looks like a second sign: remove it, or set the sign to :hidden"
+      :plus_in_text(range) =>
+        "the text for {range} puts a plus on a loss: give the plus only to a range above zero"
       :control_character(range) =>
         "the text for {range} has a character that a workbook can't store"
       :too_long(range) => "the code for {range} is over a spreadsheet's limit of 255 characters"

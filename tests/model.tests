@@ -212,15 +212,19 @@ test "literal text is shown as it is, and leaves the number alone" (
 test "literal text stays in its own section, in the code and in extra rules" (
   texts: [(Tricky, Tricky); 5],
 ) {
-  rules = List.filled_by(5, n => Rule {
-    range: Range.exactly(F64(n - 2)),
-    display: Display { prefix: tricky[texts[n].0], suffix: tricky[texts[n].1], sign: :parentheses },
+  rules = List.filled_by(5, n => {
+    prefix = tricky[texts[n].0]
+
+    // A loss can only have a prefix that ends in a plus if its sign is hidden.
+    sign: numformat.Sign = if prefix == "E+" { :hidden } else { :parentheses }
+    display = Display { prefix, suffix: tricky[texts[n].1], sign }
+    Rule { range: Range.exactly(F64(n - 2)), display }
   })
 
   format = compile(rules, Display {})
   for n, rule in rules {
     unsigned = "{rule.display.prefix}{(n - 2).abs()}{rule.display.suffix}"
-    wanted = if n < 2 { "({unsigned})" } else { unsigned }
+    wanted = if n < 2 and rule.display.sign != :hidden { "({unsigned})" } else { unsigned }
     expect in_sheet(format, F64(n - 2), :by_wording).text == wanted
   }
 }

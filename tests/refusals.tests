@@ -141,8 +141,21 @@ const percent = Digits { places: 1, scale: :percent }
 
 test "a plus on a loss is refused" {
   prefix = each("+", "＋", "$+", "Change: +$", "\u{200e}+")
-  expect compile([], Display { digits: percent, prefix }) fails _
-  expect compile([], Display { prefix: "+$", sign: :parentheses }) fails _
+  expect compile([], Display { digits: percent, prefix }) fails :plus_in_text(Range.everything())
+  expect compile([], Display { prefix: "+$", sign: :parentheses }) fails :plus_in_text(_)
+
+  losses = Rule { range: Range.at_most(-5), display: Display.only_text(prefix) }
+  expect compile([losses], Display {}) fails :plus_in_text(losses.range)
+}
+
+test "a plus is only reported if nothing else is wrong" {
+  plus = Display { prefix: "+" }
+  expect compile([], Display { prefix: each("+-", "-+") }) fails :sign_in_text(_)
+  expect compile([], Display { ..plus, suffix: "\r" }) fails :control_character(_)
+  expect compile([], Display { ..plus, suffix: "x".repeat(253) }) fails :too_long(_)
+
+  dash = Rule { range: Range.exactly(-5), display: Display.only_text("-") }
+  expect compile([dash], plus) fails :sign_in_text(dash.range)
 }
 
 test "a plus can be given to just the gains" {
@@ -246,6 +259,8 @@ test "a message says what's wrong, and names the range or the number" {
   expect message(:overlap(range)) == "two rules give different displays for [1, 2)"
   expect message(:gap(range)).starts_with("no rule covers [1, 2)")
   expect message(:sign_in_text(range)).starts_with("the text for [1, 2) looks like a second sign")
+  expect message(:plus_in_text(range))
+    == "the text for [1, 2) puts a plus on a loss: give the plus only to a range above zero"
   expect message(:control_character(range))
     == "the text for [1, 2) has a character that a workbook can't store"
   expect message(:too_long(range)).starts_with("the code for [1, 2) is over")
