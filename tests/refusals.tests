@@ -59,6 +59,11 @@ test "with no digits, a minus that starts the suffix is a sign" {
   expect compile([], Display { digits: none, prefix: "write-", suffix: "off" }) succeeds
 }
 
+test "with no digits, a sign in the suffix is found as a reader sees it" {
+  suffix = each("\u{200e}-n/a", "（n/a）")
+  expect compile([], Display { digits: none, suffix }) fails :sign_in_text(Range.everything())
+}
+
 test "other dashes and parentheses are only text" {
   dashes = ["#.-", "#,--", "#/-", "#-day", "#-й", "# - est.", "year-end #", "write-off"]
   parentheses = ["(est.) #", "# (est.)", "(a) # (b)", "(a) # b)", "(a # (b)", "(a) or (b)", "a (b)"]
@@ -91,14 +96,19 @@ const invisibles = [
   "\u{feff}",
 ]
 
+// Returns other ways to write this ASCII text, which a reader can't tell from it.
+fn lookalikes(text: Str) -> List<Text> {
+  var others: List<Text> = [text.replace("(", "（"), text.replace(")", "）")]
+  for at in 0..=text.size {
+    others.append(invisibles.map(mark => "{text[..at]}{mark}{text[at..]}"))
+  }
+
+  others
+}
+
 test "text that looks the same is judged the same" (before: List<Piece>, after: List<Piece>) {
   for picture in ["{text_of(before)}#{text_of(after)}", text_of(before)] {
-    var lookalikes: List<Text> = [picture.replace("(", "（"), picture.replace(")", "）")]
-    for at in 0..=picture.size {
-      lookalikes.append(invisibles.map(mark => "{picture[..at]}{mark}{picture[at..]}"))
-    }
-
-    for other in lookalikes {
+    for other in lookalikes(picture) {
       expect (other, pictures_a_sign(other)) == (other, pictures_a_sign(picture))
     }
   }
@@ -108,9 +118,14 @@ test "with no digits, it doesn't matter where the prefix ends and the suffix sta
   drawn: List<Piece>,
 ) {
   text = text_of(drawn)
+  is_sign = pictures_a_sign(text)
   for at in 0..=text.size {
-    display = Display { digits: none, prefix: text[..at], suffix: text[at..] }
-    expect (display, has_second_sign(display)) == (display, pictures_a_sign(text))
+    split = Display { digits: none, prefix: text[..at], suffix: text[at..] }
+    other_prefixes = lookalikes(split.prefix).map(prefix => Display { ..split, prefix })
+    other_suffixes = lookalikes(split.suffix).map(suffix => Display { ..split, suffix })
+    for display in other_prefixes + other_suffixes + [split] {
+      expect (display, has_second_sign(display)) == (display, is_sign)
+    }
   }
 }
 
