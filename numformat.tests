@@ -112,6 +112,30 @@ test "single values are picked out of a range" {
   expect format.extra_rules.is_empty()
 }
 
+test "negative numbers that all round to zero need no extra rule" {
+  blue = Rule { range: Range.above(-0.4).and_below(0), display: Display { ..plain, color: :blue } }
+  format = compile([blue], Display {})
+  expect format.code() == "[<=-0.4]-0;[Blue][<0]0;0" and format.extra_rules.is_empty()
+  expect shown(format, [-5, -0.4, -0.39, 0]) == ["-5", "-0", "0", "0"]
+  expect format.previews([-5, -0.4, -0.39, 0]).map(it => it.color) == [none, none, :blue, none]
+}
+
+test "nor do those that round to zero in thousands" {
+  display = Display { digits: Digits { scale: :thousands }, suffix: "K" }
+  blue = Display { ..display, color: :blue, sign: :minus_unless_zero }
+  format = compile([Rule { range: Range.at_least(-400).and_below(0), display: blue }], display)
+  expect format.extra_rules.is_empty()
+  expect shown(format, [-401, -400, 5000]) == ["-0K", "0K", "5K"]
+  expect format.previews([-401, -400, 5000]).map(it => it.color) == [none, :blue, none]
+}
+
+test "a hidden sign needs no section of its own where the numbers all round to zero" {
+  small = Range.above(-0.4).and_below(0.4)
+  blue = Rule { range: small, display: Display { color: :blue, sign: :hidden } }
+  format = compile([blue], Display {})
+  expect format.code() == "[<=-0.4]-0;[Blue][<0.4]0;0" and format.extra_rules.is_empty()
+}
+
 test "when they don't all fit, the code keeps the ranges nearest to zero" {
   format = compile([millions, thousands, dash_for_zero], Display { sign: :parentheses })
   expect format.code() == `0;(0);"-"`

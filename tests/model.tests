@@ -237,6 +237,14 @@ test "text that looks like one of a workbook's escapes stays as it is" {
 const tricky = [`"`, `\`, "%", ",", "0", "#", "?", ";", "[Red]", "E+", "*", "é", "_", "x0022_"]
 type Tricky = Int where 0 <= it < 14
 
+test "a number just above -0.5 that rounds to -1 keeps its sign" {
+  blue = Display { color: :blue, sign: :minus_unless_zero }
+  format = compile([Rule { range: Range.above(-0.5).and_below(0), display: blue }], Display {})
+  (x, text) = each((-0.49, "0"), (-0.49999999999999994, "-1"))
+  expect previewed(format, x) == Cell { text, color: "Blue" }
+  expect in_sheet(format, x, each(Account.all)) == Cell { text, color: "Blue" }
+}
+
 test "whatever one code can show gets no extra rules" {
   operators = ["<", "<=", "=", ">=", ">"]
   conditions = [-1000, 0, 1000].flat_map(bound => operators.map(operator => "[{operator}{bound}]"))
