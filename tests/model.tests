@@ -245,6 +245,25 @@ test "a number just above -0.5 that rounds to -1 keeps its sign" {
   expect in_sheet(format, x, each(Account.all)) == Cell { text, color: "Blue" }
 }
 
+test "at every scale and place, no sign is lost or gained to save a rule" {
+  digits = Digits { optional_places: each(0..=30), scale: each(numformat.Scale.all) }
+  exponent = -15 - digits.optional_places - digits.scale.power
+  bound = F64.from_decimal(each(-500_000_000_000_000, -499_999_999_999_999), exponent)
+  for start in [Range.at_least(bound), Range.above(bound)] {
+    x = if start.has(bound) { bound } else { bound.nextafter(0) }
+    for sign in [numformat.Sign.minus_unless_zero, numformat.Sign.hidden] {
+      for range in [start.and_below(0), start.and_below(-bound)] {
+        blue = Rule { range, display: Display { digits, color: :blue, sign } }
+        format = compile([blue], Display { digits })
+        cell = in_sheet(format, x, :by_wording)
+        is_zero = not cell.text.bytes.any(byte => byte is '1'..='9')
+        expect cell.text.starts_with("-") == (sign != :hidden and not is_zero)
+        expect cell.color == "Blue" and previewed(format, x) == cell
+      }
+    }
+  }
+}
+
 test "whatever one code can show gets no extra rules" {
   operators = ["<", "<=", "=", ">=", ">"]
   conditions = [-1000, 0, 1000].flat_map(bound => operators.map(operator => "[{operator}{bound}]"))

@@ -1,0 +1,142 @@
+// Draws a code, and asks for just what the stand-in spreadsheet shows by it. Since that code does
+// the job, `compile` has to manage with no extra rules.
+
+import numformat { Digits, Display, Places, Range, Rule, Scale, Sign, compile }
+import ./sheet { Account }
+
+// Bounds in units of 1e-15 of the last place shown. The third is the furthest from zero that can be
+// written and still rounds to it.
+const bounds = [
+  -3_000_000_000_000_000,
+  -500_000_000_000_000,
+  -499_999_999_999_999,
+  -100_000_000_000_000,
+  0,
+  400_000_000_000_000,
+]
+
+const operators = ["<", "<=", "=", ">=", ">"]
+
+type BoundIndex = Int where 0 <= it < 6
+type OperatorIndex = Int where 0 <= it < 5
+data Condition { operator: OperatorIndex, bound: BoundIndex }
+data Section { is_blue: Bool, has_minus: Bool }
+
+data Sketch {
+  scale: Scale,
+  places: Places,
+  first: Condition,
+  second: Condition?,
+  sections: [Section; 3],
+}
+
+// A range with no bound inside it, and its lowest and highest numbers.
+data Piece { range: Range, ends: [F64; 2] }
+
+fn Sketch.bound(self, index: BoundIndex) -> F64 {
+  F64.from_decimal(bounds[index], -15 - @places - @scale.power)
+}
+
+fn Sketch.pieces(self) -> List<Piece> {
+  var pieces = List<Piece>(), rest = Range.everything(), lowest = -1e20
+  for index in 0..bounds.size {
+    bound = @bound(index)
+    pieces.push(Piece { range: rest.and_below(bound), ends: [lowest, bound.nextafter(-1e20)] })
+    pieces.push(Piece { range: Range.exactly(bound), ends: [bound, bound] })
+    rest = Range.above(bound)
+    lowest = bound.nextafter(1e20)
+  }
+
+  pieces + [Piece { range: rest, ends: [lowest, 1e20] }]
+}
+
+fn Sketch.placeholders(self) -> Text {
+  "0{if @places > 0 { "." } else { "" }}{"0".repeat(@places)}{@scale.symbol}"
+}
+
+fn Sketch.code(self) -> Text {
+  conditions = [some(@first), @second].filter_map(it => it).map(it => {
+    "[{operators[it.operator]}{@bound(it.bound).without_exponent()}]"
+  })
+
+  var texts = List<Text>()
+  for index, condition in conditions + [""] {
+    Section { is_blue, has_minus } = @sections[index]
+    color = if is_blue { "[Blue]" } else { "" }
+    texts.push("{color}{condition}{if has_minus { "-" } else { "" }}{@placeholders()}")
+  }
+
+  texts.join(";")
+}
+
+// Returns each display that asks for what the code shows in this piece.
+fn Sketch.displays_for(self, piece: Piece) -> List<Display> {
+  code = @code()
+  section = @sections[sheet.section_for(code, piece.ends[0])]
+  signs = [Sign.minus, Sign.minus_unless_zero, Sign.hidden].filter(sign => piece.ends.all(x => {
+    digits = sheet.show(@placeholders(), x.abs(), :by_wording).text
+    is_zero = not digits.bytes.any(byte => byte is '1'..='9')
+    has_minus = x < 0 and (sign == :minus or (sign == :minus_unless_zero and not is_zero))
+    sheet.show(code, x, :by_wording).text == if has_minus { "-{digits}" } else { digits }
+  }))
+
+  signs.map(sign => Display {
+    digits: Digits { scale: @scale, places: @places },
+    color: if section.is_blue { :blue } else { none },
+    sign,
+  })
+}
+
+// Returns rules that ask for what the code shows, if there are any. Where several signs would show
+// a piece alike, `choice` picks one.
+fn Sketch.rules(self, choice: u8) -> List<Rule>? {
+  code = @code()
+  var rules = List<Rule>()
+  for piece in @pieces() {
+    // The package doesn't write a code that the two accounts read differently.
+    x = piece.ends[0]
+    if x < 0 and sheet.drops_minus(code, x, :by_wording) != sheet.drops_minus(code, x, :by_reach) {
+      return none
+    }
+
+    // Nobody can ask for two signs, or for a minus on a gain.
+    displays = @displays_for(piece)
+    if displays.is_empty() { return none }
+    rules.push(Rule { range: piece.range, display: displays[Int(choice) % displays.size] })
+  }
+
+  rules
+}
+
+fn check(sketch: Sketch, rules: [Rule]) {
+  code = sketch.code()
+  format = compile(rules)
+  expect (code, format.extra_rules.size) == (code, 0)
+  for x in sketch.pieces().flat_map(piece => piece.ends) {
+    wanted = sheet.show(code, x, :by_wording)
+    expect (x, format.preview(x).text) == (x, wanted.text)
+    for account in Account.all {
+      expect (x, sheet.show(format.code(), x, account)) == (x, wanted)
+    }
+  }
+}
+
+test "what one code shows near zero gets no extra rules" (sketch: Sketch, choice: u8) {
+  if sketch.rules(choice) is some(rules) { check(sketch, rules) }
+}
+
+test "at every scale and place, all that rounds to zero can do without a minus" {
+  sketch = Sketch {
+    scale: each(Scale.all),
+    places: each(0..=30),
+    first: Condition { operator: 0, bound: 2 },
+    second: Condition { operator: 0, bound: each(4, 5) },
+    sections: [
+      Section { is_blue: false, has_minus: true },
+      Section { is_blue: true, has_minus: false },
+      Section { is_blue: false, has_minus: false },
+    ],
+  }
+
+  check(sketch, sketch.rules(each(0, 1)) else panic("rules can ask for this"))
+}
