@@ -8,7 +8,7 @@
 - **Should another mark be refused on a negative number?** Only dashes, pluses and parentheses in the places listed below count as signs. So -5 can show as `-▲5`, `-5 CR` or `-5K-€`. Refusing more would also refuse text that means something else.
 - **May a trailing minus follow a decimal point?** It does. With only optional places, -5 shows as `5.-`, and with the suffix `.-` as `5.--`. A Swiss reader would take either for a price of 5. The alternative is to refuse those displays.
 - **Should an extra rule's formula force an exact comparison?** It's a plain `B2>0.3`. If Excel compares only 15 digits there, 0.1 + 0.2 misses that rule and is shown by the main code, though its preview follows the rule. `(B2-0.3)>0` is said to be exact, but that needs trying in Excel, as does how a code's own conditions compare.
-- **How hard should it try to save an extra rule?** Rule 5 is read as counting only conditions at zero or at the caller's bounds. So red negative numbers under `:minus_unless_zero` take an extra rule. A condition at -0.5 wouldn't quite do, since -0.49999999999999994 also rounds to -1. Rule 5 has two exceptions too, where numbers are still shown correctly. A range whose negative numbers all round to zero can take a rule that it doesn't need, such as blue ones above -0.4 under `:minus_unless_zero`. So does a bound such as 1e300, which is too long for a code without its exponent.
+- **How hard should it try to save an extra rule?** Rule 5 is read as counting only conditions at zero or at the caller's bounds. So red negative numbers under `:minus_unless_zero` take an extra rule. A condition at -0.5 wouldn't quite do, since -0.49999999999999994 also rounds to -1. A bound such as 1e300 takes a rule too, since it's too long for a code without its exponent.
 
 ## Rules that must always hold
 1. Every number is shown the way I asked for its range, even when it's exactly on a boundary.
@@ -22,7 +22,8 @@
 - Ranges that touch or overlap are merged if they look alike. The sign only sets two displays apart where there are negative numbers. The range around zero is split there if its two sections are too long for one code.
 - `.and_below` and `.and_at_most` replace a range's upper end, even with a higher one.
 - A code is only used if no negative number can reach a section whose minus is in doubt, such as the second of `[<-10]a;b`. Rule 5 counts only those codes.
-- `:minus_unless_zero` relies on the spreadsheet's own minus near zero. So if those negative numbers have a look of their own, such as red, they usually take an extra rule.
+- `:minus_unless_zero` relies on the spreadsheet's own minus near zero. So if those negative numbers have a look of their own, such as red, they usually take an extra rule. They needn't if they all round to zero, and then `:minus_unless_zero` and `:hidden` can each use the other's section. Not all of those above -0.5 do, since -0.49999999999999994 rounds to -1.
+- Unless some sign is hidden, the code gives a sign to every negative number that it doesn't show as zero, even without its extra rules.
 - When not everything fits, the code serves as many as it can find room for of the eight ranges nearest to zero, and prefers the nearer ones. That isn't always the fewest extra rules possible.
 - A display with only text still gets the sign, as in `-n/a`, unless it's `:hidden`.
 - Text looks like a minus sign if a dash starts or ends the prefix, ends the suffix, or comes straight after the digits with no letter next. So does a dash that starts the prefix's last word, or ends a word that touches the digits. So `5K-`, `5-€`, `Loss: -$5` and `5K- a year` have a sign, but `5-day` doesn't, and nor do the prices `5.-`, `5,-` and `5/-`. A dash is a minus, a hyphen or an en dash, and not an em dash.

@@ -163,6 +163,8 @@ pub proof fn has_one_sign(code: Code, value: F64, display: Display, is_zero: Boo
     display.digits is some(shown) and not (value <= -shown.smallest_visible())
   }
 
+  require if display.digits is some(shown) and value >= -shown.largest_invisible() { is_zero }
+
   claim code.sign_count(value, is_zero) == 1
 }
 

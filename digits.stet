@@ -79,20 +79,36 @@ pub spec fn Scale.unit(self) -> F64 {
 internal fn Digits.rounds_to_zero(self, value: F64) -> Bool {
   claim if result { value.abs() < @scale.unit() / 2 }
   claim if value <= -@smallest_visible() { not result }
+  claim if -@largest_invisible() <= value <= 0 { result }
 
-  value.abs() < @smallest_visible() and @rounded(value) == "0"
+  size = value.abs()
+  size < @smallest_visible() and (size <= @largest_invisible() or @rounded(value) == "0")
 }
 
 // Half of the last place. No number that's at least this far from zero rounds to zero.
 internal fn Digits.smallest_visible(self) -> F64 {
   claim 0 < result <= @scale.unit() / 2
 
-  half_places[@rounded_places() + @scale.power - Scale.trillions.power]
+  half_places[@last_place()]
 }
+
+// The last number of 15 digits before `smallest_visible`, so no bound lies between the two. Every
+// number that's at most this far from zero rounds to zero, but some in between don't.
+internal fn Digits.largest_invisible(self) -> F64 {
+  claim 0 < result < @smallest_visible()
+
+  under_half_places[@last_place()]
+}
+
+// How many places the last digit shown is to the right of whole trillions.
+fn Digits.last_place(self) -> Int { @rounded_places() + @scale.power - Scale.trillions.power }
 
 // Half of each place that can be the last, from whole trillions to a percentage's 30th decimal.
 // It's a table because a proof can't follow `from_decimal`.
 const half_places: List<F64> = List.filled_by(45, index => F64.from_decimal(5, 11 - index))
+
+const under_half_places: List<F64> =
+  List.filled_by(45, index => F64.from_decimal(499_999_999_999_999, -3 - index))
 
 // Whether a spreadsheet would read this number back unchanged from a condition or a formula.
 pub fn is_writable(value: F64) -> Bool {

@@ -54,7 +54,9 @@ test "nothing from the smallest visible number up rounds to zero" (digits: Digit
 test "at every scale and place, a number rounds to zero just when it shows only zeros" {
   digits = Digits { places: each(0..=30), scale: each(Scale.all) }
   smallest = digits.smallest_visible()
-  for size in [smallest, smallest.nextafter(0), smallest * 0.999_999_999_999_99, 5e-324, 1e308] {
+  largest = digits.largest_invisible()
+  edges = [smallest, smallest.nextafter(0), largest, largest.nextafter(smallest)]
+  for size in edges[..] + [smallest * 0.999_999_999_999_99, 5e-324, 1e308] {
     expect digits.rounds_to_zero(-size) == has_only_zeros(digits.show(-size))
   }
 }

@@ -100,9 +100,17 @@ fn filled(routing: Routing, parts: [Rule]) -> Code? {
   var sections = List<Section>()
   for index in 0..routing.section_count() {
     own_minus = routing.own_minus(index)
-    if own_minus == :uncertain and routing.reach(index).has_negatives() { return none }
+    reach = routing.reach(index)
+    if own_minus == :uncertain and reach.has_negatives() { return none }
 
-    routed = parts.filter(part => routing.index_for_all(part.range) == index)
+    var routed = parts.filter(part => routing.index_for_all(part.range) == index)
+
+    // A viewer that ignores extra rules sends the section every loss within its reach. So it can
+    // only leave out a minus that isn't hidden if all of those round to zero.
+    if own_minus == :dropped {
+      for edit part in routed { part.range.from = reach.from }
+    }
+
     wanted = routed.filter_map(part => Section.showing(part.display, part.range, own_minus))
     sections.push(try wanted.min_by(section => -wanted.count(other => other == section)))
   }

@@ -136,6 +136,15 @@ test "a hidden sign needs no section of its own where the numbers all round to z
   expect format.code() == "[<=-0.4]-0;[Blue][<0.4]0;0" and format.extra_rules.is_empty()
 }
 
+test "a section for numbers that round to zero doesn't catch a larger loss" {
+  blue = Rule { range: Range.above(-0.4).and_below(0), display: Display { ..plain, color: :blue } }
+  format = compile([blue, dash_for_zero], Display {})
+
+  // With `0;[Blue]0;"-"`, a viewer that ignores extra rules would show -5 as 5.
+  expect format.code() == `0;-0;"-"`
+  expect format.extra_rules.map(rule => rule.range) == [blue.range]
+}
+
 test "when they don't all fit, the code keeps the ranges nearest to zero" {
   format = compile([millions, thousands, dash_for_zero], Display { sign: :parentheses })
   expect format.code() == `0;(0);"-"`

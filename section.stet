@@ -27,15 +27,17 @@ pub spec fn Section.is_right_for(self, value: F64, own_minus: OwnMinus, display:
   if value >= 0 { return @mark == :unmarked }
 
   may_round_to_zero = digits is some(shown) and not (value <= -shown.smallest_visible())
+  must_round_to_zero = digits is some(shown) and value >= -shown.largest_invisible()
   match own_minus {
     :uncertain => false
-    :added => {
-      @mark == :unmarked
-        and digits is not none
-        and (sign == :minus_unless_zero or (sign == :minus and not may_round_to_zero))
+    :added => @mark == :unmarked and digits is not none and match sign {
+      :minus => not may_round_to_zero
+      :minus_unless_zero => true
+      :hidden => must_round_to_zero
+      :parentheses | :trailing_minus => false
     }
     :dropped => match @mark {
-      :unmarked => sign == :hidden
+      :unmarked => sign == :hidden or (sign == :minus_unless_zero and must_round_to_zero)
       :minus => sign == :minus or (sign == :minus_unless_zero and not may_round_to_zero)
       :parentheses => sign == :parentheses
       :trailing_minus => sign == :trailing_minus
@@ -55,13 +57,15 @@ pub fn Section.showing(display: Display, range: Range, own_minus: OwnMinus) -> S
   if not range.has_negatives() { return Section { look } }
 
   is_always_visible = look.digits is some(digits) and range.to.at <= -digits.smallest_visible()
+  is_never_visible = look.digits is some(digits) and range.from.at >= -digits.largest_invisible()
   match own_minus {
     :uncertain => none
     :added => {
       is_enough = match display.sign {
         :minus => is_always_visible
         :minus_unless_zero => look.digits is not none
-        :parentheses | :trailing_minus | :hidden => false
+        :hidden => is_never_visible
+        :parentheses | :trailing_minus => false
       }
 
       if is_enough { Section { look } } else { none }
@@ -71,6 +75,7 @@ pub fn Section.showing(display: Display, range: Range, own_minus: OwnMinus) -> S
       if not range.is_within(Range.below(0)) { return none }
 
       mark: Mark = match display.sign {
+        :minus_unless_zero if is_never_visible => :unmarked
         :minus_unless_zero if look.digits is not none and not is_always_visible => return none
         :minus | :minus_unless_zero => :minus
         :parentheses => :parentheses

@@ -24,6 +24,15 @@ test "the two kinds of minus only differ near zero" {
   expect written(:minus_unless_zero, Range.at_most(-0.49), :dropped) is none
 }
 
+test "a minus that's never shown is the same as a hidden one" {
+  sign = each(Sign.minus_unless_zero, Sign.hidden)
+  expect written(sign, Range.at_least(-0.49).and_below(0), each(:added, :dropped)) == `"$"0`
+
+  // The first number above -0.5 still rounds to -1.
+  expect written(:minus_unless_zero, Range.above(-0.5).and_below(0), :dropped) is none
+  expect written(:hidden, Range.above(-0.5).and_below(0), :added) is none
+}
+
 test "an uncertain minus is never relied on, and other numbers get no sign" {
   expect written(each(Sign.all), Range.below(0), :uncertain) is none
   expect written(each(Sign.all), Range.at_least(0), each(OwnMinus.all)) == `"$"0`

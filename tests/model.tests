@@ -113,13 +113,20 @@ fn check(wishes: [Wish], otherwise: Style?) {
   }
 
   expect is_consistent(wishes, otherwise)
+  hides_a_sign = probes.any(x => x < 0 and styles_at(wishes, otherwise, x)[0].sign == :hidden)
   for x in probes {
     wanted = asked(styles_at(wishes, otherwise, x)[0], x)
     expect (x, previewed(format, x)) == (x, wanted)
     for account in Account.all { expect (x, in_sheet(format, x, account)) == (x, wanted) }
 
     // Even without its extra rules, the code leaves no minus in doubt.
-    expect sheet.show(format.code(), x, :by_wording) == sheet.show(format.code(), x, :by_reach)
+    alone = sheet.show(format.code(), x, :by_wording)
+    expect alone == sheet.show(format.code(), x, :by_reach)
+
+    // Nor does it show a loss as a gain, unless some sign was hidden.
+    if x < 0 and not hides_a_sign and alone.text.bytes.any(byte => byte is '1'..='9') {
+      expect alone.text.has('-') or alone.text.has('(')
+    }
   }
 }
 
@@ -144,6 +151,20 @@ test "rules that divide up the numbers are shown as asked" (
 
   expect is_consistent(wishes, last)
   check(wishes.reversed(), last)
+}
+
+test "rules for the numbers just below zero are shown as asked" (styles: [Style; 3]) {
+  low = End { bound: 3, is_included: true }
+  zero = End { bound: 4, is_included: true }
+  for sign in numformat.Sign.all {
+    small = Wish {
+      low,
+      high: End { ..zero, is_included: false },
+      style: Style { ..styles[0], sign },
+    }
+
+    check([small, Wish { low: zero, high: zero, style: styles[1] }], styles[2])
+  }
 }
 
 // Gives each bound a display of its own. Only two fit in the code, so any others need formulas.
