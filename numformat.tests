@@ -167,6 +167,18 @@ test "the search reaches the eighth range from zero" {
   expect format.code() == `[>7]0"far";0` and format.extra_rules.size == 6
 }
 
+test "ranges whose signs show alike don't use up the search" {
+  (unit, sign) = each((-1.0, Sign.minus), (-0.01, Sign.hidden))
+  alike = List.filled_by(10, n => Rule {
+    range: Range.exactly(unit * F64(n + 1)),
+    display: Display { sign },
+  })
+
+  format = compile(alike + [labeled(Range.below(-100), "far")], plain)
+  expect format.extra_rules.is_empty()
+  expect shown(format, [-101, -5, -0.05]) == ["-101far", "-5", "0"]
+}
+
 test "sections that are too long together are split up" {
   long = [labeled(Range.exactly(1), "a".repeat(200)), labeled(Range.exactly(2), "b".repeat(200))]
   format = compile(long, plain)
