@@ -88,11 +88,11 @@ fn Sketch.displays_for(self, piece: Piece) -> List<Display> {
 }
 
 // Returns rules that ask for what the code shows, if there are any. Where several signs would show
-// a piece alike, `choice` picks one.
-fn Sketch.rules(self, choice: u8) -> List<Rule>? {
+// a piece alike, its item of `choices` picks one.
+fn Sketch.rules(self, choices: [u8; 13]) -> List<Rule>? {
   code = @code()
   var rules = List<Rule>()
-  for piece in @pieces() {
+  for at, piece in @pieces() {
     // The package doesn't write a code that the two accounts read differently.
     x = piece.ends[0]
     if x < 0 and sheet.drops_minus(code, x, :by_wording) != sheet.drops_minus(code, x, :by_reach) {
@@ -102,7 +102,7 @@ fn Sketch.rules(self, choice: u8) -> List<Rule>? {
     // Nobody can ask for two signs, or for a minus on a gain.
     displays = @displays_for(piece)
     if displays.is_empty() { return none }
-    rules.push(Rule { range: piece.range, display: displays[Int(choice) % displays.size] })
+    rules.push(Rule { range: piece.range, display: displays[Int(choices[at]) % displays.size] })
   }
 
   rules
@@ -121,8 +121,12 @@ fn check(sketch: Sketch, rules: [Rule]) {
   }
 }
 
-test "what one code shows near zero gets no extra rules" (sketch: Sketch, choice: u8) {
-  if sketch.rules(choice) is some(rules) { check(sketch, rules) }
+test "what one code shows near zero gets no extra rules" (sketch: Sketch, choices: [u8; 13]) {
+  // Taking turns keeps neighbors from being merged.
+  in_turn: [u8; 13] = [0, 1, 0, 1, 0, 1, 0, 1, 0, 1, 0, 1, 0]
+  for picks in [[choices[0]; 13], in_turn, choices] {
+    if sketch.rules(picks) is some(rules) { check(sketch, rules) }
+  }
 }
 
 test "at every scale and place, all that rounds to zero can do without a minus" {
@@ -138,5 +142,5 @@ test "at every scale and place, all that rounds to zero can do without a minus" 
     ],
   }
 
-  check(sketch, sketch.rules(each(0, 1)) else panic("rules can ask for this"))
+  check(sketch, sketch.rules([each(0, 1); 13]) else panic("rules can ask for this"))
 }
