@@ -4,17 +4,54 @@
 import ./bands { Rule }
 import ./code { Code, Condition, Routing, is_short_enough, max_length, parts_by_sign }
 import ./range { Cut, Range }
-import ./section { Section }
+import ./section { OwnMinus, Section }
 
-// Two conditions cut the number line into at most five pieces. So when there are more bands than
-// this, extra rules are needed anyway, and the search only considers the ones nearest to zero.
+// Two conditions cut the number line into at most five pieces, and where a piece starts or stops
+// rounding to zero, its sign can change too. So one code never serves more runs of bands than this.
 const searched_bands = 8
 
 // Returns the best code that's short enough, if there is one. `center` is the band with zero in it.
 pub fn best_code(bands: [Rule], center: Size) -> Code? {
   claim if result is some(code) { is_short_enough(code.text()) }
 
-  nearby = nearest_first(bands, center)
+  near = search(nearest_first(bands, center))
+  if bands.size <= searched_bands or serves_all(near, bands) { return near }
+
+  // That left out some bands, but many of them may show alike.
+  runs = runs_of(bands) else return near
+  whole = search(runs)
+  if serves_all(whole, bands) { whole } else { near }
+}
+
+fn serves_all(code: Code?, bands: [Rule]) -> Bool {
+  code is some(found) and bands.all(band => found.serves(band.display, band.range))
+}
+
+// Joins the neighbors that the same sections suit, such as `:minus` and `:minus_unless_zero` far
+// from zero. Returns none if that leaves too many for one code.
+fn runs_of(bands: [Rule]) -> List<Rule>? {
+  var runs = List<Rule>()
+  for band in bands {
+    if edit runs.last() is some(run) and sections_for(run) == sections_for(band) {
+      run.range.to = band.range.to
+      continue
+    }
+
+    if runs.size == searched_bands { return none }
+    runs.push(band)
+  }
+
+  runs
+}
+
+fn sections_for(band: Rule) -> List<Section?> {
+  OwnMinus.all.map(own_minus => Section.showing(band.display, band.range, own_minus))
+}
+
+// Returns the code that costs least, where the earlier bands matter more.
+fn search(nearby: [Rule]) -> Code? {
+  claim if result is some(code) { is_short_enough(code.text()) }
+
   parts = nearby.flat_map(band => parts_by_sign(band.range).map(range => Rule { ..band, range }))
 
   var best: (Code, Cost)? = none
