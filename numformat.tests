@@ -185,6 +185,13 @@ test "sections that are too long together are split up" {
   expect format.code().size <= 255 and format.extra_rules.size == 1
 }
 
+test "a long display isn't written twice to make its minus certain" {
+  far = labeled(each(Range.below(-10), Range.at_most(-10)), "far")
+  format = compile([far], Display { ..plain, suffix: "x".repeat(130) })
+  expect format.extra_rules.is_empty()
+  expect shown(format, [-11, -5]) == ["-11far", "-5" + "x".repeat(130)]
+}
+
 test "sections that come to exactly 255 characters stay in one code" {
   first = labeled(Range.exactly(1), "a".repeat(119))
   full = compile([first, labeled(Range.exactly(2), "b".repeat(119))], plain)
