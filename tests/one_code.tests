@@ -1,6 +1,7 @@
 // Draws a code, and asks for just what the stand-in spreadsheet shows by it. Since that code does
 // the job, `compile` has to manage with no extra rules.
 
+import arrays
 import numformat { Digits, Display, Places, Range, Rule, Scale, Sign, compile }
 import ./sheet { Account }
 
@@ -20,7 +21,12 @@ const operators = ["<", "<=", "=", ">=", ">"]
 type BoundIndex = Int where 0 <= it < 6
 type OperatorIndex = Int where 0 <= it < 5
 data Condition { operator: OperatorIndex, bound: BoundIndex }
-data Section { is_blue: Bool, has_minus: Bool }
+data Section { is_blue: Bool, has_minus: Bool, is_long: Bool = false }
+
+// A long suffix only fits in a code once.
+fn Section.suffix(self) -> Text {
+  if @is_long { "x".repeat(130) } else { "" }
+}
 
 data Sketch {
   scale: Scale,
@@ -61,9 +67,11 @@ fn Sketch.code(self) -> Text {
 
   var texts = List<Text>()
   for index, condition in conditions + [""] {
-    Section { is_blue, has_minus } = @sections[index]
-    color = if is_blue { "[Blue]" } else { "" }
-    texts.push("{color}{condition}{if has_minus { "-" } else { "" }}{@placeholders()}")
+    section = @sections[index]
+    color = if section.is_blue { "[Blue]" } else { "" }
+    minus = if section.has_minus { "-" } else { "" }
+    suffix = if section.is_long { "\"{section.suffix()}\"" } else { "" }
+    texts.push("{color}{condition}{minus}{@placeholders()}{suffix}")
   }
 
   texts.join(";")
@@ -74,7 +82,7 @@ fn Sketch.displays_for(self, piece: Piece) -> List<Display> {
   code = @code()
   section = @sections[sheet.section_for(code, piece.ends[0])]
   signs = [Sign.minus, Sign.minus_unless_zero, Sign.hidden].filter(sign => piece.ends.all(x => {
-    digits = sheet.show(@placeholders(), x.abs(), :by_wording).text
+    digits = sheet.show(@placeholders(), x.abs(), :by_wording).text + section.suffix()
     is_zero = not digits.bytes.any(byte => byte is '1'..='9')
     has_minus = x < 0 and (sign == :minus or (sign == :minus_unless_zero and not is_zero))
     sheet.show(code, x, :by_wording).text == if has_minus { "-{digits}" } else { digits }
@@ -82,6 +90,7 @@ fn Sketch.displays_for(self, piece: Piece) -> List<Display> {
 
   signs.map(sign => Display {
     digits: Digits { scale: @scale, places: @places },
+    suffix: section.suffix(),
     color: if section.is_blue { :blue } else { none },
     sign,
   })
@@ -91,6 +100,10 @@ fn Sketch.displays_for(self, piece: Piece) -> List<Display> {
 // a piece alike, its item of `choices` picks one.
 fn Sketch.rules(self, choices: [u8; 13]) -> List<Rule>? {
   code = @code()
+
+  // The package distrusts `[>-1]a;b` too, so this leaves room for a second condition.
+  if code.size > 195 and code.has('x') { return none }
+
   var rules = List<Rule>()
   for at, piece in @pieces() {
     // The package doesn't write a code that the two accounts read differently.
@@ -122,10 +135,17 @@ fn check(sketch: Sketch, rules: [Rule]) {
 }
 
 test "what one code shows near zero gets no extra rules" (sketch: Sketch, choices: [u8; 13]) {
+  short = Sketch {
+    ..sketch,
+    sections: arrays.map(sketch.sections, it => Section { ..it, is_long: false }),
+  }
+
   // Taking turns keeps neighbors from being merged.
   in_turn: [u8; 13] = [0, 1, 0, 1, 0, 1, 0, 1, 0, 1, 0, 1, 0]
   for picks in [[choices[0]; 13], in_turn, choices] {
-    if sketch.rules(picks) is some(rules) { check(sketch, rules) }
+    for tried in [sketch, short] {
+      if tried.rules(picks) is some(rules) { check(tried, rules) }
+    }
   }
 }
 
