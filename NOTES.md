@@ -21,7 +21,7 @@
 ## Other rules
 - Ranges that touch or overlap are merged if they look alike. The sign only sets two displays apart where there are negative numbers. The range around zero is split there if its two sections are too long for one code.
 - `.and_below` and `.and_at_most` replace a range's upper end, even with a higher one.
-- A code is only used if no negative number can reach a section whose minus is in doubt, such as the second of `[<-10]a;b`. Rule 5 counts only those codes.
+- A code is only used if no negative number can reach a section whose minus is in doubt, such as the second of `[<-10]a;b`. Rule 5 counts only those codes. So that one is written `[<-10]a;[=0]b;b`, or if that's too long, `[<-10]a;[>=-10]b;0`, where no number reaches the last section.
 - `:minus_unless_zero` relies on the spreadsheet's own minus near zero. So if those negative numbers have a look of their own, such as red, they usually take an extra rule. They needn't if they all round to zero, and then `:minus_unless_zero` and `:hidden` can each use the other's section. Not all of those above -0.5 do, since -0.49999999999999994 rounds to -1.
 - Unless some sign is hidden, the code gives a sign to every negative number that it doesn't show as zero, even without its extra rules.
 - When not everything fits, the code serves as many as it can find room for of the eight ranges nearest to zero, and prefers the nearer ones. That isn't always the fewest extra rules possible.

@@ -3,6 +3,7 @@
 
 import ./bands { Rule }
 import ./code { Code, Condition, Routing, is_short_enough, max_length, parts_by_sign }
+import ./display { Display }
 import ./range { Cut, Range }
 import ./section { OwnMinus, Section }
 
@@ -58,7 +59,7 @@ fn search(nearby: [Rule]) -> Code? {
   for routing in routings(conditions_for(parts)) {
     code = filled(routing, parts) else continue
     cost = cost_of(code, nearby)
-    if cost.length > max_length { continue }
+    if cost.length > max_length or (cost.is_padded and cost.extra_rules > 0) { continue }
     if best is some((_, least)) and least <= cost { continue }
     best = (code, cost)
   }
@@ -68,12 +69,18 @@ fn search(nearby: [Rule]) -> Code? {
 
 // The fields are compared in order. Serving the bands near zero keeps ordinary numbers right in a
 // viewer that ignores extra rules.
-data Cost { extra_rules: Int, distance_from_zero: Int, length: Int }
+data Cost { extra_rules: Int, distance_from_zero: Int, is_padded: Bool, length: Int }
 
 Cost is Ordered
 
 fn cost_of(code: Code, nearby: [Rule]) -> Cost {
-  var cost = Cost { extra_rules: 0, distance_from_zero: 0, length: code.length() }
+  var cost = Cost {
+    extra_rules: 0,
+    distance_from_zero: 0,
+    is_padded: is_padded(code.routing),
+    length: code.length(),
+  }
+
   for rank, band in nearby {
     if code.serves(band.display, band.range) {
       cost.distance_from_zero += rank
@@ -131,11 +138,26 @@ fn routings(conditions: [Condition]) -> List<Routing> {
   all
 }
 
+// Whether the code is like `[<-10]a;[>=-10]b;0`, where no number reaches the last section. That's a
+// last resort for when b is too long for `[<-10]a;[=0]b;b`, since `[<-10]a;b` leaves its minus in
+// doubt.
+fn is_padded(routing: Routing) -> Bool {
+  routing.conditions is [first, second]
+    and first.bound == second.bound
+    and routing.own_minus(0) == :dropped
+    and routing.reach(2).is_empty()
+}
+
 // Gives each section the display that suits the most of the parts that go to it. Returns none if a
 // section would be of no use, or if a negative number could reach one whose minus is uncertain.
 fn filled(routing: Routing, parts: [Rule]) -> Code? {
   var sections = List<Section>()
   for index in 0..routing.section_count() {
+    if index == 2 and is_padded(routing) {
+      sections.push(Section { look: Display {}.look() })
+      continue
+    }
+
     own_minus = routing.own_minus(index)
     reach = routing.reach(index)
     if own_minus == :uncertain and reach.has_negatives() { return none }

@@ -189,6 +189,7 @@ test "a long display isn't written twice to make its minus certain" {
   far = labeled(each(Range.below(-10), Range.at_most(-10)), "far")
   format = compile([far], Display { ..plain, suffix: "x".repeat(130) })
   expect format.extra_rules.is_empty()
+  expect format.code().ends_with(`x";0`)
   expect shown(format, [-11, -5]) == ["-11far", "-5" + "x".repeat(130)]
 }
 
