@@ -1,24 +1,27 @@
 # Notes
 
 ## Open questions
-- **Which spreadsheet?** SPEC.md doesn't name one. The codes are Excel's, as an .xlsx file stores them. No spreadsheet was at hand to try them in, so the rules for reading a code are written down from what's commonly known of Excel, and the package avoids the shapes of code where that's in doubt. Other spreadsheets may treat the minus sign differently in a code that has conditions.
-- **Does a negative number that rounds to zero keep its sign?** SPEC.md makes no exception, so it does: -0.2 shows as `-0`. That often costs a section. A caller who wants `0` hides that sign with `:minus_unless_zero`.
-- **What if ranges overlap, or leave a gap?** Both are refused, since either would be a guess at what was intended. Ranges may overlap where they show numbers alike, and an `otherwise` display fills the gaps.
-- **Is text that looks like a sign allowed on a number that isn't negative?** It is, as a dash for zero has to be, and so it is under `:hidden`. So the prefix `-` shows 5 as `-5` in a range with no negative numbers. Rule 2 is read as saying that the package adds no sign there.
-- **Should another mark be refused on a negative number?** Only dashes, pluses and parentheses in the places listed below count as signs. So -5 can show as `-▲5`, `-5 CR` or `-5K-€`. Refusing more would also refuse text that means something else.
-- **May a trailing minus follow a decimal point?** It does. With only optional places, -5 shows as `5.-`, and with the suffix `.-` as `5.--`. A Swiss reader would take either for a price of 5. The alternative is to refuse those displays.
-- **Should an extra rule's formula force an exact comparison?** It's a plain `B2>0.3`. If Excel compares only 15 digits there, 0.1 + 0.2 misses that rule and is shown by the main code, though its preview follows the rule. `(B2-0.3)>0` is said to be exact, but that needs trying in Excel, as does how a code's own conditions compare.
-- **How hard should it try to save an extra rule?** Rule 5 is read as counting only conditions at zero or at the caller's bounds. So red negative numbers under `:minus_unless_zero` take an extra rule. A condition at -0.5 wouldn't quite do, since -0.49999999999999994 also rounds to -1. A bound such as 1e300 takes a rule too, since it's too long for a code without its exponent.
+- **May numbers that all round to zero use a section whose minus is in doubt?** They may not, since no negative number may. So blue numbers above -0.4 and *up to and including* 0, among plain ones, take an extra rule. `[<=-0.4]-0;[Blue][<=0]0;0` should show them rightly whether Excel adds that minus or drops it, but it needs trying there.
+- **Should a hidden sign's section be kept from other losses?** It isn't. When extra rules are needed anyway, the code can send it a loss that has one, and a viewer that ignores the rule shows that loss with no sign. Preventing that would change which ranges the code keeps.
 
 ## Rules that must always hold
 1. Every number is shown the way I asked for its range, even when it's exactly on a boundary.
 2. A negative number shows exactly one sign unless I hid it, counting a plus in its text. No other number gets a sign.
 3. My literal text appears as I wrote it. It never scales the number or stands for a digit.
 4. Every code fits a spreadsheet: at most three number sections, two conditions and 255 characters.
-5. I only get extra conditional rules when one code can't do the job, apart from the exceptions above.
+5. I only get extra conditional rules when one code can't do the job.
 6. A preview shows what the code and its extra rules would show in a cell.
+7. A negative number that doesn't round to zero never loses its sign to save an extra rule.
 
 ## Other rules
+- The codes are Excel's, as an .xlsx file stores them. The package avoids the shapes of code where Excel's reading is in doubt.
+- `:minus` keeps the sign of a number that rounds to zero, so -0.2 shows as `-0`. `:minus_unless_zero` opts out.
+- Gaps and conflicting overlaps are refused. Ranges may overlap where they look alike, and an `otherwise` display fills the gaps.
+- Text that looks like a sign is allowed under `:hidden`, and on numbers that aren't negative. So the prefix `-` shows 5 as `-5`. Rule 2 says that the package adds no sign there.
+- Only dashes, pluses and parentheses, in the places listed below, count as signs. Other marks, such as `▲` and `CR`, are only text.
+- A trailing minus may follow a decimal point, as in `5.-`.
+- An extra rule's formula has plain comparisons, such as `B2>0.3`.
+- Rule 5 counts only conditions at zero or at my bounds, written without an exponent. So a bound such as 1e300 fits in no code, and its extra rule is needed. So is the one for red negative numbers under `:minus_unless_zero`.
 - Ranges that touch or overlap are merged if they look alike. The sign only sets two displays apart where there are negative numbers. The range around zero is split there if its two sections are too long for one code.
 - `.and_below` and `.and_at_most` replace a range's upper end, even with a higher one.
 - A code is only used if no negative number can reach a section whose minus is in doubt, such as the second of `[<-10]a;b`. Rule 5 counts only those codes. So that one is written `[<-10]a;[=0]b;b`, or if that's too long, `[<-10]a;[>=-10]b;0`, where no number reaches the last section.

@@ -42,6 +42,8 @@ A **Range** is `everything()`, `exactly(x)`, `below(x)`, `at_most(x)`, `above(x)
 
 With `:minus`, -0.2 rounds to `-0`. With `:minus_unless_zero` it rounds to `0`, and negative numbers can share a section with positive ones that look the same. That's how plain numbers, thousands and millions fit in one code: `[<1000]0;[<1000000]0.0,"K";0.0,,"M"`.
 
+With `:trailing_minus` and only optional places, -5 shows as `5.-`. **That can be read as a price** of 5, as it's written in Switzerland, so give such a display a fixed place or another sign.
+
 `compile` fails with a `Problem` that names the range or the bound, if:
 - two rules give one number different displays, or a number has no rule and there's no `otherwise`
 - a range is empty, or has a bound that a spreadsheet can't hold, such as one with over 15 digits
@@ -67,11 +69,11 @@ These hold for the text that `format.code()` and each extra rule's `code()` retu
 - The first list is about conditions and sections before they're written as text. That a bound, a comparison, a color, a placeholder or a formula is then spelled correctly is only tested.
 - They count a sign in literal text where the package recognizes one. Which text it recognizes is only tested. It knows only dashes, parentheses and a plus before the digits. Other marks are only text, so -5 can show as `-▲5`, `-5 CR` or `-5+`.
 - They take comparisons to be exact. Excel's formulas may compare only 15 digits, and then an extra rule would treat 0.1 + 0.2 as 0.3, where a preview has it just above.
-- A preview's digits are only tested, and so is which numbers under half a unit round to zero.
+- A preview's digits are only tested, and so is which numbers under half a unit round to zero. The proofs take the package's word for that, even where it leaves out a minus to save an extra rule.
 - They're about calls that return, and don't say that `compile` accepts good rules or never panics.
 
 ## What's only tested
-Besides the above: that good rules are accepted, which `Problem` bad ones get, that empty ranges and bad bounds are refused, which ranges the code keeps, and that there are no extra rules when one code would do, with its conditions at zero or at your bounds (NOTES.md has two exceptions). Generated rules are compared with a stand-in spreadsheet in tests/, which reads only the text.
+Besides the above: that good rules are accepted, which `Problem` bad ones get, that empty ranges and bad bounds are refused, which ranges the code keeps, and that there are no extra rules when one code would do. That counts a code if its conditions are at zero or at your bounds, written without an exponent, and it leaves no minus in doubt (see NOTES.md). Generated rules are compared with a stand-in spreadsheet in tests/, which reads only the text.
 
 ## What's checked at run time
 A code's type allows at most two conditions and three sections, and `Digits` at most 30 places. Those are checked whenever one is made, unless the compiler can tell that they hold. Asking for more places panics, and so does a `min_width` outside 1 to 255 or a palette color outside 1 to 56.
