@@ -56,7 +56,7 @@ With `:trailing_minus` and only optional places, -5 shows as `5.-`. **That can b
 These hold for every finite number, whenever `compile` succeeds and the extra rules are applied:
 - The number reaches a section with the digits, text, color and sign that its rule asked for, even on a boundary.
 - It's in the range of at most one extra rule, so their order doesn't matter. The comparisons that a rule's formula is written from pick out just that range.
-- A negative number has exactly one sign, counting any in its literal text, even a plus. With `:minus_unless_zero` it has none just when it rounds to zero, which never happens from half a unit on: -0.5, or -500 in thousands. A number that's `:hidden`, zero or positive gets no sign, though it keeps your text, such as a dash for zero.
+- A negative number has exactly one sign, counting any in its literal text, even a plus before the digits. With `:minus_unless_zero` it has none just when it rounds to zero, which never happens from half a unit on: -0.5, or -500 in thousands. A number that's `:hidden`, zero or positive gets no sign, though it keeps your text, such as a dash for zero.
 - Its text has only characters that XML can hold.
 - Its preview has the color, the text and the sign that were asked for. Only NaN and the infinities are refused one.
 

@@ -7,8 +7,9 @@ import ./display { Display }
 import ./range { Cut, Range }
 import ./section { OwnMinus, Section }
 
-// Two conditions cut the number line into at most five pieces, and where a piece starts or stops
-// rounding to zero, its sign can change too. So one code never serves more runs of bands than this.
+// Two conditions cut the number line into at most five pieces, and a few more come from where the
+// numbers start to round to zero. So once `runs_of` has joined the bands that show alike, one code
+// never serves more than this. Past that, the search only considers the ones nearest to zero.
 const searched_bands = 8
 
 // Returns the best code that's short enough, if there is one. `center` is the band with zero in it.

@@ -1,7 +1,6 @@
 // Draws a code, and asks for just what the stand-in spreadsheet shows by it. Since that code does
 // the job, `compile` has to manage with no extra rules.
 
-import arrays
 import numformat { Digits, Display, Places, Range, Rule, Scale, Sign, compile }
 import ./sheet { Account }
 
@@ -135,10 +134,8 @@ fn check(sketch: Sketch, rules: [Rule]) {
 }
 
 test "what one code shows near zero gets no extra rules" (sketch: Sketch, choices: [u8; 13]) {
-  short = Sketch {
-    ..sketch,
-    sections: arrays.map(sketch.sections, it => Section { ..it, is_long: false }),
-  }
+  var short = sketch
+  for edit section in short.sections { section.is_long = false }
 
   // Taking turns keeps neighbors from being merged.
   in_turn: [u8; 13] = [0, 1, 0, 1, 0, 1, 0, 1, 0, 1, 0, 1, 0]
