@@ -1,8 +1,7 @@
 # Notes
 
 ## Open questions
-- **May numbers that all round to zero use a section whose minus is in doubt?** They may not, since no negative number may. So blue numbers above -0.4 and *up to and including* 0, among plain ones, take an extra rule. `[<=-0.4]-0;[Blue][<=0]0;0` should show them rightly whether Excel adds that minus or drops it, but it needs trying there.
-- **Should a hidden sign's section be kept from other losses?** It isn't. When extra rules are needed anyway, the code can send it a loss that has one, and a viewer that ignores the rule shows that loss with no sign. Preventing that would change which ranges the code keeps.
+- **Does a display's `label` show if it has no steps?** It does, since every number is then under the first step. The ticket only says that an empty list means no steps.
 
 ## Rules that must always hold
 1. Every number is shown the way I asked for its range, even when it's exactly on a boundary.
@@ -12,6 +11,9 @@
 5. I only get extra conditional rules when one code can't do the job.
 6. A preview shows what the code and its extra rules would show in a cell.
 7. A negative number that doesn't round to zero never loses its sign to save an extra rule.
+8. No number shows as having reached the start of its next step, however many digits it has. With an `M` step, I never see `1000.0K`.
+9. In one display, a loss takes the same step as a gain of the same size, and shows exactly one sign, as it would without steps.
+10. Without its extra rules, the code may show a number in an earlier step than its own, but never in a step that it hasn't reached, unless its own rule asks for that look.
 
 ## Other rules
 - The codes are Excel's, as an .xlsx file stores them. The package avoids the shapes of code where Excel's reading is in doubt.
@@ -21,12 +23,13 @@
 - Only dashes, pluses and parentheses, in the places listed below, count as signs. Other marks, such as `▲` and `CR`, are only text.
 - A trailing minus may follow a decimal point, as in `5.-`.
 - An extra rule's formula has plain comparisons, such as `B2>0.3`.
-- Rule 5 counts only conditions at zero or at my bounds, written without an exponent. So a bound such as 1e300 fits in no code, and its extra rule is needed.
+- Rule 5 counts only conditions at zero or at my bounds, written without an exponent. So a bound such as 1e300 fits in no code, and its extra rule is needed. A switch between steps counts as one of my bounds.
 - Ranges that touch or overlap are merged if they look alike. The sign only sets two displays apart where there are negative numbers. The range around zero is split there if its two sections are too long for one code.
 - `.and_below` and `.and_at_most` replace a range's upper end, even with a higher one.
 - A code is only used if no negative number can reach a section whose minus is in doubt, such as the second of `[<-10]a;b`. Rule 5 counts only those codes. So that one is written `[<-10]a;[=0]b;b`, or if that's too long, `[<-10]a;[>=-10]b;0`, where no number reaches the last section.
+- That holds even for a negative number that rounds to zero. So blue numbers above -0.4 and up to and including 0, among plain ones, take an extra rule.
 - `:minus_unless_zero` relies on the spreadsheet's own minus near zero. So if those negative numbers have a look of their own, such as red, they usually take an extra rule. They needn't if they all round to zero, and then `:minus_unless_zero` and `:hidden` can each use the other's section. Not all of those above -0.5 do, since -0.49999999999999994 rounds to -1.
-- Unless some sign is hidden, the code gives a sign to every negative number that it doesn't show as zero, even without its extra rules.
+- Unless some sign is hidden, the code gives a sign to every negative number that it doesn't show as zero, even without its extra rules. If one is hidden, the code alone may send other losses to its section, where they show no sign.
 - When not everything fits, the code serves as many as it can find room for of the eight ranges nearest to zero, and prefers the nearer ones. That isn't always the fewest extra rules possible.
 - A display with only text still gets the sign, as in `-n/a`, unless it's `:hidden`.
 - Text looks like a minus sign if a dash starts or ends the prefix, ends the suffix, or comes straight after the digits with no letter next. So does a dash that starts the prefix's last word, or ends a word that touches the digits. So `5K-`, `5-€`, `Loss: -$5` and `5K- a year` have a sign, but `5-day` doesn't, and nor do the prices `5.-`, `5,-` and `5/-`. A dash is a minus, a hyphen or an en dash, and not an em dash.
@@ -36,3 +39,11 @@
 - Negative zero is zero. An infinite bound leaves its end of a range open. NaN and the infinities have no preview.
 - A preview rounds the first 15 significant digits, with halves going away from zero, and uses `,` and `.` as an English spreadsheet does. It doesn't know the column's width.
 - Numbers are compared with bounds exactly.
+
+### Steps
+- A number takes the last step that it reaches. It reaches one when its size, rounded as it would show just before that step, is at least the step's start.
+- The switch comes just after the last 15-digit number that doesn't reach the step, as in `[>999.499999999999]`. So every longer number above that one counts as reaching it.
+- Overlaps, stored characters, second signs and length are judged as if each step were written out by hand, with its label joined to the suffix, and a problem names the range that it would then. A step that none of the display's numbers take isn't judged for these.
+- Steps are refused if the display has no digits or its own scale isn't ones, if their starts don't strictly rise, or if two units have the same label. That's so even for a step that no number takes, or an `otherwise` display that fills no gap. Labels are compared exactly.
+- Rule 10 covers the steps of every display, and not just the number's own, even those that no number takes. A look is the digits, text and color. If one display has a look at several steps, or under the first, it counts from the earliest.
+- If the search finds no code that keeps rule 10 with the looks near zero, the code shows plain whole numbers. If a step's look rules those out too, it shows percentages, which no step can.
