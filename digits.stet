@@ -110,6 +110,26 @@ const half_places: List<F64> = List.filled_by(45, index => F64.from_decimal(5, 1
 const under_half_places: List<F64> =
   List.filled_by(45, index => F64.from_decimal(499_999_999_999_999, -3 - index))
 
+// A power of ten, from one to a hundred trillion.
+pub type Magnitude = Int where 0 <= it <= 14
+
+// The last number of 15 digits that's rounded to less than 10 to this power.
+internal fn Digits.largest_under(self, magnitude: Magnitude) -> F64 {
+  nines = magnitude + Scale.trillions.power + @last_place()
+  if nines < 0 { return @largest_invisible() }
+
+  // Places past the 15th digit make no difference.
+  under_powers[magnitude][min(nines, precision)]
+}
+
+// For each magnitude, the numbers that go 0.4999…, 0.9499…, 0.9949… and so on to 15 nines.
+const under_powers: List<List<F64>> = List.filled_by(15, magnitude => {
+  List.filled_by(precision + 1, nines => {
+    half_place = Int(10).pow(precision - nines) / 2
+    F64.from_decimal(Int(10).pow(precision) - half_place - 1, magnitude - precision)
+  })
+})
+
 // Whether a spreadsheet would read this number back unchanged from a condition or a formula.
 pub fn is_writable(value: F64) -> Bool {
   (digits, _) = value.decimal_digits() else return false

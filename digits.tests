@@ -65,3 +65,21 @@ test "which numbers a spreadsheet reads back" {
   expect is_writable(each(0.0, -0.1, 999_999_999_999_999.0, 1e307, 1e-307))
   expect not is_writable(each(0.1 + 0.2, 1234567890123456.0, 1e308, 5e-324, F64.nan()))
 }
+
+// Whether the number shows as at least 10 to this power, going by how many digits it shows.
+fn shows_power(digits: Digits, value: F64, magnitude: Magnitude) -> Bool {
+  significant = digits.show(value).bytes.filter(byte => byte.is_digit())
+  size = significant.size - significant.skip(0, "0")
+  size > 0 and size - digits.places - digits.scale.power > magnitude
+}
+
+test "at every scale and place, a power of ten is first shown by the next number of 15 digits" {
+  digits = Digits { places: each(0..=30), scale: each(Scale.all) }
+  for magnitude in 0..=14 {
+    largest = digits.largest_under(magnitude)
+    (significand, exponent) = largest.decimal_digits() else panic("it's finite")
+    expect "{significand}".size == 15 and is_writable(largest)
+    expect not shows_power(digits, largest, magnitude)
+    expect shows_power(digits, F64.from_decimal(significand + 1, exponent), magnitude)
+  }
+}
