@@ -1,5 +1,5 @@
 // Turns a caller's rules into bands: ranges that cover the number line in order, each as long as it
-// can be with one display.
+// can be with one display. Steps are written out on the way, so no band's display has any.
 
 import ./digits { is_writable }
 import ./display { Display, is_alike_at, is_storable }
@@ -91,7 +91,8 @@ pub fn bands_for(rules: [Rule], otherwise: Display?) -> List<Rule> fails Problem
     check_range(rule.range)
   }
 
-  var sorted = copy rules
+  var sorted = List<Rule>()
+  for rule in rules { write_out(edit sorted, rule.range, rule.display) }
   sorted.sort_with((a, b) => not b.range.from.is_at_most(a.range.from))
   prove every rule in sorted { rule.range.is_proper() }
   prove every i in 0..sorted.size {
@@ -175,7 +176,29 @@ fn fill_gap(edit bands: List<Rule>, until: Cut, otherwise: Display?) fails Probl
 
   range = Range { from: end_of(bands), to: until }
   if range.is_empty() { return }
-  add(edit bands, Rule { range, display: otherwise else fail :gap(range) })
+
+  var pieces = List<Rule>()
+  write_out(edit pieces, range, otherwise else fail :gap(range))
+  for piece in pieces { add(edit bands, piece) }
+}
+
+// Adds a rule for each piece of the range that takes one step, from its lowest numbers up.
+fn write_out(edit pieces: List<Rule>, range: Range, display: Display) {
+  var from = range.from
+  for position in -display.steps.size..display.steps.size + 1 {
+    rest = Range { from, to: range.to }
+    piece = rest.intersection(Range { from, to: end_at(display, position) })
+    if piece.is_empty() { continue }
+    pieces.push(Rule { range: piece, display: display.written_out(position.abs()) })
+    from = piece.to
+  }
+}
+
+// Where the numbers at a position end. Gains that have reached n steps are at n, and losses at -n.
+fn end_at(display: Display, position: Int) -> Cut {
+  if position < 0 { return Cut.before(-display.largest_before(-position - 1)) }
+  if position == display.steps.size { return Range.everything().to }
+  Cut.after(display.largest_before(position))
 }
 
 // Adds a rule that starts within the last band, or just where it ends.

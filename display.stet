@@ -4,6 +4,7 @@ import ./digits { Digits }
 import ./literal { has_no_quoting }
 import ./range { Range }
 import ./sign_text
+import ./steps { Step, largest_before }
 
 // A position in the workbook's palette of 56 colors.
 pub type PaletteIndex = Int where 1 <= it <= 56
@@ -30,12 +31,38 @@ pub data Display {
   suffix: Text = "",
   color: Color? = none,
   sign: Sign = :minus,
+  // A number takes the last of these that it reaches. Under the first, it has the digits above.
+  steps: List<Step> = [],
+  // Literal text between the digits and the suffix, for numbers under the first step.
+  label: Text = "",
 }
 
 // Shows this text in place of the number. A negative number still gets its sign.
 pub fn Display.only_text(text: Str) -> Display { Display { digits: none, prefix: text } }
 
-// All of a display apart from its sign.
+// Returns a display with no steps or label, as a caller would write it by hand for the numbers that
+// have reached this many steps.
+internal fn Display.written_out(self, level: Size) -> Display {
+  label = if level == 0 { @label } else { @steps[level - 1].label }
+  Display {
+    digits: @digits_at(level),
+    prefix: @prefix,
+    suffix: label + @suffix,
+    color: @color,
+    sign: @sign,
+  }
+}
+
+fn Display.digits_at(self, level: Size) -> Digits? {
+  if level == 0 { @digits } else { @digits.map(own => @steps[level - 1].digits(own)) }
+}
+
+// A number reaches the step at `index` if its size is above this.
+internal fn Display.largest_before(self, index: Size) -> F64 {
+  largest_before(@steps, index, @digits else panic("only a display with digits has steps"))
+}
+
+// All of a display that's been written out, apart from its sign.
 pub data Look { digits: Digits?, prefix: Text, suffix: Text, color: Color? }
 
 internal fn Display.look(self) -> Look {

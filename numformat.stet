@@ -13,6 +13,7 @@ import ./layout { best_code }
 import ./literal { reads_as }
 import ./problem
 import ./range
+import ./steps
 
 pub type Rule = bands.Rule
 pub type Range = range.Range
@@ -25,7 +26,17 @@ pub type Digits = digits.Digits
 pub type Places = digits.Places
 pub type Width = digits.Width
 pub type Scale = digits.Scale
+pub type Step = steps.Step
+pub type Unit = steps.Unit
+pub type Start = steps.Start
 pub type Problem = problem.Problem
+
+pub const standard_steps: List<Step> = [
+  Step { unit: :thousands, places: 1, label: "K" },
+  Step { unit: :millions, places: 1, label: "M" },
+  Step { unit: :billions, places: 1, label: "B" },
+  Step { unit: :trillions, places: 1, label: "T" },
+]
 
 // A cell's format code, and a conditional rule for each range that the code had no room for.
 pub type Format { main: Code, pub readonly extra_rules: List<ExtraRule> }

@@ -22,7 +22,7 @@ pub data Section { look: Look, mark: Mark = :unmarked }
 
 // Whether a number that reaches this section is shown as the display asks.
 pub spec fn Section.is_right_for(self, value: F64, own_minus: OwnMinus, display: Display) -> Bool {
-  Display { digits, prefix, suffix, color, sign } = display
+  Display { digits, prefix, suffix, color, sign, .. } = display
   if @look != (Look { digits, prefix, suffix, color }) { return false }
   if value >= 0 { return @mark == :unmarked }
 

@@ -73,14 +73,14 @@ fn asked(style: Style, x: F64) -> Cell {
   Cell { text: signed, color }
 }
 
-fn in_sheet(format: Format, x: F64, account: Account) -> Cell {
+pub fn in_sheet(format: Format, x: F64, account: Account) -> Cell {
   codes =
     format.extra_rules.filter(rule => sheet.is_true(rule.formula("A1"), x)).map(rule => rule.code())
   if codes.size > 1 { panic("extra rules overlap") }
   sheet.show(sheet.reopened(codes.first() else format.code()), x, account)
 }
 
-fn previewed(format: Format, x: F64) -> Cell {
+pub fn previewed(format: Format, x: F64) -> Cell {
   preview = format.preview(x)
   color = match preview.color {
     none => ""

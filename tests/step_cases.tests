@@ -1,0 +1,157 @@
+// Examples of displays with steps. Each answer is both the preview and what the stand-in
+// spreadsheet shows.
+
+import numformat { Digits, Display, Format, Range, Rule, Step, compile, standard_steps }
+import ./model { in_sheet, previewed }
+import ./sheet { Account, Cell }
+
+const thousands = Step { unit: :thousands, places: 1, label: "K" }
+const millions = Step { unit: :millions, places: 1, label: "M" }
+const short = Display { steps: standard_steps }
+const dollars = Display { ..short, prefix: "$" }
+
+fn expect_shown(format: Format, answers: [(F64, Str)], color: Str = "") {
+  for (x, text) in answers {
+    wanted = Cell { text, color }
+    expect (x, previewed(format, x)) == (x, wanted)
+    for account in Account.all { expect (x, in_sheet(format, x, account)) == (x, wanted) }
+  }
+}
+
+test "a number rolls over to the next step" {
+  expect_shown(compile([], dollars), [
+    (0.0, "$0"),
+    (999.49, "$999"),
+    (999.5, "$1.0K"),
+    (999_949.0, "$999.9K"),
+    (999_950.0, "$1.0M"),
+    (-999_950.0, "-$1.0M"),
+    (999_950_000.0, "$1.0B"),
+    (2.5e15, "$2500.0T"),
+    (999_949.999999999, "$999.9K"),
+    (999_949.9999999999, "$1.0M"),
+  ])
+}
+
+test "the prefix, suffix, color and sign apply at every step" {
+  yearly = Display { ..dollars, suffix: "/yr" }
+  losses = Rule {
+    range: Range.below(0),
+    display: Display { ..yearly, color: :red, sign: :parentheses },
+  }
+
+  zero = Rule { range: Range.exactly(0), display: Display.only_text("-") }
+  format = compile([losses, zero], yearly)
+  expect_shown(format, [(-1_250_000.0, "($1.3M/yr)"), (-999.5, "($1.0K/yr)")], "Red")
+  expect_shown(format, [(0.0, "-"), (12.0, "$12/yr"), (3_400_000_000.0, "$3.4B/yr")])
+}
+
+const three_digits = Display {
+  digits: Digits { places: 2 },
+  steps: [
+    Step { unit: :ones, start: :ten, places: 1 },
+    Step { unit: :ones, start: :hundred },
+    Step { ..thousands, places: 2 },
+    Step { ..thousands, start: :ten },
+    Step { ..thousands, start: :hundred, places: 0 },
+    Step { ..millions, places: 2 },
+  ],
+}
+
+test "steps can keep three significant digits" {
+  expect_shown(compile([], three_digits), [
+    (9.994, "9.99"),
+    (9.995, "10.0"),
+    (99.95, "100"),
+    (999.5, "1.00K"),
+    (9_995.0, "10.0K"),
+    (99_949.0, "99.9K"),
+    (999_499.0, "999K"),
+    (999_500.0, "1.00M"),
+  ])
+}
+
+test "steps can start late and skip a unit" {
+  steps: List<Step> = [
+    Step { ..thousands, start: :ten },
+    Step { unit: :billions, places: 1, optional_places: 1, label: "bn" },
+  ]
+
+  expect_shown(compile([], Display { digits: Digits { is_grouped: true }, steps }), [
+    (9_999.4, "9,999"),
+    (9_999.5, "10.0K"),
+    (5_000_000.0, "5,000.0K"),
+    (999_999_949.0, "999,999.9K"),
+    (999_999_950.0, "1.0bn"),
+    (1_250_000_000.0, "1.25bn"),
+  ])
+}
+
+test "steps that fit in one code take no extra rules" {
+  plain = Display { sign: :minus_unless_zero }
+  gains = Rule {
+    range: Range.at_least(0),
+    display: Display { ..plain, steps: [thousands, millions] },
+  }
+
+  format = compile([gains], plain)
+  expect format.code() == `[>999949.999999999]0.0,,"M";[>999.499999999999]0.0,"K";0`
+  expect format.extra_rules.is_empty()
+  expect_shown(format, [(-5_000.0, "-5000"), (999.5, "1.0K"), (2_500_000.0, "2.5M")])
+
+  expect compile([], Display { ..plain, steps: [thousands] }).extra_rules.is_empty()
+}
+
+test "a range can cut through a step" {
+  format =
+    compile([Rule { range: Range.below(1_000_000), display: short }], Display.only_text("big"))
+  expect_shown(format, [(999_999.0, "1.0M"), (1_000_000.0, "big")])
+}
+
+test "a rule may overlap a step that it looks like" {
+  all = Rule { range: Range.everything(), display: short }
+  range = Range.at_least(2_000).and_at_most(3_000)
+  alike = Display { digits: Digits { places: 1, scale: :thousands }, suffix: "K" }
+  expect_shown(compile([all, Rule { range, display: alike }]), [(2_500.0, "2.5K")])
+
+  finer = Display { ..alike, digits: Digits { places: 2, scale: :thousands } }
+  expect compile([all, Rule { range, display: finer }]) fails :overlap(range)
+}
+
+test "numbers under the first step can have a label" {
+  steps: List<Step> = [Step { ..thousands, label: " kg" }, Step { ..millions, label: " t" }]
+  format = compile([], Display { steps, label: " g" })
+  expect_shown(format, [(950.0, "950 g"), (1_250.0, "1.3 kg"), (-2_000_000.0, "-2.0 t")])
+  expect_shown(compile([], Display { label: " g", suffix: "!" }), [(1_250.0, "1250 g!")])
+}
+
+fn labeled(label: Str) -> Display { Display { steps: [Step { ..thousands, label }] } }
+
+test "a label is literal text" {
+  expect_shown(compile([], labeled(`%,0"`)), [(1_500.0, `1.5%,0"`)])
+}
+
+test "a label is a second sign only if a loss takes its step" {
+  expect compile([], labeled("K-")) fails :sign_in_text(Range.below(-999.499999999999))
+
+  format = compile([Rule { range: Range.at_least(-500), display: labeled("K-") }], Display {})
+  expect_shown(format, [(-500.0, "-500"), (1_500.0, "1.5K-")])
+}
+
+test "a label is judged together with the suffix" {
+  expect compile([], Display { ..labeled("K-"), suffix: "ish" }) succeeds
+  expect compile([], Display { ..labeled("K)"), prefix: "(" }) fails :sign_in_text(_)
+}
+
+test "a step that no number takes isn't judged for its characters or its length" {
+  expect compile([], labeled("\r")) fails :control_character(_)
+  expect compile([], labeled("x".repeat(250))) fails :too_long(_)
+
+  display = labeled(each("\r", "x".repeat(250)))
+  small = Rule { range: Range.above(-900).and_below(900), display }
+  expect compile([small], Display {}) succeeds
+
+  large =
+    [Range.at_most(-900), Range.at_least(900)].map(range => Rule { range, display: Display {} })
+  expect compile(large, display) succeeds
+}
