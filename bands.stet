@@ -5,6 +5,7 @@ import ./digits { is_writable }
 import ./display { Display, is_alike_at, is_storable }
 import ./problem { Problem }
 import ./range { Cut, Range }
+import ./steps { find_fault }
 
 // Asks for the numbers in a range to be shown in one way.
 pub data Rule { range: Range, display: Display }
@@ -89,7 +90,10 @@ pub fn bands_for(rules: [Rule], otherwise: Display?) -> List<Rule> fails Problem
     invariant every checked in rules[..at] { checked.range.is_proper() }
 
     check_range(rule.range)
+    check_steps(rule.display, rule.range)
   }
+
+  if otherwise is some(display) { check_steps(display, none) }
 
   var sorted = List<Rule>()
   for rule in rules { write_out(edit sorted, rule.range, rule.display) }
@@ -248,6 +252,12 @@ fn check_range(range: Range) fails Problem {
 
   if range.to != all.to and not is_writable(range.to.at) { fail :unwritable_bound(range.to.at) }
   if range.is_empty() { fail :empty_range(range) }
+}
+
+fn check_steps(display: Display, range: Range?) fails Problem {
+  if find_fault(display.steps, display.digits, display.label) is some(fault) {
+    fail :bad_steps(range, fault)
+  }
 }
 
 // Whether the text is safe in every display that this band stands for.

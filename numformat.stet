@@ -29,6 +29,7 @@ pub type Scale = digits.Scale
 pub type Step = steps.Step
 pub type Unit = steps.Unit
 pub type Start = steps.Start
+pub type StepFault = steps.StepFault
 pub type Problem = problem.Problem
 
 pub const standard_steps: List<Step> = [

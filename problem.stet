@@ -1,6 +1,7 @@
 // Why a set of rules can't be compiled, or a value can't be previewed.
 
 import ./range { Range }
+import ./steps { StepFault }
 
 pub type Problem =
   | unwritable_bound(F64)
@@ -12,6 +13,8 @@ pub type Problem =
   | control_character(Range)
   | too_long(Range)
   | not_finite(F64)
+  // The range is the rule's, or none for the `otherwise` display.
+  | bad_steps(Range?, StepFault)
 
 Problem is Shown {
   fn text(self) -> Text {
@@ -29,6 +32,8 @@ Problem is Shown {
         "the text for {range} has a character that a workbook can't store"
       :too_long(range) => "the code for {range} is over a spreadsheet's limit of 255 characters"
       :not_finite(value) => "a cell can't hold {value}"
+      :bad_steps(some(range), fault) => "the steps for {range} can't be used: {fault}"
+      :bad_steps(none, fault) => "the steps of the `otherwise` display can't be used: {fault}"
     }
   }
 }

@@ -27,6 +27,40 @@ pub data Step {
   label: Text = "",
 } where places + optional_places <= 30
 
+// Why a display's steps are refused. `not_rising` has the index of the step that starts too early.
+pub type StepFault = no_digits | own_scale | not_rising(Size) | shared_label(Text)
+
+StepFault is Shown {
+  fn text(self) -> Text {
+    match self {
+      :no_digits => "give the display digits, or remove its steps"
+      :own_scale => "set the display's own scale to :ones, or remove its steps"
+      :not_rising(index) => "make step {index + 1} start higher than step {index}, or remove one"
+      :shared_label(label) => "two units have the label \"{label}\", so give one of them another"
+    }
+  }
+}
+
+// Returns what's wrong with the steps of a display that has these digits and this label of its own.
+pub fn find_fault(steps: [Step], own: Digits?, label: Str) -> StepFault? {
+  if steps.is_empty() { return none }
+  digits = own else return :no_digits
+  if digits.scale != :ones { return :own_scale }
+
+  for index in 1..steps.size {
+    if steps[index].magnitude() <= steps[index - 1].magnitude() { return :not_rising(index) }
+  }
+
+  // Otherwise 5 and 5,000 could look alike.
+  for step in steps {
+    is_shared = (step.unit != :ones and step.label == label)
+      or steps.any(other => other.unit != step.unit and other.label == step.label)
+    if is_shared { return :shared_label(step.label) }
+  }
+
+  none
+}
+
 // The step starts at 10 to this power.
 internal fn Step.magnitude(self) -> Magnitude { @start.zeros - @unit.scale.power }
 

@@ -1,7 +1,7 @@
 // Examples of displays with steps. Each answer is both the preview and what the stand-in
 // spreadsheet shows.
 
-import numformat { Digits, Display, Format, Range, Rule, Step, compile, standard_steps }
+import numformat { Digits, Display, Format, Range, Rule, Step, StepFault, compile, standard_steps }
 import ./model { in_sheet, previewed }
 import ./sheet { Account, Cell }
 
@@ -154,4 +154,64 @@ test "a step that no number takes isn't judged for its characters or its length"
   large =
     [Range.at_most(-900), Range.at_least(900)].map(range => Rule { range, display: Display {} })
   expect compile(large, display) succeeds
+}
+
+// The steps have to be refused even where no number takes them.
+fn expect_fault(display: Display, fault: StepFault) {
+  expect compile([], display) fails :bad_steps(none, fault)
+
+  all = Rule { range: Range.everything(), display: Display {} }
+  expect compile([all], display) fails :bad_steps(none, fault)
+  for range in [Range.everything(), Range.exactly(0)] {
+    expect compile([Rule { range, display }], Display {}) fails :bad_steps(range, fault)
+  }
+}
+
+test "starts have to rise" {
+  expect_fault(Display { steps: [millions, thousands] }, :not_rising(1))
+  expect_fault(Display { steps: [thousands, Step { ..thousands, places: 2 }] }, :not_rising(1))
+
+  ten_millions = Step { ..millions, start: :ten }
+  expect_fault(Display { steps: [thousands, ten_millions, millions] }, :not_rising(2))
+}
+
+test "two units can't share a label" {
+  expect_fault(Display { steps: [thousands, Step { ..millions, label: "K" }] }, :shared_label("K"))
+  expect_fault(labeled(""), :shared_label(""))
+  expect_fault(Display { ..short, label: "T" }, :shared_label("T"))
+
+  apart: List<Step> = [Step { unit: :ones, label: "M" }, thousands, millions]
+  expect_fault(Display { steps: apart }, :shared_label("M"))
+}
+
+test "an empty label is fine for one unit" {
+  expect_shown(compile([], Display { ..labeled(""), label: " m" }), [(5.0, "5 m"), (5e3, "5.0")])
+}
+
+test "steps need digits in ones" {
+  scale = each(numformat.Scale.all.filter(scale => scale != :ones))
+  expect_fault(Display { ..short, digits: Digits { scale } }, :own_scale)
+  expect_fault(Display { ..short, digits: none }, :no_digits)
+}
+
+fn message(display: Display) -> Text {
+  _ = compile([Rule { range: Range.at_least(0), display }], Display {}) catch problem {
+    return "{problem}".trim_prefix("the steps for [0, Infinity) can't be used: ")
+  }
+
+  "accepted"
+}
+
+test "a refusal says what to change" {
+  expect message(Display { ..short, digits: none })
+    == "give the display digits, or remove its steps"
+  expect message(Display { ..short, digits: Digits { scale: :percent } })
+    == "set the display's own scale to :ones, or remove its steps"
+  expect message(Display { steps: [millions, thousands] })
+    == "make step 2 start higher than step 1, or remove one"
+  expect message(Display { ..short, label: "K" })
+    == `two units have the label "K", so give one of them another`
+  expect "{numformat.Problem.bad_steps(none, :no_digits)}".starts_with(
+    "the steps of the `otherwise` display can't be used: give"
+  )
 }
