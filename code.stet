@@ -96,6 +96,11 @@ pub fn Routing.index_for_all(self, range: Range) -> Size? {
   @conditions.size
 }
 
+// Whether any of a range's numbers may go to this section.
+pub fn Routing.may_send(self, range: Range, index: Size) -> Bool {
+  if @index_for_all(range) is some(only) { only == index } else { true }
+}
+
 // The smallest range with all the numbers that go to a section.
 pub fn Routing.reach(self, index: Size) -> Range {
   var range = @conditions.get(index).map(condition => condition.range()) else Range.everything()

@@ -62,6 +62,17 @@ internal fn Display.largest_before(self, index: Size) -> F64 {
   largest_before(@steps, index, @digits else panic("only a display with digits has steps"))
 }
 
+// Returns the largest size that's too small for this look, if it first comes at one of the steps.
+internal fn Display.largest_before_look(self, look: Look) -> F64? {
+  for level in 0..@steps.size + 1 {
+    // The digits are compared first, since writing a step out copies its text.
+    if @digits_at(level) != look.digits or @written_out(level).look() != look { continue }
+    return if level == 0 { none } else { @largest_before(level - 1) }
+  }
+
+  none
+}
+
 // All of a display that's been written out, apart from its sign.
 pub data Look { digits: Digits?, prefix: Text, suffix: Text, color: Color? }
 

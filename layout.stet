@@ -3,25 +3,29 @@
 
 import ./bands { Rule }
 import ./code { Code, Condition, Routing, is_short_enough, max_length, parts_by_sign }
-import ./display { Display }
+import ./display { Display, Look }
 import ./range { Cut, Range }
 import ./section { OwnMinus, Section }
+import ./unreached { ranges_barred_from }
 
 // Two conditions cut the number line into at most five pieces, and a few more come from where the
 // numbers start to round to zero. So once `runs_of` has joined the bands that show alike, one code
 // never serves more than this. Past that, the search only considers the ones nearest to zero.
 const searched_bands = 8
 
-// Returns the best code that's short enough, if there is one. `center` is the band with zero in it.
-pub fn best_code(bands: [Rule], center: Size) -> Code? {
+// Returns the best code that's short enough, if there is one. `center` is the band with zero in it,
+// and `stepped` has the displays with steps.
+pub fn best_code(bands: [Rule], center: Size, stepped: [Display]) -> Code? {
   claim if result is some(code) { is_short_enough(code.text()) }
 
-  near = search(nearest_first(bands, center))
+  nearby = nearest_first(bands, center)
+  near = search(nearby, bars_for(nearby, bands, stepped))
   if bands.size <= searched_bands or serves_all(near, bands) { return near }
 
-  // That left out some bands, but many of them may show alike.
+  // That left out some bands, but many of them may show alike. A code that serves them all gives
+  // each number its own look, so it needs no bars.
   runs = runs_of(bands) else return near
-  whole = search(runs)
+  whole = search(runs, [])
   if serves_all(whole, bands) { whole } else { near }
 }
 
@@ -50,15 +54,34 @@ fn sections_for(band: Rule) -> List<Section?> {
   OwnMinus.all.map(own_minus => Section.showing(band.display, band.range, own_minus))
 }
 
+// Numbers that mustn't go to a section with this look, since it's a step that they haven't reached.
+data Bar { look: Look, range: Range }
+
+fn bars_for(nearby: [Rule], bands: [Rule], stepped: [Display]) -> List<Bar> {
+  var looks = List<Look>(), bars = List<Bar>()
+  for band in nearby { looks.push_unique(band.display.look()) }
+  for look in looks {
+    ranges = ranges_barred_from(look, bands, stepped)
+    for at, range in ranges {
+      // No condition splits the numbers beyond the nearby bands, so each end stands for its side.
+      if at == 0 or at == ranges.size - 1 or nearby.any(band => range.is_within(band.range)) {
+        bars.push(Bar { look, range })
+      }
+    }
+  }
+
+  bars
+}
+
 // Returns the code that costs least, where the earlier bands matter more.
-fn search(nearby: [Rule]) -> Code? {
+fn search(nearby: [Rule], bars: [Bar]) -> Code? {
   claim if result is some(code) { is_short_enough(code.text()) }
 
   parts = nearby.flat_map(band => parts_by_sign(band.range).map(range => Rule { ..band, range }))
 
   var best: (Code, Cost)? = none
   for routing in routings(conditions_for(parts)) {
-    code = filled(routing, parts) else continue
+    code = filled(routing, parts, bars) else continue
     cost = cost_of(code, nearby)
     if cost.length > max_length or (cost.is_padded and cost.extra_rules > 0) { continue }
     if best is some((_, least)) and least <= cost { continue }
@@ -149,9 +172,10 @@ fn is_padded(routing: Routing) -> Bool {
     and routing.reach(2).is_empty()
 }
 
-// Gives each section the display that suits the most of the parts that go to it. Returns none if a
-// section would be of no use, or if a negative number could reach one whose minus is uncertain.
-fn filled(routing: Routing, parts: [Rule]) -> Code? {
+// Gives each section the display that suits the most of the parts that go to it, of those that
+// aren't barred. Returns none if a section would be of no use, or if a negative number could reach
+// one whose minus is uncertain.
+fn filled(routing: Routing, parts: [Rule], bars: [Bar]) -> Code? {
   var sections = List<Section>()
   for index in 0..routing.section_count() {
     if index == 2 and is_padded(routing) {
@@ -169,6 +193,12 @@ fn filled(routing: Routing, parts: [Rule]) -> Code? {
     // only leave out a minus that isn't hidden if all of those round to zero.
     if own_minus == :dropped {
       for edit part in routed { part.range.from = reach.from }
+    }
+
+    for bar in bars {
+      if routing.may_send(bar.range, index) {
+        routed.retain(part => part.display.look() != bar.look)
+      }
     }
 
     wanted = routed.filter_map(part => Section.showing(part.display, part.range, own_minus))

@@ -14,6 +14,7 @@ import ./literal { reads_as }
 import ./problem
 import ./range
 import ./steps
+import ./unreached { avoids_unreached_steps, displays_with_steps }
 
 pub type Rule = bands.Rule
 pub type Range = range.Range
@@ -111,7 +112,7 @@ pub fn compile(rules: [Rule], otherwise: Display? = none) -> Format fails Proble
     }
   }
 
-  main = best_code(all_bands, center) else short_code_for(all_bands[center])
+  main = main_code_for(all_bands, center, displays_with_steps(rules, otherwise))
   extra_rules = extra_rules_for(all_bands, main)
 
   // This is reported last, so that rules with any other problem get that one.
@@ -240,6 +241,23 @@ fn Format.code_for(self, value: F64) -> read Code {
   } else {
     @main
   }
+}
+
+// Returns the cell's own code. `center` is the band with zero in it.
+fn main_code_for(all_bands: [Rule], center: Size, stepped: [Display]) -> Code fails Problem {
+  claim if succeeds { is_short_enough(result.text()) }
+
+  best = best_code(all_bands, center, stepped) else short_code_for(all_bands[center])
+  if avoids_unreached_steps(best, all_bands, stepped) { return best }
+
+  // Even the look at zero can be a step of another display.
+  for scale in [Scale.ones, Scale.percent] {
+    display = Display { digits: Digits { scale } }
+    plain = short_code_for(Rule { range: Range.everything(), display })
+    if avoids_unreached_steps(plain, all_bands, stepped) { return plain }
+  }
+
+  panic("no step is a percentage")
 }
 
 fn extra_rules_for(all_bands: [Rule], main: Code) -> List<ExtraRule> fails Problem {

@@ -215,3 +215,75 @@ test "a refusal says what to change" {
     "the steps of the `otherwise` display can't be used: give"
   )
 }
+
+// What a viewer that ignores extra rules shows.
+fn alone(format: Format, values: [F64]) -> List<Text> {
+  values.map(x => sheet.show(format.code(), x, :by_wording).text)
+}
+
+test "the code alone shows no number in a step that it hasn't reached" {
+  format = compile([], Display { ..dollars, sign: each(:minus, :minus_unless_zero) })
+  expect alone(format, [12, -12, 5_000, 5e6]) == ["$12", "-$12", "$5.0K", "$5000.0K"]
+  expect alone(compile([], three_digits), [1.5, -1.5, 15]) == ["1.50", "-1.50", "15.0"]
+}
+
+const by_hand = Display {
+  digits: Digits { places: 1, scale: :thousands },
+  suffix: "K",
+  sign: :minus_unless_zero,
+}
+
+test "a number can share a step's section if its own rule asks for that look" {
+  large = Rule { range: Range.at_least(2_000), display: labeled("K") }
+  zero = Rule { range: Range.exactly(0), display: Display {} }
+  format = compile([large, zero], by_hand)
+  expect format.extra_rules.is_empty()
+  expect alone(format, [-500, 0, 500, 5_000]) == ["-0.5K", "0", "0.5K", "5.0K"]
+}
+
+test "a number whose display has no steps isn't shown in another's too early" {
+  plain = Display { sign: :minus_unless_zero }
+  small = List.filled_by(20, n => Rule {
+    range: Range.exactly(F64(n + 1)),
+    display: Display { suffix: "/{n}" },
+  })
+
+  // These eight are the nearest to zero, and half of them look like the step.
+  tiny = List.filled_by(8, n => Rule {
+    range: Range.at_least(F64(n) / 100).and_below(F64(n + 1) / 100),
+    display: if n % 2 == 1 { by_hand } else { Display { suffix: "/{n}" } },
+  })
+
+  large = Rule { range: Range.at_least(1e4), display: short }
+  format = compile(small + tiny + [large], plain)
+  expect not alone(format, [-500, 0, 1, 12, 500]).any(text => text.has('K'))
+}
+
+// Returns rules for the numbers nearest to zero, which take turns at looking like K and like M.
+fn lookalikes() -> List<Rule> {
+  in_millions = Display { ..by_hand, digits: Digits { places: 1, scale: :millions }, suffix: "M" }
+  List.filled_by(11, n => Rule {
+    range: Range.above(F64(n - 6)).and_at_most(F64(n - 5)),
+    display: if n % 2 == 0 { by_hand } else { in_millions },
+  })
+}
+
+test "if every look near zero is a step, the code falls back to one that isn't" {
+  format = compile(lookalikes(), short)
+  expect alone(format, [12, -12]) == ["12", "-12"]
+  expect_shown(format, [(0.0, "0.0M"), (1.0, "0.0K"), (12.0, "12"), (5_000.0, "5.0K")])
+
+  // Plain whole numbers are the step from 100 here.
+  rounder = Display { ..three_digits, steps: three_digits.steps[..2] + [thousands, millions] }
+  expect alone(compile(lookalikes(), rounder), [12, -12]) == ["1200%", "-1200%"]
+}
+
+test "a look that's also under the first step needn't be reached" {
+  steps: List<Step> = [
+    Step { unit: :ones, places: 1 },
+    Step { unit: :ones, start: :ten },
+    Step { unit: :ones, start: :hundred, places: 1 },
+  ]
+
+  expect alone(compile([], Display { steps }), [0.2, -0.2, 5]) == ["0", "-0", "5.0"]
+}
