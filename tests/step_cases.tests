@@ -287,3 +287,23 @@ test "a look that's also under the first step needn't be reached" {
 
   expect alone(compile([], Display { steps }), [0.2, -0.2, 5]) == ["0", "-0", "5.0"]
 }
+
+test "where two displays have the same step, the code alone waits for the later start" {
+  plain = Display { sign: :minus_unless_zero }
+  late = Display { ..plain, steps: [Step { ..thousands, start: :ten }] }
+  losses = Rule { range: Range.below(0), display: Display { ..plain, steps: [thousands] } }
+  odd = Rule { range: Range.exactly(9_999), display: Display { suffix: "!" } }
+  format = compile([losses, odd], late)
+  expect not alone(format, [12, 999.5, 9_999, 9_999.4]).any(text => text.has('K'))
+}
+
+test "the code alone keeps a number just short of a step out of it" {
+  just_short = Rule {
+    range: Range.above(999.4).and_at_most(999.499999999999),
+    display: Display { suffix: "x".repeat(250) },
+  }
+
+  rest = Rule { range: Range.at_most(999.4), display: Display { sign: :minus_unless_zero } }
+  format = compile([just_short, rest], labeled("K"))
+  expect alone(format, [999.45, 999.499999999999, 999.5]) == ["999", "999", "1.0K"]
+}
