@@ -14,13 +14,19 @@ pub spec fn covers(rules: [Rule], value: F64) -> Bool {
   any rule in rules { rule.range.has(value) }
 }
 
-// Whether the caller asked for this number to be shown by this display.
+// Whether the caller asked for this number to be shown by this display, once its step is written
+// out.
 pub spec fn asks_for(rules: [Rule], otherwise: Display?, value: F64, display: Display) -> Bool {
   if covers(rules, value) {
-    any rule in rules { rule.range.has(value) and rule.display == display }
+    any rule in rules { rule.range.has(value) and rule.display.at(value) == display }
   } else {
-    value.is_finite() and otherwise == display
+    value.is_finite() and otherwise is some(other) and other.at(value) == display
   }
+}
+
+pub spec fn all_have_good_steps(rules: [Rule], otherwise: Display?) -> Bool {
+  (every rule in rules { rule.display.has_good_steps() })
+    and if otherwise is some(display) { display.has_good_steps() }
 }
 
 // Whether some band has this number, and each one that does shows it as the display would.
@@ -85,9 +91,12 @@ pub fn bands_for(rules: [Rule], otherwise: Display?) -> List<Rule> fails Problem
   }
 
   claim if succeeds { is_in_order(result) }
+  claim if succeeds { all_have_good_steps(rules, otherwise) }
 
   for at, rule in rules {
-    invariant every checked in rules[..at] { checked.range.is_proper() }
+    invariant every checked in rules[..at] {
+      checked.range.is_proper() and checked.display.has_good_steps()
+    }
 
     check_range(rule.range)
     check_steps(rule.display, rule.range)
@@ -95,8 +104,7 @@ pub fn bands_for(rules: [Rule], otherwise: Display?) -> List<Rule> fails Problem
 
   if otherwise is some(display) { check_steps(display, none) }
 
-  var sorted = List<Rule>()
-  for rule in rules { write_out(edit sorted, rule.range, rule.display) }
+  var sorted = without_steps(rules)
   sorted.sort_with((a, b) => not b.range.from.is_at_most(a.range.from))
   prove every rule in sorted { rule.range.is_proper() }
   prove every i in 0..sorted.size {
@@ -120,7 +128,7 @@ pub fn bands_for(rules: [Rule], otherwise: Display?) -> List<Rule> fails Problem
 
     invariant every value: F64 {
       if covers(bands, value) and not covers(sorted, value) {
-        otherwise is some(display) and shows(bands, value, display)
+        otherwise is some(display) and shows(bands, value, display.at(value))
       }
     }
 
@@ -177,25 +185,122 @@ fn fill_gap(edit bands: List<Rule>, until: Cut, otherwise: Display?) fails Probl
   proved require is_filled(bands) and start_of_last(bands).is_at_most(end_of(bands))
   proved require Range.everything().from.is_at_most(end_of(bands))
   proved require until.is_at_most(Range.everything().to)
+  proved require if otherwise is some(display) { display.has_good_steps() }
 
   range = Range { from: end_of(bands), to: until }
   if range.is_empty() { return }
 
-  var pieces = List<Rule>()
-  write_out(edit pieces, range, otherwise else fail :gap(range))
-  for piece in pieces { add(edit bands, piece) }
+  display = otherwise else fail :gap(range)
+  pieces = pieces_of(range, display)
+  for at, piece in pieces {
+    invariant is_filled(bands) and start_of_last(bands).is_at_most(end_of(bands))
+    invariant if is_in_order(old bands) { is_in_order(bands) }
+    invariant end_of(bands) == if at == 0 { range.from } else { pieces[at - 1].range.to }
+    invariant every value: F64 {
+      if range.from.is_below(value) and end_of(bands).is_above(value) {
+        shows(bands, value, display.at(value))
+      }
+    }
+
+    invariant every value: F64, shown: Display {
+      if shows(old bands, value, shown) { shows(bands, value, shown) }
+    }
+
+    add(edit bands, piece)
+  }
 }
 
-// Adds a rule for each piece of the range that takes one step, from its lowest numbers up.
-fn write_out(edit pieces: List<Rule>, range: Range, display: Display) {
-  var from = range.from
+// Returns the rules that a caller would write by hand, with one for each step on each side of zero.
+fn without_steps(rules: [Rule]) -> List<Rule> {
+  proved require every rule in rules { rule.range.is_proper() and rule.display.has_good_steps() }
+
+  claim every piece in result { piece.range.is_proper() }
+  claim stand_for(result, rules)
+
+  var pieces = List<Rule>()
+  for at, rule in rules {
+    invariant every piece in pieces { piece.range.is_proper() }
+    invariant stand_for(pieces, rules[..at])
+
+    pieces.append(pieces_of(rule.range, rule.display))
+  }
+
+  pieces
+}
+
+// Whether the pieces have just the rules' numbers, and ask for all that the rules do.
+spec fn stand_for(pieces: [Rule], rules: [Rule]) -> Bool {
+  (every value: F64 {
+    if covers(pieces, value) { covers(rules, value) }
+  })
+    and every rule in rules {
+      every value: F64 {
+        if rule.range.has(value) {
+          any piece in pieces {
+            piece.range.has(value) and piece.display == rule.display.at(value)
+          }
+        }
+      }
+    }
+}
+
+// Whether the pieces follow one another from the range's start to its end, and each has the display
+// that's asked for all of its numbers.
+spec fn divide(pieces: [Rule], range: Range, display: Display) -> Bool {
+  range.to == (if pieces.last() is some(last) { last.range.to } else { range.from })
+    and (every at, piece in pieces {
+      piece.range.is_proper()
+        and piece.range.is_within(range)
+        and piece.range.from == if at == 0 { range.from } else { pieces[at - 1].range.to }
+    })
+    and (every value: F64 {
+      if range.has(value) { covers(pieces, value) }
+    })
+    and every piece in pieces {
+      every value: F64 {
+        if piece.range.has(value) { piece.display == display.at(value) }
+      }
+    }
+}
+
+// Returns a rule for each piece of the range that takes one step, from its lowest numbers up.
+fn pieces_of(range: Range, display: Display) -> List<Rule> {
+  proved require range.is_proper() and display.has_good_steps()
+
+  claim divide(result, range, display)
+
+  var pieces = List<Rule>(), from = range.from
   for position in -display.steps.size..display.steps.size + 1 {
+    invariant range.from.is_at_most(from) and from.is_at_most(range.to)
+    invariant divide(pieces, Range { ..range, to: from }, display)
+    invariant position == -display.steps.size
+      or range.to.is_at_most(from)
+      or end_at(display, position - 1).is_at_most(from)
+
     rest = Range { from, to: range.to }
     piece = rest.intersection(Range { from, to: end_at(display, position) })
     if piece.is_empty() { continue }
+    prove every value: F64 {
+      if piece.has(value) { display.at(value) == display.written_out(position.abs()) }
+    } by {
+      if piece.has(value) { position_is_level(display, position, value) }
+    }
+
     pieces.push(Rule { range: piece, display: display.written_out(position.abs()) })
     from = piece.to
   }
+
+  pieces
+}
+
+// A number takes the step of the position that it lies in.
+proof fn position_is_level(display: Display, position: Int, value: F64) {
+  require display.has_good_steps(), value.is_finite()
+  require -display.steps.size <= position <= display.steps.size
+  require end_at(display, position).is_above(value)
+  require position == -display.steps.size or end_at(display, position - 1).is_below(value)
+
+  claim display.last_reached(display.steps.size, value) == position.abs()
 }
 
 // Where the numbers at a position end. Gains that have reached n steps are at n, and losses at -n.
@@ -255,6 +360,8 @@ fn check_range(range: Range) fails Problem {
 }
 
 fn check_steps(display: Display, range: Range?) fails Problem {
+  claim succeeds == display.has_good_steps()
+
   if find_fault(display.steps, display.digits, display.label) is some(fault) {
     fail :bad_steps(range, fault)
   }

@@ -1,7 +1,7 @@
 // A whole format code: its sections, the conditions that choose among them, and how a spreadsheet
 // follows those.
 
-import ./display { Display }
+import ./display { Display, Look }
 import ./literal { Token, as_active, has_no_quoting, reads_as }
 import ./range { Range }
 import ./section { OwnMinus, Section }
@@ -98,6 +98,10 @@ pub fn Routing.index_for_all(self, range: Range) -> Size? {
 
 // Whether any of a range's numbers may go to this section.
 pub fn Routing.may_send(self, range: Range, index: Size) -> Bool {
+  claim every value: F64 {
+    if value.is_finite() and range.has(value) and @index_for(value) == index { result }
+  }
+
   if @index_for_all(range) is some(only) { only == index } else { true }
 }
 
@@ -136,6 +140,8 @@ fn Routing.is_implied(self) -> Bool {
 
 pub data Code { routing: Routing, sections: List<Section> }
   where sections.size == routing.conditions.size + 1
+
+pub spec fn Code.look_for(self, value: F64) -> Look { @sections[@routing.index_for(value)].look }
 
 // Whether the section that a number goes to shows it as the display asks.
 pub spec fn Code.is_right_for(self, value: F64, display: Display) -> Bool {

@@ -115,11 +115,23 @@ pub type Magnitude = Int where 0 <= it <= 14
 
 // The last number of 15 digits that's rounded to less than 10 to this power.
 internal fn Digits.largest_under(self, magnitude: Magnitude) -> F64 {
+  claim 0 < result
+  claim if magnitude + @scale.power >= 0 { is_just_under(result, magnitude) }
+
   nines = magnitude + Scale.trillions.power + @last_place()
   if nines < 0 { return @largest_invisible() }
 
   // Places past the 15th digit make no difference.
   under_powers[magnitude][min(nines, precision)]
+}
+
+pub spec fn power_of_ten(magnitude: Magnitude) -> F64 {
+  [1.0, 1e1, 1e2, 1e3, 1e4, 1e5, 1e6, 1e7, 1e8, 1e9, 1e10, 1e11, 1e12, 1e13, 1e14][magnitude]
+}
+
+// Whether a size is under 10 to this power, by not much more than half.
+pub spec fn is_just_under(size: F64, magnitude: Magnitude) -> Bool {
+  power_of_ten(magnitude) * 0.49 < size < power_of_ten(magnitude)
 }
 
 // For each magnitude, the numbers that go 0.4999…, 0.9499…, 0.9949… and so on to 15 nines.

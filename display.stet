@@ -4,7 +4,7 @@ import ./digits { Digits }
 import ./literal { has_no_quoting }
 import ./range { Range }
 import ./sign_text
-import ./steps { Step, largest_before }
+import ./steps { Step, are_rising, have_clear_labels, largest_before }
 
 // A position in the workbook's palette of 56 colors.
 pub type PaletteIndex = Int where 1 <= it <= 56
@@ -40,17 +40,67 @@ pub data Display {
 // Shows this text in place of the number. A negative number still gets its sign.
 pub fn Display.only_text(text: Str) -> Display { Display { digits: none, prefix: text } }
 
+internal spec fn Display.has_good_steps(self) -> Bool {
+  are_rising(@steps, @digits) and have_clear_labels(@steps, @label)
+}
+
+// Whether a number reaches the step with this level. The first step's is 1, and 0 is under it.
+internal spec fn Display.reaches(self, level: Int, value: F64) -> Bool {
+  if not (0 < level <= @steps.size) { return level == 0 }
+  @digits is some(own) and value.abs() > largest_before(@steps, level - 1, own)
+}
+
+// The level of the last step that a number reaches, of the first `count`.
+internal spec fn Display.last_reached(self, count: Int, value: F64) -> Int {
+  claim 0 <= result <= @steps.size and @reaches(result, value)
+  claim every later in result + 1..count + 1 { not @reaches(later, value) }
+
+  if count <= 0 {
+    0
+  } else if @reaches(count, value) {
+    count
+  } else {
+    @last_reached(count - 1, value)
+  }
+}
+
+// How this display asks for one number to be shown.
+internal spec fn Display.at(self, value: F64) -> Display {
+  @written_out(@last_reached(@steps.size, value))
+}
+
+spec fn Display.has_look(self, level: Int, look: Look) -> Bool {
+  0 <= level <= @steps.size
+    and look.digits == @digits_at(level)
+    and look.prefix == @prefix
+    and look.suffix.bytes == @label_at(level).bytes + @suffix.bytes
+    and look.color == @color
+}
+
+// Whether the look is that of a step, and the number hasn't reached any level that has it.
+internal spec fn Display.is_unreached(self, look: Look, value: F64) -> Bool {
+  (any level in 0..@steps.size + 1 { @has_look(level, look) })
+    and every level in 0..@steps.size + 1 {
+      if @has_look(level, look) { not @reaches(level, value) }
+    }
+}
+
 // Returns a display with no steps or label, as a caller would write it by hand for the numbers that
 // have reached this many steps.
 internal fn Display.written_out(self, level: Size) -> Display {
-  label = if level == 0 { @label } else { @steps[level - 1].label }
+  claim @has_look(level, result.look()) and result.sign == @sign
+
   Display {
     digits: @digits_at(level),
     prefix: @prefix,
-    suffix: label + @suffix,
+    suffix: @label_at(level) + @suffix,
     color: @color,
     sign: @sign,
   }
+}
+
+fn Display.label_at(self, level: Size) -> Str {
+  if level == 0 { @label } else { @steps[level - 1].label }
 }
 
 fn Display.digits_at(self, level: Size) -> Digits? {
@@ -64,7 +114,16 @@ internal fn Display.largest_before(self, index: Size) -> F64 {
 
 // Returns the largest size that's too small for this look, if it first comes at one of the steps.
 internal fn Display.largest_before_look(self, look: Look) -> F64? {
+  claim if result is some(size) { size > 0 }
+  claim every value: F64 {
+    if value.is_finite() and @is_unreached(look, value) {
+      result is some(size) and value.abs() <= size
+    }
+  }
+
   for level in 0..@steps.size + 1 {
+    invariant every earlier in 0..level { not @has_look(earlier, look) }
+
     // The digits are compared first, since writing a step out copies its text.
     if @digits_at(level) != look.digits or @written_out(level).look() != look { continue }
     return if level == 0 { none } else { @largest_before(level - 1) }

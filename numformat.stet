@@ -3,18 +3,18 @@
 pub module
 
 import ./bands {
-  asks_for, bands_for, covers, find_plus_on_loss, has_plus_on_loss, has_safe_text, is_in_order,
-  split_at_zero,
+  all_have_good_steps, asks_for, bands_for, covers, find_plus_on_loss, has_plus_on_loss,
+  has_safe_text, is_in_order, split_at_zero,
 }
 import ./code { Code, conditions_of, has_one_sign, is_short_enough, max_length }
-import ./digits
+import ./digits { power_of_ten }
 import ./display
 import ./layout { best_code }
 import ./literal { reads_as }
 import ./problem
 import ./range
 import ./steps
-import ./unreached { avoids_unreached_steps, displays_with_steps }
+import ./unreached { avoids_unreached_steps, displays_with_steps, is_never_early }
 
 pub type Rule = bands.Rule
 pub type Range = range.Range
@@ -73,6 +73,20 @@ pub fn compile(rules: [Rule], otherwise: Display? = none) -> Format fails Proble
     every value: F64, wanted: Display {
       if asks_for(rules, otherwise, value, wanted) {
         has_safe_text(wanted, value) and not has_plus_on_loss(wanted, value)
+      }
+    }
+  }
+
+  // Steps that don't rise, have no digits in ones or share a label between units are refused.
+  claim if succeeds { all_have_good_steps(rules, otherwise) }
+
+  // The code alone shows no number in a step that it hasn't reached, unless that's its own look.
+  claim if succeeds {
+    every value: F64, wanted: Display {
+      look = result.main.look_for(value)
+      if asks_for(rules, otherwise, value, wanted) and look != wanted.look() {
+        (every rule in rules { not rule.display.is_unreached(look, value) })
+          and if otherwise is some(display) { not display.is_unreached(look, value) }
       }
     }
   }
@@ -145,6 +159,21 @@ pub proof fn sign_is_shown_once(rules: [Rule], otherwise: Display?, value: F64, 
   if compile(rules, otherwise) returns format and wanted.look().shows_zero(value) returns is_zero {
     is_hidden = wanted.sign == :hidden or (wanted.sign == :minus_unless_zero and is_zero)
     if value < 0 and not is_hidden { has_one_sign(format.code_for(value), value, wanted, is_zero) }
+  }
+}
+
+// A number never stays behind a step whose start it has got to, or takes one from far below. Just
+// where the switch comes, between those limits, is only tested.
+pub proof fn steps_follow_the_size(display: Display, value: F64) {
+  require display.has_good_steps(), value.is_finite()
+
+  spec level = display.last_reached(display.steps.size, value)
+
+  // A loss takes the same step as a gain of the same size.
+  claim level == display.last_reached(display.steps.size, -value)
+  claim every at, step in display.steps {
+    start = power_of_ten(step.magnitude())
+    if at < level { value.abs() > start * 0.49 } else { value.abs() < start }
   }
 }
 
@@ -246,6 +275,7 @@ fn Format.code_for(self, value: F64) -> read Code {
 // Returns the cell's own code. `center` is the band with zero in it.
 fn main_code_for(all_bands: [Rule], center: Size, stepped: [Display]) -> Code fails Problem {
   claim if succeeds { is_short_enough(result.text()) }
+  claim if succeeds { is_never_early(result, all_bands, stepped) }
 
   best = best_code(all_bands, center, stepped) else short_code_for(all_bands[center])
   if avoids_unreached_steps(best, all_bands, stepped) { return best }

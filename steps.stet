@@ -1,6 +1,6 @@
 // The steps that shorten a number as it grows, such as 950, 1.2K and 3.4M, and where each begins.
 
-import ./digits { Digits, Magnitude, Places, Scale }
+import ./digits { Digits, Magnitude, Places, Scale, is_just_under }
 
 pub table Unit | scale: Scale {
   ones         | :ones
@@ -41,13 +41,33 @@ StepFault is Shown {
   }
 }
 
+// Whether the starts strictly rise, from a display's own digits in ones.
+pub spec fn are_rising(steps: [Step], own: Digits?) -> Bool {
+  steps.is_empty()
+    or (own is some(digits) and digits.scale == :ones and every j in 0..steps.size {
+      every i in 0..j { steps[i].magnitude() < steps[j].magnitude() }
+    })
+}
+
+// Whether no two units have the same label. The display's own label is one for ones.
+pub spec fn have_clear_labels(steps: [Step], label: Str) -> Bool {
+  every step in steps {
+    (step.unit == :ones or step.label != label)
+      and every other in steps { other.unit == step.unit or other.label != step.label }
+  }
+}
+
 // Returns what's wrong with the steps of a display that has these digits and this label of its own.
 pub fn find_fault(steps: [Step], own: Digits?, label: Str) -> StepFault? {
+  claim (result is none) == (are_rising(steps, own) and have_clear_labels(steps, label))
+
   if steps.is_empty() { return none }
   digits = own else return :no_digits
   if digits.scale != :ones { return :own_scale }
 
   for index in 1..steps.size {
+    invariant are_rising(steps[..index], own)
+
     if steps[index].magnitude() <= steps[index - 1].magnitude() { return :not_rising(index) }
   }
 
@@ -72,6 +92,9 @@ internal fn Step.digits(self, own: Digits) -> Digits {
 // A number reaches the step at `index` if its size is above this. A bound at the halfway point,
 // such as 999.5, would be too late for 999.4999999999999, which a spreadsheet shows as 1000.
 pub fn largest_before(steps: [Step], index: Size, own: Digits) -> F64 {
+  claim 0 < result
+  claim if are_rising(steps, own) { is_just_under(result, steps[index].magnitude()) }
+
   before = if index == 0 { own } else { steps[index - 1].digits(own) }
   before.largest_under(steps[index].magnitude())
 }
