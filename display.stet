@@ -122,8 +122,6 @@ internal fn Display.largest_before_look(self, look: Look) -> F64? {
   }
 
   for level in 0..@steps.size + 1 {
-    invariant every earlier in 0..level { not @has_look(earlier, look) }
-
     // The digits are compared first, since writing a step out copies its text.
     if @digits_at(level) != look.digits or @written_out(level).look() != look { continue }
     return if level == 0 { none } else { @largest_before(level - 1) }

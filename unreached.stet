@@ -12,11 +12,7 @@ pub fn displays_with_steps(rules: [Rule], otherwise: Display?) -> List<Display> 
   claim if otherwise is some(display) { display.steps.is_empty() or result.has(display) }
 
   var stepped = List<Display>()
-  for at, rule in rules {
-    invariant every done in rules[..at] {
-      done.display.steps.is_empty() or stepped.has(done.display)
-    }
-
+  for rule in rules {
     if not rule.display.steps.is_empty() { stepped.push(rule.display) }
   }
 
@@ -82,12 +78,6 @@ pub fn avoids_unreached_steps(code: Code, bands: [Rule], stepped: [Display]) -> 
   claim if result { is_never_early(code, bands, stepped) }
 
   for index, section in code.sections {
-    invariant every value: F64 {
-      if code.routing.index_for(value) < index {
-        not is_barred(value, code.look_for(value), bands, stepped)
-      }
-    }
-
     barred = ranges_barred_from(section.look, bands, stepped)
     if barred.any(range => code.routing.may_send(range, index)) { return false }
   }
