@@ -28,7 +28,7 @@ fn main() {
 }
 ```
 
-Give the cells `format.code()` as their number format, and **add each extra rule** as a conditional format, in any order. A code has room for only three sections, and the ranges that didn't fit are shown wrongly without their rules. If you write the XML yourself, a code goes in an attribute, so escape its quote marks, tabs and line feeds as well as `&` and `<`. demo/main.stet is another example.
+Give the cells `format.code()` as their number format, and **add each extra rule** as a conditional format, in any order. A code has room for only three sections, and the ranges that didn't fit are shown wrongly without their rules. **If you hide a sign,** a viewer that ignores the rules may also show other losses with none. If you write the XML yourself, a code goes in an attribute, so escape its quote marks, tabs and line feeds as well as `&` and `<`. demo/main.stet is another example.
 
 ## Describing a display
 A **Range** is `everything()`, `exactly(x)`, `below(x)`, `at_most(x)`, `above(x)` or `at_least(x)`. The last two can go on with `.and_below(y)` or `.and_at_most(y)`. It's about the cell's value, before any scaling or rounding.
@@ -39,18 +39,61 @@ A **Range** is `everything()`, `exactly(x)`, `below(x)`, `at_most(x)`, `above(x)
 | `prefix`, `suffix` | Literal text. A `%`, a `,` or a `0` here is only text. |
 | `color` | `:black`, `:blue`, `:cyan`, `:green`, `:magenta`, `:red`, `:white`, `:yellow` or `:palette(1)` to `:palette(56)`. |
 | `sign` | `:minus` (the default), `:parentheses`, `:trailing_minus`, `:hidden` or `:minus_unless_zero`. |
+| `steps`, `label` | A list of steps that shorten large numbers, and literal text for the numbers under the first. See below. |
 
 With `:minus`, -0.2 rounds to `-0`. With `:minus_unless_zero` it rounds to `0`, and negative numbers can share a section with positive ones that look the same. That's how plain numbers, thousands and millions fit in one code: `[<1000]0;[<1000000]0.0,"K";0.0,,"M"`.
 
 With `:trailing_minus` and only optional places, -5 shows as `5.-`. **That can be read as a price** of 5, as it's written in Switzerland, so give such a display a fixed place or another sign.
 
-`compile` fails with a `Problem` that names the range or the bound, if:
+## Steps
+One display can show 950, 1.2K and 3.4M. `standard_steps` gives `K`, `M`, `B` and `T`, each with one place, or you can list your own.
+
+```stet
+import sheets/numformat { Display, Step, compile, standard_steps }
+
+fn main() {
+  dollars = compile([], otherwise: Display { prefix: "$", steps: standard_steps })
+  for preview in dollars.previews([950, 999.5, 999_949, -999_950]) {
+    Console.print(preview.text)  // $950, then $1.0K, then $999.9K, then -$1.0M
+  }
+
+  steps: List<Step> = [
+    Step { unit: :thousands, places: 1, label: " kg" },
+    Step { unit: :thousands, start: :hundred, label: " kg" },
+    Step { unit: :millions, places: 1, label: " t" },
+  ]
+
+  weights = compile([], otherwise: Display { label: " g", steps })
+  for preview in weights.previews([950, 1_250, 99_950, 2_000_000]) {
+    Console.print(preview.text)  // 950 g, then 1.3 kg, then 100 kg, then 2.0 t
+  }
+}
+```
+
+| Field of a Step | What it takes |
+|-|-|
+| `unit` | `:ones`, `:thousands`, `:millions`, `:billions` or `:trillions`. |
+| `start` | `:one` (the default), `:ten` or `:hundred` of that unit. |
+| `places`, `optional_places` | As in `Digits`. Both are 0 by default. |
+| `label` | Literal text, between the digits and the suffix. |
+
+Under the first step, a number has the display's own digits and `label`. The prefix, suffix, color, sign, grouping and width apply at every step.
+
+A number takes the last step that it reaches. It reaches one when its size, rounded as it would show just before that step, is at least the step's start. So 999,950 is `1.0M`, and not `1000.0K`. A code holds only 15 digits, so the switch comes just after the last 15-digit number that falls short, as in `[>999949.999999999]`. Ranges are still about the cell's value, and can cut through steps.
+
+Steps often need extra rules. A viewer that ignores those may show a number in an earlier step, such as `$5000.0K`, but won't show 12 as `$0.0K`.
+
+## What's refused
+`compile` fails with a `Problem` that names the range, the bound or the `otherwise` display, if:
 - two rules give one number different displays, or a number has no rule and there's no `otherwise`
 - a range is empty, or has a bound that a spreadsheet can't hold, such as one with over 15 digits
 - a negative number's text looks like a second sign, as in `-5`, `5K-` or `$(5)`, and the sign isn't `:hidden`
 - a negative number's prefix has a plus in such a place, as in `+5`, `$+5` or `Change: +$5`, and the sign isn't `:hidden`. Give the plus only to a range above zero
 - text has a character that a workbook can't store: one below U+0020 other than a tab or a line feed, or U+FFFE or U+FFFF
-- one display needs a code of over 255 characters, for its negative numbers or for its others.
+- one display needs a code of over 255 characters, for its negative numbers or for its others
+- a display has steps, and it has no digits, its own scale isn't `:ones`, the starts don't strictly rise, or two units have the same label. The display's own `label` counts as one for ones.
+
+Overlaps, text and length are judged as if you'd written each step out by hand, with its label joined to the suffix. A step that none of the display's numbers take isn't judged for those.
 
 ## What's proved
 These hold for every finite number, whenever `compile` succeeds and the extra rules are applied:
@@ -59,6 +102,12 @@ These hold for every finite number, whenever `compile` succeeds and the extra ru
 - A negative number has exactly one sign, counting any in its literal text, even a plus before the digits. With `:minus_unless_zero` it has none just when it rounds to zero, which never happens from half a unit on: -0.5, or -500 in thousands. A number that's `:hidden`, zero or positive gets no sign, though it keeps your text, such as a dash for zero.
 - Its text has only characters that XML can hold.
 - Its preview has the color, the text and the sign that were asked for. Only NaN and the infinities are refused one.
+
+For a display with steps, "asked for" means the last step that the number reaches, with its label before the suffix. These are proved too:
+- In one display, a loss takes the same step as a gain of the same size.
+- A number whose size is at least a step's start takes that step or a later one. It doesn't take a step unless its size is over 49% of the start.
+- Without its extra rules, the code never gives a number the look of a step that it hasn't reached, in any of your displays, unless its own rule asks for that look. If a display has the same look earlier too, it counts from there.
+- Steps that `compile` accepts have digits in ones, starts that strictly rise, and no label that two units share.
 
 These hold for the text that `format.code()` and each extra rule's `code()` return:
 - Each section's prefix and suffix read back as literal text, exactly as written and on either side of its placeholders. Nothing in them acts as code, or as one of an .xlsx file's `_x0022_` escapes.
@@ -70,10 +119,13 @@ These hold for the text that `format.code()` and each extra rule's `code()` retu
 - They count a sign in literal text where the package recognizes one. Which text it recognizes is only tested. It knows only dashes, parentheses and a plus before the digits. Other marks are only text, so -5 can show as `-▲5`, `-5 CR` or `-5+`.
 - They take comparisons to be exact. Excel's formulas may compare only 15 digits, and then an extra rule would treat 0.1 + 0.2 as 0.3, where a preview has it just above.
 - A preview's digits are only tested, and so is which numbers under half a unit round to zero. The proofs take the package's word for that, even where it leaves out a minus to save an extra rule.
+- Just where a number reaches a step, between those two limits, is only tested. So **that you never see `1000.0K` is tested and not proved,** at the switch for every start, unit and number of places. That a step has its own unit and places, and the display's grouping and width, is only tested too.
 - They're about calls that return, and don't say that `compile` accepts good rules or never panics.
 
 ## What's only tested
-Besides the above: that good rules are accepted, which `Problem` bad ones get, that empty ranges and bad bounds are refused, which ranges the code keeps, and that there are no extra rules when one code would do. That counts a code if its conditions are at zero or at your bounds, written without an exponent, and it leaves no minus in doubt (see NOTES.md). Generated rules are compared with a stand-in spreadsheet in tests/, which reads only the text.
+Besides the above: that good rules are accepted, which `Problem` bad ones get, that empty ranges and bad bounds are refused, which ranges the code keeps, and that there are no extra rules when one code would do. That counts a code if its conditions are at zero, at your bounds or at a switch between steps, written without an exponent, and it leaves no minus in doubt (see NOTES.md). Generated rules are compared with a stand-in spreadsheet in tests/, which reads only the text.
 
 ## What's checked at run time
-A code's type allows at most two conditions and three sections, and `Digits` at most 30 places. Those are checked whenever one is made, unless the compiler can tell that they hold. Asking for more places panics, and so does a `min_width` outside 1 to 255 or a palette color outside 1 to 56.
+A code's type allows at most two conditions and three sections, and `Digits` or a `Step` at most 30 places. Those are checked whenever one is made, unless the compiler can tell that they hold. Asking for more places panics, and so does a `min_width` outside 1 to 255 or a palette color outside 1 to 56.
+
+That the code alone shows no step too early is checked on every call, and the proof rests on that check. A code that fails it is replaced by a plain one.

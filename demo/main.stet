@@ -1,6 +1,6 @@
-// Compiles two formats for a report, and prints what an exporter would put in the workbook.
+// Compiles three formats for a report, and prints what an exporter would put in the workbook.
 
-import numformat { Digits, Display, Format, Range, Rule, compile }
+import numformat { Digits, Display, Format, Range, Rule, compile, standard_steps }
 
 fn main() {
   dollars = Display { digits: Digits { is_grouped: true }, prefix: "$" }
@@ -19,6 +19,9 @@ fn main() {
   }
 
   describe("Profit, shortened", compile([zero, losses, millions], otherwise: dollars))
+
+  // With steps, 999,999 rolls over to a million.
+  describe("Profit, in steps", compile([], otherwise: Display { ..dollars, steps: standard_steps }))
 }
 
 fn describe(title: Str, format: Format) {
