@@ -131,7 +131,19 @@ pub fn compile(rules: [Rule], otherwise: Display? = none) -> Format fails Proble
 
   // This is reported last, so that rules with any other problem get that one.
   if plus_on_loss is some(refused) { fail :plus_in_text(refused) }
-  Format { main, extra_rules }
+
+  format = Format { main, extra_rules }
+
+  // Without this, the proof that every number is shown as asked takes a long search.
+  prove every band in all_bands {
+    every value: F64 {
+      if value.is_finite() and band.range.has(value) {
+        format.code_for(value).is_right_for(value, band.display)
+      }
+    }
+  }
+
+  format
 }
 
 // Nobody takes a loss for a gain, or a gain for a loss.
