@@ -1,7 +1,7 @@
 # Notes
 
 ## Open questions
-- **Does a display's `label` show if it has no steps?** It does, since every number is then under the first step. The ticket only says that an empty list means no steps.
+- **Should any text be allowed as a mark?** The ticket refuses none, but rule 2 outranks it. So a mark is refused if a reader would see no sign in it (it's empty or blank), two signs (`(-5)`, `-5-`) or a plus before the digits (`+5`). `:hidden` with a rule for the losses can still show those.
 
 ## Rules that must always hold
 1. Every number is shown the way I asked for its range, even when it's exactly on a boundary.
@@ -14,13 +14,14 @@
 8. No number shows as having reached the start of its next step, however many digits it has. With an `M` step, I never see `1000.0K`.
 9. In one display, a loss takes the same step as a gain of the same size, and shows exactly one sign, as it would without steps.
 10. Without its extra rules, the code may show a number in an earlier step than its own, but never in a step that it hasn't reached, unless its own rule asks for that look.
+11. A mark changes nothing about a number's digits, step or color.
 
 ## Other rules
 - The codes are Excel's, as an .xlsx file stores them. The package avoids the shapes of code where Excel's reading is in doubt.
 - `:minus` keeps the sign of a number that rounds to zero, so -0.2 shows as `-0`. `:minus_unless_zero` opts out.
 - Gaps and conflicting overlaps are refused. Ranges may overlap where they look alike, and an `otherwise` display fills the gaps.
 - Text that looks like a sign is allowed under `:hidden`, and on numbers that aren't negative. So the prefix `-` shows 5 as `-5`. Rule 2 says that the package adds no sign there.
-- Only dashes, pluses and parentheses, in the places listed below, count as signs. Other marks, such as `▲` and `CR`, are only text.
+- In a prefix, a suffix or a label, only dashes, pluses and parentheses, in the places listed below, count as signs. Anything else there, such as `▲` or `CR`, is only text, even if it's the same as the display's mark.
 - A trailing minus may follow a decimal point, as in `5.-`.
 - An extra rule's formula has plain comparisons, such as `B2>0.3`.
 - Rule 5 counts only conditions at zero or at my bounds, written without an exponent. So a bound such as 1e300 fits in no code, and its extra rule is needed. A switch between steps counts as one of my bounds.
@@ -40,7 +41,17 @@
 - A preview rounds the first 15 significant digits, with halves going away from zero, and uses `,` and `.` as an English spreadsheet does. It doesn't know the column's width.
 - Numbers are compared with bounds exactly.
 
+### Marks
+- A mark is the number's one sign, even if it has text on both sides, as in `-5 CR`. So the display's own text can't have another, as with `:minus`.
+- A mark is literal text, so rule 3 covers it. It counts toward a code's length, and a workbook has to be able to store it.
+- A mark is judged by itself, as the text around some digits. It's blank if it has only spaces and invisible characters. It has two signs if it looks like a sign, and still would without any one of its dashes or parentheses.
+- A mark that no negative number takes isn't judged. A problem with a mark is only reported if the rules have no other, apart from `:plus_in_text`.
+- Marks are compared exactly. Where rules overlap on negative numbers, a mark conflicts with every other kind of sign, even `-` with `:minus`.
+- A mark that's spelled like `:minus`, `:parentheses` or `:trailing_minus` gets the same codes as that sign, and shares its sections.
+- For rule 5, a sign isn't the same as text in a prefix or a suffix. So the mark ` CR` shares no section with a hidden sign and the suffix ` CR`, just as `:trailing_minus` shares none with the suffix `-`.
+
 ### Steps
+- A display's `label` shows even if it has no steps.
 - A number takes the last step that it reaches. It reaches one when its size, rounded as it would show just before that step, is at least the step's start.
 - The switch comes just after the last 15-digit number that doesn't reach the step, as in `[>999.499999999999]`. So every longer number above that one counts as reaching it.
 - Overlaps, stored characters, second signs and length are judged as if each step were written out by hand, with its label joined to the suffix, and a problem names the range that it would then. A step that none of the display's numbers take isn't judged for these.
