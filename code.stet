@@ -155,13 +155,12 @@ pub spec fn Code.is_right_for_all(self, range: Range, display: Display) -> Bool 
   }
 }
 
-// How many signs a number gets from the section's mark, its literal text and the spreadsheet, or
+// How many signs a number gets from the section's own, its literal text and the spreadsheet, or
 // none if that's in doubt. `is_zero` says whether the number's digits round to zero.
 pub spec fn Code.sign_count(self, value: F64, is_zero: Bool) -> Int? {
   index = @routing.index_for(value)
-  Section { look, mark } = @sections[index]
-  marks = if mark == :unmarked { 0 } else { 1 }
-  written = marks + look.signs_in_text()
+  Section { look, sign } = @sections[index]
+  written = (if sign == :unmarked { 0 } else { 1 }) + look.signs_in_text()
   if value >= 0 or @routing.own_minus(index) == :dropped { return written }
   if @routing.own_minus(index) == :uncertain or look.digits is none { return none }
   if is_zero { written } else { written + 1 }

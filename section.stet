@@ -7,36 +7,48 @@ import ./literal {
 import ./range { Range }
 
 // The sign that's written into a section. Every number that reaches the section gets it.
-pub table Mark   | before: Str | after: Str {
-  unmarked       | ""          | ""
-  minus          | "-"         | ""
-  parentheses    | "("         | ")"
-  trailing_minus | ""          | "-"
+pub type WrittenSign = unmarked | minus | parentheses | trailing_minus
+
+// The symbols at each end of a section, which a code has outside quotes.
+fn WrittenSign.opening(self) -> Str {
+  match self {
+    :minus => "-"
+    :parentheses => "("
+    :unmarked | :trailing_minus => ""
+  }
+}
+
+fn WrittenSign.closing(self) -> Str {
+  match self {
+    :trailing_minus => "-"
+    :parentheses => ")"
+    :unmarked | :minus => ""
+  }
 }
 
 // What a spreadsheet does with the minus of a negative number that reaches a section. A minus that
 // it adds disappears if the digits round to zero.
 pub type OwnMinus = added | dropped | uncertain
 
-pub data Section { look: Look, mark: Mark = :unmarked }
+pub data Section { look: Look, sign: WrittenSign = :unmarked }
 
 // Whether a number that reaches this section is shown as the display asks.
 pub spec fn Section.is_right_for(self, value: F64, own_minus: OwnMinus, display: Display) -> Bool {
   Display { digits, prefix, suffix, color, sign, .. } = display
   if @look != (Look { digits, prefix, suffix, color }) { return false }
-  if value >= 0 { return @mark == :unmarked }
+  if value >= 0 { return @sign == :unmarked }
 
   may_round_to_zero = digits is some(shown) and not (value <= -shown.smallest_visible())
   must_round_to_zero = digits is some(shown) and value >= -shown.largest_invisible()
   match own_minus {
     :uncertain => false
-    :added => @mark == :unmarked and digits is not none and match sign {
+    :added => @sign == :unmarked and digits is not none and match sign {
       :minus => not may_round_to_zero
       :minus_unless_zero => true
       :hidden => must_round_to_zero
       :parentheses | :trailing_minus => false
     }
-    :dropped => match @mark {
+    :dropped => match @sign {
       :unmarked => sign == :hidden or (sign == :minus_unless_zero and must_round_to_zero)
       :minus => sign == :minus or (sign == :minus_unless_zero and not may_round_to_zero)
       :parentheses => sign == :parentheses
@@ -71,10 +83,10 @@ pub fn Section.showing(display: Display, range: Range, own_minus: OwnMinus) -> S
       if is_enough { Section { look } } else { none }
     }
     :dropped => {
-      // A mark would land on the range's other numbers too.
+      // A written sign would land on the range's other numbers too.
       if not range.is_within(Range.below(0)) { return none }
 
-      mark: Mark = match display.sign {
+      sign: WrittenSign = match display.sign {
         :minus_unless_zero if is_never_visible => :unmarked
         :minus_unless_zero if look.digits is not none and not is_always_visible => return none
         :minus | :minus_unless_zero => :minus
@@ -83,7 +95,7 @@ pub fn Section.showing(display: Display, range: Range, own_minus: OwnMinus) -> S
         :hidden => :unmarked
       }
 
-      Section { look, mark }
+      Section { look, sign }
     }
   }
 }
@@ -94,11 +106,11 @@ pub spec fn Section.tokens(self, condition: [u8]) -> [Token] {
 }
 
 spec fn Section.body_tokens(self) -> [Token] {
-  as_active(@mark.before)
+  as_active(@sign.opening())
     + as_literal(@look.prefix)
     + as_active(@digits_code())
     + as_literal(@look.suffix)
-    + as_active(@mark.after)
+    + as_active(@sign.closing())
 }
 
 pub fn Section.code(self, condition: Str) -> Text {
@@ -125,8 +137,9 @@ pub proof fn text_has_no_effect(section: Section, condition: Str) {
 fn Section.body(self) -> Text {
   claim reads_as(result, @body_tokens())
 
-  prove has_no_quoting(@mark.before) and has_no_quoting(@mark.after)
-  body = "{@mark.before}{quoted(@look.prefix)}{@digits_code()}{quoted(@look.suffix)}{@mark.after}"
+  prove has_no_quoting(@sign.opening()) and has_no_quoting(@sign.closing())
+  unsigned = "{quoted(@look.prefix)}{@digits_code()}{quoted(@look.suffix)}"
+  body = "{@sign.opening()}{unsigned}{@sign.closing()}"
 
   // An empty code would mean the General format, so showing nothing takes empty quotes.
   if body.is_empty() { `""` } else { body }
@@ -155,5 +168,5 @@ pub fn Section.show(self, value: F64, own_minus: OwnMinus) -> Text {
   digits = @look.show_digits(value)
   is_zero = @look.shows_zero(value)
   minus = if value < 0 and own_minus == :added and not is_zero { "-" } else { "" }
-  "{minus}{@mark.before}{@look.prefix}{digits}{@look.suffix}{@mark.after}"
+  "{minus}{@sign.opening()}{@look.prefix}{digits}{@look.suffix}{@sign.closing()}"
 }

@@ -41,7 +41,7 @@ test "an uncertain minus is never relied on, and other numbers get no sign" {
 
 test "a section's code and what it shows" {
   display = Display { digits: Digits { scale: :thousands }, suffix: "K", color: :palette(10) }
-  section = Section { look: display.look(), mark: :parentheses }
+  section = Section { look: display.look(), sign: :parentheses }
   expect section.code("[<0]") == `[Color10][<0](0,"K")`
   expect section.show(-12_500, :dropped) == "(13K)"
 
