@@ -2,6 +2,7 @@
 
 import ./digits { Digits }
 import ./literal { has_no_quoting }
+import ./mark { Mark }
 import ./range { Range }
 import ./sign_text
 import ./steps { Step, are_rising, have_clear_labels, largest_before }
@@ -22,7 +23,7 @@ pub type Color =
 
 // How a negative number shows its sign. `minus_unless_zero` is what a spreadsheet does by itself:
 // it leaves the minus out when every digit shown is 0. That often saves a section.
-pub type Sign = minus | minus_unless_zero | parentheses | trailing_minus | hidden
+pub type Sign = minus | minus_unless_zero | parentheses | trailing_minus | hidden | mark(Mark)
 
 pub data Display {
   // With none, only the prefix and the suffix are shown.
@@ -160,6 +161,7 @@ pub spec fn Display.text_for(self, value: F64, digits: [u8], is_zero: Bool) -> [
     :minus | :minus_unless_zero => "-".bytes + unsigned
     :parentheses => "(".bytes + unsigned + ")".bytes
     :trailing_minus => unsigned + "-".bytes
+    :mark(mark) => mark.before.bytes + unsigned + mark.after.bytes
   }
 }
 

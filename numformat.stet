@@ -11,6 +11,7 @@ import ./digits { power_of_ten }
 import ./display
 import ./layout { best_code }
 import ./literal { reads_as }
+import ./mark
 import ./problem
 import ./range
 import ./steps
@@ -21,6 +22,7 @@ pub type Range = range.Range
 pub type Cut = range.Cut
 pub type Display = display.Display
 pub type Sign = display.Sign
+pub type Mark = mark.Mark
 pub type Color = display.Color
 pub type PaletteIndex = display.PaletteIndex
 pub type Digits = digits.Digits

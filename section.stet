@@ -4,16 +4,18 @@ import ./display { Display, Look }
 import ./literal {
   Token, active_part, as_active, as_literal, has_no_quoting, quoted, reads_as, tokens_in,
 }
+import ./mark { Mark }
 import ./range { Range }
 
-// The sign that's written into a section. Every number that reaches the section gets it.
-pub type WrittenSign = unmarked | minus | parentheses | trailing_minus
+// The sign that's written into a section. Every number that reaches the section gets it. A
+// mark is kept behind a pointer, since the search copies many sections and most have none.
+pub type WrittenSign = unmarked | minus | parentheses | trailing_minus | mark(Frozen<Mark>)
 
-// The symbols at each end of a section, which a code has outside quotes.
 fn WrittenSign.opening(self) -> Str {
   match self {
     :minus => "-"
     :parentheses => "("
+    :mark(mark) => mark.before
     :unmarked | :trailing_minus => ""
   }
 }
@@ -22,6 +24,7 @@ fn WrittenSign.closing(self) -> Str {
   match self {
     :trailing_minus => "-"
     :parentheses => ")"
+    :mark(mark) => mark.after
     :unmarked | :minus => ""
   }
 }
@@ -46,13 +49,14 @@ pub spec fn Section.is_right_for(self, value: F64, own_minus: OwnMinus, display:
       :minus => not may_round_to_zero
       :minus_unless_zero => true
       :hidden => must_round_to_zero
-      :parentheses | :trailing_minus => false
+      :parentheses | :trailing_minus | :mark(_) => false
     }
     :dropped => match @sign {
       :unmarked => sign == :hidden or (sign == :minus_unless_zero and must_round_to_zero)
       :minus => sign == :minus or (sign == :minus_unless_zero and not may_round_to_zero)
       :parentheses => sign == :parentheses
       :trailing_minus => sign == :trailing_minus
+      :mark(mark) => sign == :mark(mark)
     }
   }
 }
@@ -77,7 +81,7 @@ pub fn Section.showing(display: Display, range: Range, own_minus: OwnMinus) -> S
         :minus => is_always_visible
         :minus_unless_zero => look.digits is not none
         :hidden => is_never_visible
-        :parentheses | :trailing_minus => false
+        :parentheses | :trailing_minus | :mark(_) => false
       }
 
       if is_enough { Section { look } } else { none }
@@ -93,6 +97,7 @@ pub fn Section.showing(display: Display, range: Range, own_minus: OwnMinus) -> S
         :parentheses => :parentheses
         :trailing_minus => :trailing_minus
         :hidden => :unmarked
+        :mark(mark) => :mark(Frozen.of(mark))
       }
 
       Section { look, sign }
@@ -106,11 +111,16 @@ pub spec fn Section.tokens(self, condition: [u8]) -> [Token] {
 }
 
 spec fn Section.body_tokens(self) -> [Token] {
-  as_active(@sign.opening())
+  @sign.tokens(@sign.opening())
     + as_literal(@look.prefix)
     + as_active(@digits_code())
     + as_literal(@look.suffix)
-    + as_active(@sign.closing())
+    + @sign.tokens(@sign.closing())
+}
+
+// A mark is literal text, and the other signs are symbols of the code.
+spec fn WrittenSign.tokens(self, text: [u8]) -> [Token] {
+  if self is :mark(_) { as_literal(text) } else { as_active(text) }
 }
 
 pub fn Section.code(self, condition: Str) -> Text {
@@ -123,7 +133,10 @@ pub fn Section.code(self, condition: Str) -> Text {
 pub proof fn text_has_no_effect(section: Section, condition: Str) {
   require has_no_quoting(condition)
 
-  spec bare = Section { ..section, look: Look { ..section.look, prefix: "", suffix: "" } }
+  spec bare = Section {
+    look: Look { ..section.look, prefix: "", suffix: "" },
+    sign: if section.sign is :mark(_) { :unmarked } else { section.sign },
+  }
 
   claim if section.code(condition) returns code and bare.code(condition) returns bare_code {
     active_part(tokens_in(code)) == active_part(tokens_in(bare_code))
@@ -137,9 +150,16 @@ pub proof fn text_has_no_effect(section: Section, condition: Str) {
 fn Section.body(self) -> Text {
   claim reads_as(result, @body_tokens())
 
-  prove has_no_quoting(@sign.opening()) and has_no_quoting(@sign.closing())
-  unsigned = "{quoted(@look.prefix)}{@digits_code()}{quoted(@look.suffix)}"
-  body = "{@sign.opening()}{unsigned}{@sign.closing()}"
+  body = if @sign is :mark(mark) {
+    // A mark shares the quotes of the text beside it, which keeps the code short.
+    start = mark.before + @look.prefix
+    end = @look.suffix + mark.after
+    digits = @digits_code()
+    if digits.is_empty() { quoted(start + end) } else { "{quoted(start)}{digits}{quoted(end)}" }
+  } else {
+    prove has_no_quoting(@sign.opening()) and has_no_quoting(@sign.closing())
+    "{@sign.opening()}{quoted(@look.prefix)}{@digits_code()}{quoted(@look.suffix)}{@sign.closing()}"
+  }
 
   // An empty code would mean the General format, so showing nothing takes empty quotes.
   if body.is_empty() { `""` } else { body }

@@ -1,6 +1,17 @@
 import ./digits { Digits }
 import ./display { Sign }
 
+const credit = Sign.mark(Mark { after: " CR" })
+
+const signs: List<Sign> = [
+  :minus,
+  :minus_unless_zero,
+  :parentheses,
+  :trailing_minus,
+  :hidden,
+  credit,
+]
+
 fn written(sign: Sign, range: Range, own_minus: OwnMinus) -> Text? {
   Section.showing(Display { prefix: "$", sign }, range, own_minus).map(section => section.code(""))
 }
@@ -10,11 +21,14 @@ test "where the spreadsheet drops the minus, the section writes the sign" {
   expect written(:parentheses, Range.below(0), :dropped) == `("$"0)`
   expect written(:trailing_minus, Range.below(0), :dropped) == `"$"0-`
   expect written(:hidden, Range.below(0), :dropped) == `"$"0`
+  expect written(credit, Range.below(0), :dropped) == `"$"0" CR"`
+  expect written(:mark(Mark { before: "▲" }), Range.below(0), :dropped) == `"▲$"0`
 }
 
 test "where it adds the minus, no other sign is possible" {
   expect written(:minus_unless_zero, Range.below(0), :added) == `"$"0`
   expect written(each(:parentheses, :trailing_minus, :hidden), Range.below(0), :added) is none
+  expect written(credit, each(Range.below(0), Range.exactly(-0.1)), :added) is none
 }
 
 test "the two kinds of minus only differ near zero" {
@@ -34,8 +48,8 @@ test "a minus that's never shown is the same as a hidden one" {
 }
 
 test "an uncertain minus is never relied on, and other numbers get no sign" {
-  expect written(each(Sign.all), Range.below(0), :uncertain) is none
-  expect written(each(Sign.all), Range.at_least(0), each(OwnMinus.all)) == `"$"0`
+  expect written(each(signs), Range.below(0), :uncertain) is none
+  expect written(each(signs), Range.at_least(0), each(OwnMinus.all)) == `"$"0`
   expect written(:parentheses, Range.at_most(0), :dropped) is none
 }
 

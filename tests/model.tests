@@ -1,7 +1,8 @@
 // Compiles generated rules, and compares three things for many values: what the rules ask for, what
 // the stand-in spreadsheet makes of the compiled text, and the preview.
 
-import numformat { Color, Digits, Display, Format, Range, Rule, compile }
+import arrays
+import numformat { Color, Digits, Display, Format, Mark, Range, Rule, Sign, compile }
 import ./sheet { Account, Cell }
 
 const bounds = [-1e6, -1000.0, -0.5, -0.004, 0.0, 0.004, 1.0, 1000.0, 1e6]
@@ -18,13 +19,26 @@ const looks: List<Display> = [
   Display.only_text("n/a"),
 ]
 
+// Every kind of sign. There are few marks too, so that two displays often have the same one.
+pub const signs: List<Sign> = [
+  :minus,
+  :minus_unless_zero,
+  :parentheses,
+  :trailing_minus,
+  :hidden,
+  :mark(Mark { after: " CR" }),
+  :mark(Mark { before: "▲" }),
+  :mark(Mark { before: "<", after: ">" }),
+]
+
+pub type SignIndex = Int where 0 <= it < 8
 type LookIndex = Int where 0 <= it < 4
 type BoundIndex = Int where 0 <= it < 9
-data Style { look: LookIndex, sign: numformat.Sign }
+data Style { look: LookIndex, sign: SignIndex }
 data End { bound: BoundIndex, is_included: Bool }
 data Wish { low: End?, high: End?, style: Style }
 
-fn Style.display(self) -> Display { Display { ..looks[@look], sign: @sign } }
+fn Style.display(self) -> Display { Display { ..looks[@look], sign: signs[@sign] } }
 
 fn Wish.covers(self, x: F64) -> Bool {
   if @low is some(low)
@@ -61,13 +75,14 @@ fn asked(style: Style, x: F64) -> Cell {
   codes = ["0", `[Red]"$"#,##0.00`, `0.#,",%"\"";0"`, `"n/a"`]
   Cell { text, color } = sheet.show(codes[style.look], x.abs(), :by_wording)
   is_zero = ["0", "$0.00", `0.,%";0`].has(text)
-  signed = match style.sign {
+  signed = match signs[style.sign] {
     _ if x >= 0 => text
     :hidden => text
     :minus_unless_zero if is_zero => text
     :minus | :minus_unless_zero => "-{text}"
     :parentheses => "({text})"
     :trailing_minus => "{text}-"
+    :mark(mark) => "{mark.before}{text}{mark.after}"
   }
 
   Cell { text: signed, color }
@@ -105,6 +120,8 @@ fn is_consistent(wishes: [Wish], otherwise: Style?) -> Bool {
   })
 }
 
+fn has_mark(cell: Cell) -> Bool { [" CR", "▲", "<"].any(mark => cell.text.contains(mark)) }
+
 fn check(wishes: [Wish], otherwise: Style?) {
   rules = wishes.map(wish => wish.rule())
   format = compile(rules, otherwise.map(style => style.display())) catch _ {
@@ -113,7 +130,8 @@ fn check(wishes: [Wish], otherwise: Style?) {
   }
 
   expect is_consistent(wishes, otherwise)
-  hides_a_sign = probes.any(x => x < 0 and styles_at(wishes, otherwise, x)[0].sign == :hidden)
+  hides_a_sign =
+    probes.any(x => x < 0 and signs[styles_at(wishes, otherwise, x)[0].sign] == :hidden)
   for x in probes {
     wanted = asked(styles_at(wishes, otherwise, x)[0], x)
     expect (x, previewed(format, x)) == (x, wanted)
@@ -125,8 +143,10 @@ fn check(wishes: [Wish], otherwise: Style?) {
 
     // Nor does it show a loss as a gain, unless some sign was hidden.
     if x < 0 and not hides_a_sign and alone.text.bytes.any(byte => byte is '1'..='9') {
-      expect alone.text.has('-') or alone.text.has('(')
+      expect alone.text.has('-') or alone.text.has('(') or has_mark(alone)
     }
+
+    if x >= 0 { expect not has_mark(alone) }
   }
 }
 
@@ -156,7 +176,7 @@ test "rules that divide up the numbers are shown as asked" (
 test "rules for the numbers just below zero are shown as asked" (styles: [Style; 3]) {
   low = End { bound: 3, is_included: true }
   zero = End { bound: 4, is_included: true }
-  for sign in numformat.Sign.all {
+  for sign in 0..signs.size {
     small = Wish {
       low,
       high: End { ..zero, is_included: false },
@@ -198,12 +218,12 @@ test "all 15 digits of a bound are written" {
 test "a preview matches the sheet for any digits, color and number" (
   digits: Digits,
   color: Color?,
-  sign: numformat.Sign,
+  sign: SignIndex,
   value: F64,
   whole: i32,
   shift: u8,
 ) {
-  display = Display { digits, color, sign }
+  display = Display { digits, color, sign: signs[sign] }
   format = compile([], display) catch :too_long(_) {
     expect digits.min_width > 50
     return
@@ -237,7 +257,7 @@ test "literal text stays in its own section, in the code and in extra rules" (
     prefix = tricky[texts[n].0]
 
     // A loss can only have a prefix that ends in a plus if its sign is hidden.
-    sign: numformat.Sign = if prefix == "E+" { :hidden } else { :parentheses }
+    sign: Sign = if prefix == "E+" { :hidden } else { :parentheses }
     display = Display { prefix, suffix: tricky[texts[n].1], sign }
     Rule { range: Range.exactly(F64(n - 2)), display }
   })
@@ -247,6 +267,27 @@ test "literal text stays in its own section, in the code and in extra rules" (
     unsigned = "{rule.display.prefix}{(n - 2).abs()}{rule.display.suffix}"
     wanted = if n < 2 and rule.display.sign != :hidden { "({unsigned})" } else { unsigned }
     expect in_sheet(format, F64(n - 2), :by_wording).text == wanted
+  }
+}
+
+test "a mark is literal text, in the code and in extra rules" (
+  texts: [[Tricky; 4]; 4],
+  has_digits: Bool,
+) {
+  var rules = List<Rule>(), wanted = List<Text>()
+  for n, drawn in texts {
+    // A plus can't come just before the digits of a loss.
+    [before, prefix, suffix, after] = arrays.map(drawn, index => tricky[index].replace("+", "+0"))
+    digits: Digits? = if has_digits { Digits {} } else { none }
+    display = Display { digits, prefix, suffix, sign: :mark(Mark { before, after }) }
+    rules.push(Rule { range: Range.exactly(F64(-n - 1)), display })
+    wanted.push("{before}{prefix}{if has_digits { "{n + 1}" } else { "" }}{suffix}{after}")
+  }
+
+  format = compile(rules, Display {})
+  for n, text in wanted {
+    expect in_sheet(format, F64(-n - 1), :by_wording).text == text
+    expect previewed(format, F64(-n - 1)).text == text
   }
 }
 
@@ -272,7 +313,7 @@ test "at every scale and place, no sign is lost or gained to save a rule" {
   bound = F64.from_decimal(each(-500_000_000_000_000, -499_999_999_999_999), exponent)
   for start in [Range.at_least(bound), Range.above(bound)] {
     x = if start.has(bound) { bound } else { bound.nextafter(0) }
-    for sign in [numformat.Sign.minus_unless_zero, numformat.Sign.hidden] {
+    for sign in [Sign.minus_unless_zero, Sign.hidden] {
       for range in [start.and_below(0), start.and_below(-bound)] {
         blue = Rule { range, display: Display { digits, color: :blue, sign } }
         format = compile([blue], Display { digits })
@@ -314,7 +355,7 @@ fn check_fits(code: Str) {
     // The package doesn't write a code that the two accounts read differently.
     if x < 0 and is_dropped != sheet.drops_minus(code, x, :by_reach) { return }
 
-    sign: numformat.Sign = if is_dropped { :parentheses } else { :minus_unless_zero }
+    sign: Sign = if is_dropped { :parentheses } else { :minus_unless_zero }
     rules.push(Rule { range, display: Display { suffix: "/{sheet.section_for(code, x)}", sign } })
   }
 

@@ -1,8 +1,9 @@
 // Which literal text `compile` refuses, and which it has to accept.
 
 import numformat { Digits, Display, Problem, Range, Rule, Sign, compile }
+import ./model { SignIndex, signs }
 
-const shown_signs = Sign.all.filter(sign => sign != :hidden)
+const shown_signs = signs.filter(sign => sign != :hidden)
 const minuses = ["-", "−", "–", "\u{2010}", "\u{2011}", "\u{2012}", "\u{fe63}", "\u{ff0d}"]
 const spaces = [" ", "\u{a0}", "\u{202f}"]
 
@@ -129,12 +130,14 @@ test "with no digits, it doesn't matter where the prefix ends and the suffix sta
   }
 }
 
-// Whatever the package itself writes as a sign has to count as one.
+// Whatever the package itself writes as a sign has to count as one. A mark is the caller's text.
+const built_in_signs = shown_signs.filter(sign => sign is not :mark(_))
+
 test "a preview's own sign can't be given back as text" {
   texts = ["", "$", " €", "(est.)", "a-b"]
   prefix = each(texts)
   suffix = each(texts)
-  for sign in shown_signs {
+  for sign in built_in_signs {
     picture = compile([], Display { prefix, suffix, sign }).preview(-5).text.replace("5", "#")
     expect compile([], pictured(picture, :minus)) fails :sign_in_text(_)
   }
@@ -142,7 +145,7 @@ test "a preview's own sign can't be given back as text" {
 
 test "a number's sign is still one with other words around it" {
   number = Display { prefix: each("", "$", "US$"), suffix: each("", "K", "€") }
-  for sign in shown_signs {
+  for sign in built_in_signs {
     picture = compile([], Display { ..number, sign }).preview(-5).text.replace("5", "#")
     for space in spaces {
       for sentence in ["Net loss: @", "@ a year", "year-end @ (est.)"] {
@@ -194,8 +197,9 @@ fn is_refused(rule: Rule) -> Bool {
 test "a plus is refused just where a dash in the prefix is" (
   before: List<Piece>,
   after: List<Piece>,
-  sign: Sign,
+  drawn: SignIndex,
 ) {
+  sign = signs[drawn]
   prefix = text_of(before)
   suffix = text_of(after)
   for plus in ["+", "＋", "\u{200e}+\u{200f}"] {
@@ -260,7 +264,7 @@ test "rules are only too long together if one of them is by itself" {
     (Range.exactly(0), Range.above(0)),
   )
 
-  for sign in Sign.all {
+  for sign in signs {
     rules = [low, high].map(range => Rule { range, display: Display { ..look, sign } })
     expect (sign, is_too_long(rules)) == (sign, rules.any(rule => is_too_long([rule])))
   }

@@ -10,7 +10,7 @@ const millions = Step { unit: :millions, places: 1, label: "M" }
 const short = Display { steps: standard_steps }
 const dollars = Display { ..short, prefix: "$" }
 
-fn expect_shown(format: Format, answers: [(F64, Str)], color: Str = "") {
+pub fn expect_shown(format: Format, answers: [(F64, Str)], color: Str = "") {
   for (x, text) in answers {
     wanted = Cell { text, color }
     expect (x, previewed(format, x)) == (x, wanted)

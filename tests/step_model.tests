@@ -2,7 +2,7 @@
 // step by showing it in the stand-in spreadsheet.
 
 import numformat { Digits, Display, Format, Range, Rule, Scale, Sign, Start, Step, Unit, compile }
-import ./model { in_sheet, previewed }
+import ./model { SignIndex, in_sheet, previewed, signs }
 import ./sheet { Cell }
 
 const units = ["", "K", "M", "B", "T"]
@@ -12,7 +12,7 @@ type Power = Int where 0 <= it <= 14
 type Few = Int where 0 <= it <= 2
 
 // With few places and no more than two colors, displays often share the look of a step.
-data Style { places: Few, is_red: Bool, sign: Sign, steps: [(Power, Few)?; 4] }
+data Style { places: Few, is_red: Bool, sign: SignIndex, steps: [(Power, Few)?; 4] }
 
 // How a style shows numbers from some start on. Under the first step there's none.
 data Level { start: Power?, unit: Int, places: Int, is_red: Bool }
@@ -33,7 +33,7 @@ fn Style.display(self) -> Display {
   }))
 
   color: numformat.Color? = if @is_red { :red } else { none }
-  Display { digits: Digits { places: @places }, color, sign: @sign, steps }
+  Display { digits: Digits { places: @places }, color, sign: signs[@sign], steps }
 }
 
 // Returns the display that a caller would write for this level by hand.
@@ -100,6 +100,7 @@ fn asked(level: Level, sign: Sign, x: F64) -> Cell {
     :minus | :minus_unless_zero => "-{text}"
     :parentheses => "({text})"
     :trailing_minus => "{text}-"
+    :mark(mark) => "{mark.before}{text}{mark.after}"
   }
 
   Cell { text: signed, color: if level.is_red { "Red" } else { "" } }
@@ -127,7 +128,7 @@ fn Zone.by_hand(self) -> List<Rule> {
   for to in inside + [@range.to] {
     x = if from.is_after { from.at.nextafter(1e308) } else { from.at }
     level = @levels[level_of(@levels, max(x, -1e20))]
-    rules.push(Rule { range: Range { from, to }, display: level.display(@style.sign) })
+    rules.push(Rule { range: Range { from, to }, display: level.display(signs[@style.sign]) })
     from = to
   }
 
@@ -136,13 +137,14 @@ fn Zone.by_hand(self) -> List<Rule> {
 
 // Whether a cell has this level's unit, places and color.
 fn Level.is_seen_in(self, cell: Cell, x: F64) -> Bool {
-  Cell { ..cell, text: cell.text.trim_chars(ascii_set("-()")) } == asked(self, :hidden, x)
+  unsigned = cell.text.trim_prefix("▲").trim_suffix(" CR").trim_chars(ascii_set("-()<>"))
+  Cell { ..cell, text: unsigned } == asked(self, :hidden, x)
 }
 
 fn check_number(format: Format, zones: [Zone], x: F64) {
   own = zones.first_where(zone => zone.range.has(x)) else panic("the zones have no gaps")
   at = level_of(own.levels, x)
-  wanted = asked(own.levels[at], own.style.sign, x)
+  wanted = asked(own.levels[at], signs[own.style.sign], x)
   expect (x, previewed(format, x)) == (x, wanted)
   expect (x, in_sheet(format, x, :by_reach)) == (x, wanted)
   if own.levels.get(at + 1)?.start is some(next) { expect not own.levels[at].shows_power(x, next) }

@@ -1,0 +1,89 @@
+// Displays with a mark of their own for negative numbers. Each answer is both the preview and what
+// the stand-in spreadsheet shows.
+
+import numformat { Digits, Display, Mark, Range, Rule, Sign, compile, standard_steps }
+import ./step_cases { expect_shown }
+
+const credit = Sign.mark(Mark { after: " CR" })
+const debit = Sign.mark(Mark { after: " DR" })
+
+test "a mark can go after the number, even one that rounds to zero" {
+  digits = Digits { places: 2, is_grouped: true }
+  format = compile([], Display { digits, prefix: "$", sign: credit })
+  expect format.code() == `"$"#,##0.00;"$"#,##0.00" CR"` and format.extra_rules.is_empty()
+  expect_shown(format, [
+    (-1_234.5, "$1,234.50 CR"),
+    (1_234.5, "$1,234.50"),
+    (0.0, "$0.00"),
+    (-0.0, "$0.00"),
+    (-0.001, "$0.00 CR"),
+  ])
+}
+
+test "a mark can go before the prefix" {
+  yen = Display {
+    digits: Digits { is_grouped: true },
+    prefix: "¥",
+    sign: :mark(Mark { before: "▲" }),
+  }
+
+  expect_shown(compile([], yen), [(-1_234.0, "▲¥1,234"), (1_234.0, "¥1,234")])
+}
+
+test "a mark can be a true minus" {
+  digits = Digits { places: 1, scale: :percent }
+  format = compile([], Display { digits, sign: :mark(Mark { before: "\u{2212}" }) })
+  expect_shown(format, [(-0.125, "\u{2212}12.5%"), (0.125, "12.5%")])
+}
+
+test "a mark can go on both sides, outside the suffix" {
+  weight = Display { suffix: " kg" }
+  losses = Rule {
+    range: Range.below(0),
+    display: Display { ..weight, color: :red, sign: :mark(Mark { before: "<", after: ">" }) },
+  }
+
+  zero = Rule { range: Range.exactly(0), display: Display.only_text("nil") }
+  format = compile([losses, zero], weight)
+  expect format.extra_rules.is_empty()
+  expect_shown(format, [(-1_234.0, "<1234 kg>")], "Red")
+  expect_shown(format, [(0.0, "nil"), (5.0, "5 kg")])
+}
+
+test "a mark is the same at every step" {
+  format = compile([], Display { prefix: "$", steps: standard_steps, sign: credit })
+  expect_shown(format, [(-950.0, "$950 CR"), (-999_950.0, "$1.0M CR"), (999_950.0, "$1.0M")])
+}
+
+test "a display with only text gets its mark" {
+  large = Display { ..Display.only_text("large"), sign: credit }
+  format = compile([Rule { range: Range.below(-100), display: large }], Display { sign: credit })
+  expect format.code() == `[<-100]"large CR";[<0]0" CR";0` and format.extra_rules.is_empty()
+  expect_shown(format, [(-101.0, "large CR"), (-100.0, "100 CR"), (100.0, "100")])
+}
+
+fn signed(range: Range, sign: Sign) -> Rule { Rule { range, display: Display { sign } } }
+
+test "different marks only conflict on negative numbers" {
+  low = signed(Range.at_most(10), credit)
+  format = compile([low, signed(Range.at_least(0), debit)])
+  expect_shown(format, [(-5.0, "5 CR"), (5.0, "5"), (50.0, "50")])
+  expect compile([low, signed(Range.at_least(-1), credit)]).code() == format.code()
+
+  other = each(debit, Sign.mark(Mark { before: " CR" }), Sign.minus, Sign.hidden)
+  shared_range = Range.at_least(-1).and_at_most(10)
+  expect compile([low, signed(Range.at_least(-1), other)]) fails :overlap(shared_range)
+}
+
+test "a label shows with no steps" {
+  expect_shown(compile([], Display { label: " g" }), [(5_000.0, "5000 g"), (-5.0, "-5 g")])
+}
+
+test "a mark counts toward a code's length, where there are negative numbers" {
+  longest = Sign.mark(Mark { after: "x".repeat(250) })
+  expect_shown(compile([], Display { sign: longest }), [(-5.0, "5" + "x".repeat(250)), (5.0, "5")])
+
+  over = Sign.mark(Mark { after: each("x".repeat(251), "😀".repeat(126)) })
+  expect compile([], Display { sign: over }) fails :too_long(Range.below(0))
+  expect compile([signed(Range.at_least(0), over)], Display {}).code() == "0;-0"
+}
