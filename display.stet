@@ -25,6 +25,17 @@ pub type Color =
 // it leaves the minus out when every digit shown is 0. That often saves a section.
 pub type Sign = minus | minus_unless_zero | parentheses | trailing_minus | hidden | mark(Mark)
 
+// Returns the sign that a mark is spelled like, if there is one, so that the two can share a
+// section.
+internal fn Sign.simplest(self) -> Sign {
+  match self {
+    :mark(Mark { before: "-", after: "" }) => :minus
+    :mark(Mark { before: "(", after: ")" }) => :parentheses
+    :mark(Mark { before: "", after: "-" }) => :trailing_minus
+    else => self
+  }
+}
+
 pub data Display {
   // With none, only the prefix and the suffix are shown.
   digits: Digits? = Digits {},

@@ -37,10 +37,11 @@ pub data Section { look: Look, sign: WrittenSign = :unmarked }
 
 // Whether a number that reaches this section is shown as the display asks.
 pub spec fn Section.is_right_for(self, value: F64, own_minus: OwnMinus, display: Display) -> Bool {
-  Display { digits, prefix, suffix, color, sign, .. } = display
+  Display { digits, prefix, suffix, color, .. } = display
   if @look != (Look { digits, prefix, suffix, color }) { return false }
   if value >= 0 { return @sign == :unmarked }
 
+  sign = display.sign.simplest()
   may_round_to_zero = digits is some(shown) and not (value <= -shown.smallest_visible())
   must_round_to_zero = digits is some(shown) and value >= -shown.largest_invisible()
   match own_minus {
@@ -77,7 +78,7 @@ pub fn Section.showing(display: Display, range: Range, own_minus: OwnMinus) -> S
   match own_minus {
     :uncertain => none
     :added => {
-      is_enough = match display.sign {
+      is_enough = match display.sign.simplest() {
         :minus => is_always_visible
         :minus_unless_zero => look.digits is not none
         :hidden => is_never_visible
@@ -90,7 +91,7 @@ pub fn Section.showing(display: Display, range: Range, own_minus: OwnMinus) -> S
       // A written sign would land on the range's other numbers too.
       if not range.is_within(Range.below(0)) { return none }
 
-      sign: WrittenSign = match display.sign {
+      sign: WrittenSign = match display.sign.simplest() {
         :minus_unless_zero if is_never_visible => :unmarked
         :minus_unless_zero if look.digits is not none and not is_always_visible => return none
         :minus | :minus_unless_zero => :minus

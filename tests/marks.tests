@@ -75,6 +75,39 @@ test "different marks only conflict on negative numbers" {
   expect compile([low, signed(Range.at_least(-1), other)]) fails :overlap(shared_range)
 }
 
+test "a mark that's spelled like another sign shares its section" {
+  (mark, sign) = each(
+    (Mark { before: "-" }, Sign.minus),
+    (Mark { before: "(", after: ")" }, Sign.parentheses),
+    (Mark { after: "-" }, Sign.trailing_minus),
+  )
+
+  zero = Rule { range: Range.exactly(0), display: Display.only_text("nil") }
+  format = compile([signed(Range.below(-5), :mark(mark)), zero], Display { sign })
+  expect format.code() == compile([zero], Display { sign }).code()
+  expect format.extra_rules.is_empty()
+  expect_shown(format, [(-6.0, "{mark.before}6{mark.after}")])
+
+  // It's still another choice of sign.
+  expect compile([:mark(mark), sign].map(it => signed(Range.everything(), it))) fails :overlap(_)
+}
+
+test "a mark that's a plain minus can be the spreadsheet's own" {
+  far = signed(Range.at_most(-1), :mark(Mark { before: "-" }))
+  format = compile([far], Display { sign: :minus_unless_zero })
+  expect format.code() == "0" and format.extra_rules.is_empty()
+}
+
+test "marks that differ take a section each, and then extra rules" {
+  rules = [signed(Range.below(-10), debit), signed(Range.at_least(-10), credit)]
+  expect compile(rules).code() == `[<-10]0" DR";[<0]0" CR";0`
+
+  far = signed(Range.below(-100), :mark(Mark { before: "▲" }))
+  format = compile([far, signed(Range.at_least(-100).and_below(-10), debit), rules[1]])
+  expect format.extra_rules.map(rule => rule.code()) == [`0;"▲"0`]
+  expect_shown(format, [(-101.0, "▲101"), (-100.0, "100 DR"), (-10.0, "10 CR"), (0.0, "0")])
+}
+
 test "a label shows with no steps" {
   expect_shown(compile([], Display { label: " g" }), [(5_000.0, "5000 g"), (-5.0, "-5 g")])
 }

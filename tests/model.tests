@@ -29,9 +29,10 @@ pub const signs: List<Sign> = [
   :mark(Mark { after: " CR" }),
   :mark(Mark { before: "▲" }),
   :mark(Mark { before: "<", after: ">" }),
+  :mark(Mark { before: "-" }),
 ]
 
-pub type SignIndex = Int where 0 <= it < 8
+pub type SignIndex = Int where 0 <= it < 9
 type LookIndex = Int where 0 <= it < 4
 type BoundIndex = Int where 0 <= it < 9
 data Style { look: LookIndex, sign: SignIndex }
