@@ -2,7 +2,7 @@
 // can be with one display. Steps are written out on the way, so no band's display has any.
 
 import ./digits { is_writable }
-import ./display { Display, is_alike_at, is_storable }
+import ./display { Display, has_unstorable_char, is_alike_at, is_storable }
 import ./problem { Problem }
 import ./range { Cut, Range }
 import ./steps { find_fault }
@@ -160,6 +160,19 @@ pub fn find_plus_on_loss(bands: [Rule]) -> Range? {
   }
 
   none
+}
+
+// Refuses the first mark that a negative number takes, and that can't be stored or isn't one sign.
+pub fn check_marks(bands: [Rule]) fails Problem {
+  for band in bands {
+    :mark(mark) = band.display.sign else continue
+    if not band.range.has_negatives() { continue }
+    if has_unstorable_char(mark.before) or has_unstorable_char(mark.after) {
+      fail :control_character(band.range)
+    }
+
+    if mark.find_fault() is some(fault) { fail :bad_mark(band.range, fault) }
+  }
 }
 
 // Makes two bands of the one at `center`: its negative numbers, and then the rest.

@@ -195,8 +195,7 @@ internal fn Look.has_sign_in_text(self) -> Bool {
     return sign_text.is_parenthesized(whole) or sign_text.is_minus_prefix(whole)
   }
 
-  is_in_parentheses = sign_text.leaves_open(prefix) and sign_text.find_close(suffix) is not none
-  is_in_parentheses or sign_text.is_minus_prefix(prefix) or sign_text.is_minus_suffix(suffix)
+  sign_text.has_sign(prefix, suffix)
 }
 
 // Whether the literal text would be read as a plus sign. One after the digits, as in "5+", isn't.
@@ -219,7 +218,13 @@ pub spec fn is_storable(text: Str) -> Bool {
 internal fn Display.has_unstorable_text(self) -> Bool {
   claim result == not (is_storable(@prefix) and is_storable(@suffix))
 
-  @prefix.char_list().any(is_unstorable) or @suffix.char_list().any(is_unstorable)
+  has_unstorable_char(@prefix) or has_unstorable_char(@suffix)
+}
+
+pub fn has_unstorable_char(text: Str) -> Bool {
+  claim result == not is_storable(text)
+
+  text.char_list().any(is_unstorable)
 }
 
 // A workbook's XML can't hold these, and a NUL could cut a code short.

@@ -3,8 +3,8 @@
 pub module
 
 import ./bands {
-  all_have_good_steps, asks_for, bands_for, covers, find_plus_on_loss, has_plus_on_loss,
-  has_safe_text, is_in_order, split_at_zero,
+  all_have_good_steps, asks_for, bands_for, check_marks, covers, find_plus_on_loss,
+  has_plus_on_loss, has_safe_text, is_in_order, split_at_zero,
 }
 import ./code { Code, conditions_of, has_one_sign, is_short_enough, max_length }
 import ./digits { power_of_ten }
@@ -23,6 +23,7 @@ pub type Cut = range.Cut
 pub type Display = display.Display
 pub type Sign = display.Sign
 pub type Mark = mark.Mark
+pub type MarkFault = mark.MarkFault
 pub type Color = display.Color
 pub type PaletteIndex = display.PaletteIndex
 pub type Digits = digits.Digits
@@ -130,6 +131,9 @@ pub fn compile(rules: [Rule], otherwise: Display? = none) -> Format fails Proble
 
   main = main_code_for(all_bands, center, displays_with_steps(rules, otherwise))
   extra_rules = extra_rules_for(all_bands, main)
+
+  // By now each mark has fitted in a code, so none takes long to judge.
+  check_marks(all_bands)
 
   // This is reported last, so that rules with any other problem get that one.
   if plus_on_loss is some(refused) { fail :plus_in_text(refused) }

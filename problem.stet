@@ -1,5 +1,6 @@
 // Why a set of rules can't be compiled, or a value can't be previewed.
 
+import ./mark { MarkFault }
 import ./range { Range }
 import ./steps { StepFault }
 
@@ -15,6 +16,7 @@ pub type Problem =
   | not_finite(F64)
   // The range is the rule's, or none for the `otherwise` display.
   | bad_steps(Range?, StepFault)
+  | bad_mark(Range, MarkFault)
 
 Problem is Shown {
   fn text(self) -> Text {
@@ -34,6 +36,7 @@ Problem is Shown {
       :not_finite(value) => "a cell can't hold {value}"
       :bad_steps(some(range), fault) => "the steps for {range} can't be used: {fault}"
       :bad_steps(none, fault) => "the steps of the `otherwise` display can't be used: {fault}"
+      :bad_mark(range, fault) => "the mark for {range} can't be used: {fault}"
     }
   }
 }

@@ -18,6 +18,35 @@ pub fn as_seen(text: Str) -> Text {
   seen
 }
 
+pub fn is_blank(text: Str) -> Bool {
+  text.chars.all(char => char.is_space() or char.is_unsafe_to_print())
+}
+
+// Whether the text on the two sides of some digits has a negative sign.
+pub fn has_sign(prefix: Str, suffix: Str) -> Bool {
+  is_in_parentheses = leaves_open(prefix) and find_close(suffix) is not none
+  is_in_parentheses or is_minus_prefix(prefix) or is_minus_suffix(suffix)
+}
+
+// Whether it has a sign whichever dash or parenthesis is left out, as "(-5)" and "--5" do. This can
+// take time for each pair of characters, so it's only for text that fits in a code.
+pub fn has_two_signs(prefix: Str, suffix: Str) -> Bool {
+  has_sign(prefix, suffix)
+    and without_each_symbol(prefix).all(shorter => has_sign(shorter, suffix))
+    and without_each_symbol(suffix).all(shorter => has_sign(prefix, shorter))
+}
+
+fn without_each_symbol(text: Str) -> List<Text> {
+  var shorter = List<Text>()
+  for (at, char) in unicode.char_indices(text) {
+    if is_minus(char) or char is '(' | ')' {
+      shorter.push(text[..at] + text[at + char.utf8_size()..])
+    }
+  }
+
+  shorter
+}
+
 pub fn is_minus_prefix(prefix: Str) -> Bool { sign_places(prefix).any(is_minus) }
 pub fn is_plus_prefix(prefix: Str) -> Bool { sign_places(prefix).any(is_plus) }
 
@@ -31,7 +60,7 @@ fn sign_places(prefix: Str) -> List<Char> {
   ends.filter_map(end => end)
 }
 
-pub fn is_minus_suffix(suffix: Str) -> Bool {
+fn is_minus_suffix(suffix: Str) -> Bool {
   // The dash in "5-€" is a sign, but the one in "5-day" is a hyphen.
   if suffix.char_list() is [first, next, ..] and is_minus(first) and not unicode.is_letter(next) {
     return true
@@ -55,7 +84,7 @@ pub fn is_parenthesized(text: Str) -> Bool {
 }
 
 // Whether the text opens a parenthesis that it doesn't close.
-pub fn leaves_open(text: Str) -> Bool {
+fn leaves_open(text: Str) -> Bool {
   var depth = 0
   for byte in text.bytes {
     if byte == '(' { depth += 1 }
@@ -66,7 +95,7 @@ pub fn leaves_open(text: Str) -> Bool {
 }
 
 // Returns where the text first closes a parenthesis that it didn't open.
-pub fn find_close(text: Str) -> Int? {
+fn find_close(text: Str) -> Int? {
   var depth = 0
   for at, byte in text.bytes {
     if byte == '(' { depth += 1 }

@@ -1,7 +1,9 @@
 // Displays with a mark of their own for negative numbers. Each answer is both the preview and what
 // the stand-in spreadsheet shows.
 
-import numformat { Digits, Display, Mark, Range, Rule, Sign, compile, standard_steps }
+import numformat {
+  Digits, Display, Mark, MarkFault, Problem, Range, Rule, Sign, compile, standard_steps,
+}
 import ./step_cases { expect_shown }
 
 const credit = Sign.mark(Mark { after: " CR" })
@@ -119,4 +121,84 @@ test "a mark counts toward a code's length, where there are negative numbers" {
   over = Sign.mark(Mark { after: each("x".repeat(251), "😀".repeat(126)) })
   expect compile([], Display { sign: over }) fails :too_long(Range.below(0))
   expect compile([signed(Range.at_least(0), over)], Display {}).code() == "0;-0"
+}
+
+// Makes a mark from a picture such as "<#>", where the # stands for the number.
+fn pictured(picture: Str) -> Sign {
+  (before, after) = picture.cut('#')
+  :mark(Mark { before, after: after else panic("a picture has a #") })
+}
+
+// The mark has to be refused just where a negative number would take it.
+fn expect_fault(picture: Str, fault: MarkFault) {
+  sign = pictured(picture)
+  expect compile([], Display { sign }) fails :bad_mark(Range.everything(), fault)
+  for range in [Range.below(0), Range.exactly(-5), Range.above(-1e-9)] {
+    expect compile([signed(range, sign)], Display { color: :blue }) fails :bad_mark(range, fault)
+  }
+
+  gains = Rule { range: Range.at_least(0), display: Display { suffix: "!", sign } }
+  expect_shown(compile([gains], Display {}), [(-5.0, "-5"), (5.0, "5!")])
+}
+
+test "a mark that can't be seen is refused" {
+  blank = each("", " ", "\t\n", "\u{a0}\u{3000}", "\u{200b}", "\u{200e} ", "\u{7f}")
+  expect_fault(each("@#", "#@", "@#@").replace("@", blank), :blank)
+}
+
+test "a mark with two signs is refused" {
+  picture = each("-#-", "--#", "#--", "(-#)", "-(#)", "(#-)", "(#)-", "((#))", "（-\u{200e}#）")
+  expect_fault(picture.replace("-", each("-", "−")), :two_signs)
+}
+
+test "a mark with a plus before the digits is refused" {
+  expect_fault(each("+#", "＋#", "+# CR", "(+#)", "-+#", "\u{200e}+ #"), :plus)
+}
+
+test "a mark with one sign and other text is accepted" {
+  picture = each("-# CR", "(#) CR", "-# (CR)", "(# write-off)", "- write-off #", "#+", "▲#▲", " #−")
+  expect_shown(compile([], Display { sign: pictured(picture) }), [
+    (-5.0, picture.replace("#", "5")),
+  ])
+}
+
+test "a mark that a workbook can't store is refused" {
+  sign = pictured(each("@#", "#@").replace("@", each("CR\r", "\u{1}", "a\u{ffff}")))
+  expect compile([], Display { sign }) fails :control_character(Range.everything())
+  expect compile([signed(Range.at_least(0), sign)], Display {}) succeeds
+}
+
+test "a mark is judged after the length, and before a plus in the text" {
+  expect compile([], Display { sign: pictured("-".repeat(100_000) + "#") }) fails :too_long(_)
+  expect compile([], Display { prefix: "+", sign: pictured("#") }) fails :bad_mark(_, :blank)
+}
+
+test "any mark is refused for a reason, or adds just its text to a loss" (mark: Mark, whole: i32) {
+  text = mark.before + mark.after
+  format = compile([], Display { sign: :mark(mark) }) catch problem {
+    expect match problem {
+      :too_long(_) => text.size > 50
+      :control_character(_) => text.chars.any(char => char < ' ' or char >= '\u{fffe}')
+      :bad_mark(_, :blank) => not text.bytes.any(byte => byte is '!'..='~')
+      :bad_mark(_, :two_signs) => text.bytes.count(byte => byte is '-' | '(' | 0x80..=0xff) > 1
+      :bad_mark(_, :plus) => mark.before.has('+') or mark.before.contains("＋")
+      else => false
+    }
+
+    return
+  }
+
+  size = Int(whole).abs()
+  wanted = if whole < 0 { "{mark.before}{size}{mark.after}" } else { "{size}" }
+  expect_shown(format, [(F64(whole), wanted)])
+  expect format.preview(-5).text.trim() != "5"
+}
+
+test "a refusal of a mark says what to change" {
+  messages = MarkFault.all.map(fault => "{Problem.bad_mark(Range.below(0), fault)}")
+  expect messages.map(text => text.strip_prefix("the mark for (-Infinity, 0) can't be used: ")) == [
+    "give it text that can be seen, or set the sign to :hidden",
+    "it looks like two signs, so remove one",
+    "it puts a plus before a loss, so remove the plus",
+  ]
 }
