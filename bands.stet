@@ -50,6 +50,13 @@ pub spec fn has_plus_on_loss(display: Display, value: F64) -> Bool {
   value < 0 and display.sign != :hidden and display.look().has_plus_in_text()
 }
 
+// Whether any mark that this number gets from the display can be stored, and is one sign.
+pub spec fn has_good_mark(display: Display, value: F64) -> Bool {
+  if value < 0 and display.sign is :mark(mark) {
+    is_storable(mark.before) and is_storable(mark.after) and mark.is_one_sign()
+  }
+}
+
 // Whether each band ends after it starts, and before any later one does.
 pub spec fn is_in_order(bands: [Rule]) -> Bool {
   every j in 0..bands.size {
@@ -164,6 +171,12 @@ pub fn find_plus_on_loss(bands: [Rule]) -> Range? {
 
 // Refuses the first mark that a negative number takes, and that can't be stored or isn't one sign.
 pub fn check_marks(bands: [Rule]) fails Problem {
+  claim if succeeds {
+    every value: F64, display: Display {
+      if shows(bands, value, display) { has_good_mark(display, value) }
+    }
+  }
+
   for band in bands {
     :mark(mark) = band.display.sign else continue
     if not band.range.has_negatives() { continue }

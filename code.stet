@@ -160,6 +160,7 @@ pub spec fn Code.is_right_for_all(self, range: Range, display: Display) -> Bool 
 pub spec fn Code.sign_count(self, value: F64, is_zero: Bool) -> Int? {
   index = @routing.index_for(value)
   Section { look, sign } = @sections[index]
+  if sign is :mark(mark) and not mark.is_one_sign() { return none }
   written = (if sign == :unmarked { 0 } else { 1 }) + look.signs_in_text()
   if value >= 0 or @routing.own_minus(index) == :dropped { return written }
   if @routing.own_minus(index) == :uncertain or look.digits is none { return none }
@@ -169,6 +170,7 @@ pub spec fn Code.sign_count(self, value: F64, is_zero: Bool) -> Int? {
 pub proof fn has_one_sign(code: Code, value: F64, display: Display, is_zero: Bool) {
   require value < 0, code.is_right_for(value, display), display.look().signs_in_text() == 0
   require display.sign != :hidden, not (display.sign == :minus_unless_zero and is_zero)
+  require if display.sign is :mark(mark) { mark.is_one_sign() }
   require if is_zero {
     display.digits is some(shown) and not (value <= -shown.smallest_visible())
   }
@@ -176,6 +178,18 @@ pub proof fn has_one_sign(code: Code, value: F64, display: Display, is_zero: Boo
   require if display.digits is some(shown) and value >= -shown.largest_invisible() { is_zero }
 
   claim code.sign_count(value, is_zero) == 1
+}
+
+pub proof fn has_no_added_sign(code: Code, value: F64, display: Display, is_zero: Bool) {
+  require value.is_finite(), code.is_right_for(value, display)
+  require value >= 0 or display.sign == :hidden or (display.sign == :minus_unless_zero and is_zero)
+  require if is_zero {
+    display.digits is some(shown) and not (value <= -shown.smallest_visible())
+  }
+
+  require if display.digits is some(shown) and -shown.largest_invisible() <= value <= 0 { is_zero }
+
+  claim code.sign_count(value, is_zero) == display.look().signs_in_text()
 }
 
 // Returns a code for just one display, which is right for every number in the range.

@@ -18,6 +18,18 @@ MarkFault is Shown {
   }
 }
 
+internal spec fn Mark.is_one_sign(self) -> Bool {
+  opaque
+
+  @find_fault() is none
+}
+
+pub proof fn one_sign_has_text(mark: Mark) {
+  require mark.is_one_sign()
+
+  claim mark.before.size + mark.after.size > 0
+}
+
 // Returns why a reader wouldn't see just one negative sign in this mark, around some digits.
 internal fn Mark.find_fault(self) -> MarkFault? {
   before = sign_text.as_seen(@before)

@@ -3,15 +3,15 @@
 pub module
 
 import ./bands {
-  all_have_good_steps, asks_for, bands_for, check_marks, covers, find_plus_on_loss,
+  all_have_good_steps, asks_for, bands_for, check_marks, covers, find_plus_on_loss, has_good_mark,
   has_plus_on_loss, has_safe_text, is_in_order, split_at_zero,
 }
-import ./code { Code, conditions_of, has_one_sign, is_short_enough, max_length }
+import ./code { Code, conditions_of, has_no_added_sign, has_one_sign, is_short_enough, max_length }
 import ./digits { power_of_ten }
 import ./display
 import ./layout { best_code }
 import ./literal { reads_as }
-import ./mark
+import ./mark { one_sign_has_text }
 import ./problem
 import ./range
 import ./steps
@@ -77,6 +77,13 @@ pub fn compile(rules: [Rule], otherwise: Display? = none) -> Format fails Proble
       if asks_for(rules, otherwise, value, wanted) {
         has_safe_text(wanted, value) and not has_plus_on_loss(wanted, value)
       }
+    }
+  }
+
+  // So is a mark that a workbook can't store, or that isn't one sign.
+  claim if succeeds {
+    every value: F64, wanted: Display {
+      if asks_for(rules, otherwise, value, wanted) { has_good_mark(wanted, value) }
     }
   }
 
@@ -176,7 +183,11 @@ pub proof fn sign_is_shown_once(rules: [Rule], otherwise: Display?, value: F64, 
 
   if compile(rules, otherwise) returns format and wanted.look().shows_zero(value) returns is_zero {
     is_hidden = wanted.sign == :hidden or (wanted.sign == :minus_unless_zero and is_zero)
-    if value < 0 and not is_hidden { has_one_sign(format.code_for(value), value, wanted, is_zero) }
+    if value < 0 and not is_hidden {
+      has_one_sign(format.code_for(value), value, wanted, is_zero)
+    } else {
+      has_no_added_sign(format.code_for(value), value, wanted, is_zero)
+    }
   }
 }
 
@@ -209,6 +220,51 @@ pub proof fn preview_is_as_asked(rules: [Rule], otherwise: Display?, value: F64,
   }
 }
 
+// With a mark, a number has the digits, step, text and color that it has with its sign hidden. A
+// loss gets the mark around those, which is never empty, and no other number does.
+pub proof fn mark_adds_only_its_text(display: Display, mark: Mark, value: F64) {
+  require value.is_finite()
+
+  spec marked = Display { ..display, sign: :mark(mark) }
+  spec hidden = Display { ..display, sign: :hidden }
+  spec level = marked.last_reached(display.steps.size, value)
+
+  claim if marked.written_out(level) returns _ and hidden.written_out(level) returns _ {
+    if compile([], marked) returns format and format.preview(value) returns shown {
+      if compile([], hidden) returns other and other.preview(value) returns bare {
+        shown.color == bare.color
+          and if value < 0 {
+            shown.text.bytes == mark.before.bytes + bare.text.bytes + mark.after.bytes
+              and mark.before.size + mark.after.size > 0
+          } else {
+            shown.text == bare.text
+          }
+      }
+    }
+  }
+
+  sign_keeps_the_step(marked, hidden, display.steps.size, value)
+  if marked.written_out(level) returns with_mark
+      and hidden.written_out(level) returns without_mark {
+    prove with_mark.look() == without_mark.look()
+    prove with_mark.sign == :mark(mark) and without_mark.sign == :hidden
+    prove asks_for([], marked, value, with_mark) and asks_for([], hidden, value, without_mark)
+    if compile([], marked) returns _ and value < 0 {
+      prove has_good_mark(with_mark, value)
+      one_sign_has_text(mark)
+    }
+
+    preview_is_as_asked([], marked, value, with_mark)
+    preview_is_as_asked([], hidden, value, without_mark)
+  }
+}
+
+proof fn sign_keeps_the_step(a: Display, b: Display, count: Int, value: F64) {
+  require a.digits == b.digits, a.steps == b.steps
+
+  claim a.last_reached(count, value) == b.last_reached(count, value)
+}
+
 // The other claims are about `code_for`. It's the code of any extra rule that a number meets, or
 // else the cell's own, so they hold in whatever order a spreadsheet tries the rules.
 pub proof fn order_does_not_matter(format: Format, value: F64) {
@@ -223,7 +279,7 @@ pub proof fn order_does_not_matter(format: Format, value: F64) {
 
 // Returns the cell's own format code. It's only right by itself if there are no extra rules.
 pub fn Format.code(self) -> Text {
-  // Each prefix and suffix is read as literal text, in its place in its own section.
+  // Each prefix, suffix and mark is read as literal text, in its place in its own section.
   claim reads_as(result, @main.tokens(@main.sections.size))
 
   @main.text()
