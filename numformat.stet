@@ -243,26 +243,15 @@ pub proof fn mark_adds_only_its_text(display: Display, mark: Mark, value: F64) {
     }
   }
 
-  sign_keeps_the_step(marked, hidden, display.steps.size, value)
   if marked.written_out(level) returns with_mark
       and hidden.written_out(level) returns without_mark {
     prove with_mark.look() == without_mark.look()
-    prove with_mark.sign == :mark(mark) and without_mark.sign == :hidden
     prove asks_for([], marked, value, with_mark) and asks_for([], hidden, value, without_mark)
-    if compile([], marked) returns _ and value < 0 {
-      prove has_good_mark(with_mark, value)
-      one_sign_has_text(mark)
-    }
+    if compile([], marked) returns _ and value < 0 { one_sign_has_text(mark) }
 
     preview_is_as_asked([], marked, value, with_mark)
     preview_is_as_asked([], hidden, value, without_mark)
   }
-}
-
-proof fn sign_keeps_the_step(a: Display, b: Display, count: Int, value: F64) {
-  require a.digits == b.digits, a.steps == b.steps
-
-  claim a.last_reached(count, value) == b.last_reached(count, value)
 }
 
 // The other claims are about `code_for`. It's the code of any extra rule that a number meets, or
