@@ -38,12 +38,33 @@ A **Range** is `everything()`, `exactly(x)`, `below(x)`, `at_most(x)`, `above(x)
 | `digits` | `Digits { places, optional_places, min_width, is_grouped, scale }`, or `none` for just text. There can be 30 places in all. The scale is `:percent`, `:ones`, `:thousands`, `:millions`, `:billions` or `:trillions`. |
 | `prefix`, `suffix` | Literal text. A `%`, a `,` or a `0` here is only text. |
 | `color` | `:black`, `:blue`, `:cyan`, `:green`, `:magenta`, `:red`, `:white`, `:yellow` or `:palette(1)` to `:palette(56)`. |
-| `sign` | `:minus` (the default), `:parentheses`, `:trailing_minus`, `:hidden` or `:minus_unless_zero`. |
+| `sign` | `:minus` (the default), `:parentheses`, `:trailing_minus`, `:hidden`, `:minus_unless_zero` or `:mark(Mark { before, after })`. |
 | `steps`, `label` | A list of steps that shorten large numbers, and literal text for the numbers under the first. See below. |
 
 With `:minus`, -0.2 rounds to `-0`. With `:minus_unless_zero` it rounds to `0`, and negative numbers can share a section with positive ones that look the same. That's how plain numbers, thousands and millions fit in one code: `[<1000]0;[<1000000]0.0,"K";0.0,,"M"`.
 
 With `:trailing_minus` and only optional places, -5 shows as `5.-`. **That can be read as a price** of 5, as it's written in Switzerland, so give such a display a fixed place or another sign.
+
+## Marks
+For a sign of your own, give a **Mark**, with text that goes before the number, after it or both.
+
+```stet
+import sheets/numformat { Digits, Display, Mark, compile }
+
+fn main() {
+  cents = Digits { places: 2, is_grouped: true }
+  ledger = compile([], otherwise: Display { digits: cents, sign: :mark(Mark { after: " CR" }) })
+  Console.print(ledger.code())  // #,##0.00;#,##0.00" CR"
+  for preview in ledger.previews([-1234.5, 1234.5, -0.001]) {
+    Console.print(preview.text)  // 1,234.50 CR, then 1,234.50, then 0.00 CR
+  }
+
+  yen = compile([], otherwise: Display { prefix: "¥", sign: :mark(Mark { before: "▲" }) })
+  Console.print(yen.preview(-500).text)  // ▲¥500
+}
+```
+
+A mark is literal text, and goes where parentheses would, outside the prefix and the suffix. No space is added. Every negative number gets it, at any step, even if it rounds to zero or its display has only text. Where two rules overlap on negative numbers, different marks are a conflict.
 
 ## Steps
 One display can show 950, 1.2K and 3.4M. `standard_steps` gives `K`, `M`, `B` and `T`, each with one place, or you can list your own.
@@ -89,7 +110,8 @@ Steps often need extra rules. A viewer that ignores those may show a number in a
 - a range is empty, or has a bound that a spreadsheet can't hold, such as one with over 15 digits
 - a negative number's text looks like a second sign, as in `-5`, `5K-` or `$(5)`, and the sign isn't `:hidden`
 - a negative number's prefix has a plus in such a place, as in `+5`, `$+5` or `Change: +$5`, and the sign isn't `:hidden`. Give the plus only to a range above zero
-- text has a character that a workbook can't store: one below U+0020 other than a tab or a line feed, or U+FFFE or U+FFFF
+- a negative number's mark is empty or blank, looks like two signs, as in `(-5)`, or has a plus before the digits
+- text, or a negative number's mark, has a character that a workbook can't store: one below U+0020 other than a tab or a line feed, or U+FFFE or U+FFFF
 - one display needs a code of over 255 characters, for its negative numbers or for its others
 - a display has steps, and it has no digits, its own scale isn't `:ones`, the starts don't strictly rise, or two units have the same label. The display's own `label` counts as one for ones.
 
@@ -99,9 +121,10 @@ Overlaps, text and length are judged as if you'd written each step out by hand, 
 These hold for every finite number, whenever `compile` succeeds and the extra rules are applied:
 - The number reaches a section with the digits, text, color and sign that its rule asked for, even on a boundary.
 - It's in the range of at most one extra rule, so their order doesn't matter. The comparisons that a rule's formula is written from pick out just that range.
-- A negative number has exactly one sign, counting any in its literal text, even a plus before the digits. With `:minus_unless_zero` it has none just when it rounds to zero, which never happens from half a unit on: -0.5, or -500 in thousands. A number that's `:hidden`, zero or positive gets no sign, though it keeps your text, such as a dash for zero.
-- Its text has only characters that XML can hold.
+- A negative number has exactly one sign, counting any in its literal text, even a plus before the digits. A mark is that sign. With `:minus_unless_zero` it has none just when it rounds to zero, which never happens from half a unit on: -0.5, or -500 in thousands. A number that's `:hidden`, zero or positive gets no sign, though it keeps your text, such as a dash for zero.
+- Its text and any mark that it gets have only characters that XML can hold.
 - Its preview has the color, the text and the sign that were asked for. Only NaN and the infinities are refused one.
+- If one display with a mark covers every number, a preview has the text and the color that it would with the sign hidden, and so the same digits and step. A negative number has the mark around that text, and the mark isn't empty.
 
 For a display with steps, "asked for" means the last step that the number reaches, with its label before the suffix. These are proved too:
 - In one display, a loss takes the same step as a gain of the same size.
@@ -110,13 +133,14 @@ For a display with steps, "asked for" means the last step that the number reache
 - Steps that `compile` accepts have digits in ones, starts that strictly rise, and no label that two units share.
 
 These hold for the text that `format.code()` and each extra rule's `code()` return:
-- Each section's prefix and suffix read back as literal text, exactly as written and on either side of its placeholders. Nothing in them acts as code, or as one of an .xlsx file's `_x0022_` escapes.
+- Each section's prefix, suffix and mark read back as literal text, exactly as written and on either side of its placeholders. Nothing in them acts as code, or as one of an .xlsx file's `_x0022_` escapes.
 - It has at most 255 characters, counted in UTF-16 units.
 
 ### Where the proofs stop
 - They rest on this package's account of Excel: how it picks a section, when it adds a minus, and how it reads quotes and escapes. **Nothing has been tried in a real spreadsheet.**
 - The first list is about conditions and sections before they're written as text. That a bound, a comparison, a color, a placeholder or a formula is then spelled correctly is only tested.
-- They count a sign in literal text where the package recognizes one. Which text it recognizes is only tested. It knows only dashes, parentheses and a plus before the digits. Other marks are only text, so -5 can show as `-▲5`, `-5 CR` or `-5+`.
+- They count a sign in literal text where the package recognizes one. Which text it recognizes is only tested. It knows only dashes, parentheses and a plus before the digits. Anything else in a prefix or a suffix is only text, so -5 can show as `-▲5`, `-5 CR` or `-5+`.
+- They count a mark as one sign if the package accepts it. That it refuses just the marks that are blank, have two signs or have a plus is only tested.
 - They take comparisons to be exact. Excel's formulas may compare only 15 digits, and then an extra rule would treat 0.1 + 0.2 as 0.3, where a preview has it just above.
 - A preview's digits are only tested, and so is which numbers under half a unit round to zero. The proofs take the package's word for that, even where it leaves out a minus to save an extra rule.
 - Just where a number reaches a step, between those two limits, is only tested. So **that you never see `1000.0K` is tested and not proved,** at the switch for every start, unit and number of places. That a step has its own unit and places, and the display's grouping and width, is only tested too.
