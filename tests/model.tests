@@ -1,7 +1,6 @@
 // Compiles generated rules, and compares three things for many values: what the rules ask for, what
 // the stand-in spreadsheet makes of the compiled text, and the preview.
 
-import arrays
 import numformat { Color, Digits, Display, Format, Mark, Range, Rule, Sign, compile }
 import ./sheet { Account, Cell }
 
@@ -278,7 +277,8 @@ test "a mark is literal text, in the code and in extra rules" (
   var rules = List<Rule>(), wanted = List<Text>()
   for n, drawn in texts {
     // A plus can't come just before the digits of a loss.
-    [before, prefix, suffix, after] = arrays.map(drawn, index => tricky[index].replace("+", "+0"))
+    parts = drawn.map(index => tricky[index].replace("+", "+0"))
+    (before, prefix, suffix, after) = (parts[0], parts[1], parts[2], parts[3])
     digits: Digits? = if has_digits { Digits {} } else { none }
     display = Display { digits, prefix, suffix, sign: :mark(Mark { before, after }) }
     rules.push(Rule { range: Range.exactly(F64(-n - 1)), display })
