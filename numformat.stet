@@ -156,6 +156,12 @@ pub fn compile(rules: [Rule], otherwise: Display? = none) -> Format fails Proble
     }
   }
 
+  prove every value: F64, wanted: Display {
+    if value.is_finite() and bands.shows(all_bands, value, wanted) {
+      format.code_for(value).is_right_for(value, wanted)
+    }
+  }
+
   format
 }
 
