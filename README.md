@@ -118,33 +118,35 @@ Steps often need extra rules. A viewer that ignores those may show a number in a
 Overlaps, text and length are judged as if you'd written each step out by hand, with its label joined to the suffix. A step that none of the display's numbers take isn't judged for those.
 
 ## What's proved
-These hold for every finite number, whenever `compile` succeeds and the extra rules are applied:
-- The number reaches a section with the digits, text, color and sign that its rule asked for, even on a boundary.
-- It's in the range of at most one extra rule, so their order doesn't matter. The comparisons that a rule's formula is written from pick out just that range.
-- A negative number has exactly one sign, counting any in its literal text, even a plus before the digits. A mark is that sign. With `:minus_unless_zero` it has none just when it rounds to zero, which never happens from half a unit on: -0.5, or -500 in thousands. A number that's `:hidden`, zero or positive gets no sign, though it keeps your text, such as a dash for zero.
-- Its text and any mark that it gets have only characters that XML can hold.
-- Its preview has the color, the text and the sign that were asked for. Only NaN and the infinities are refused one.
-- If one display with a mark covers every number, a preview has the text and the color that it would with the sign hidden, and so the same digits and step. A negative number has the mark around that text, and the mark isn't empty.
+When `compile` succeeds and the extra rules are applied, these hold for every finite number:
+- It reaches a section with the digits, text, color and sign that its rule asked for, even on a boundary. With steps, that's the last step that it reaches.
+- It meets at most one extra rule, so their order doesn't matter. Each rule's comparisons pick out just the numbers in its range.
+- A negative number shows exactly one sign, unless it's `:hidden`. A mark counts as that sign, and the prefix and the suffix add no second one.
+- The one exception is `:minus_unless_zero`, which shows no sign on a number that rounds to zero. A loss of half a unit or more, such as -0.5, or -500 in thousands, always keeps its sign.
+- No sign is added to a number that's `:hidden`, zero or positive. It keeps your text, such as a dash for zero.
+- Its text, and any mark that it gets, have only characters that XML can hold.
+- Its preview has the color, the text and the sign that were asked for. `preview` refuses only NaN and the infinities.
+- A mark changes nothing else. If you give just an `otherwise` display with a mark, each preview is the one that a hidden sign would give, with the mark added to a negative number. That mark is never empty.
 
-For a display with steps, "asked for" means the last step that the number reaches, with its label before the suffix. These are proved too:
-- In one display, a loss takes the same step as a gain of the same size.
-- A number whose size is at least a step's start takes that step or a later one. It doesn't take a step unless its size is over 49% of the start.
-- Without its extra rules, the code never gives a number the look of a step that it hasn't reached, in any of your displays, unless its own rule asks for that look. If a display has the same look earlier too, it counts from there.
-- Steps that `compile` accepts have digits in ones, starts that strictly rise, and no label that two units share.
+For a display with steps:
+- A loss takes the same step as a gain of the same size.
+- A number whose size is at least a step's start takes that step or a later one. One whose size is at most 49% of the start takes an earlier one.
+- Without its extra rules, the code never shows a number in a step that it hasn't reached, as in `$0.0K` for 12, unless its own rule asks for that look. That covers the steps of all your displays. If two of a display's steps look alike, reaching the first is enough. `compile` checks this on every call, and the proof rests on that check.
+- `compile` only accepts steps if the display has digits in ones, the starts strictly rise, and no two units share a label.
 
-These hold for the text that `format.code()` and each extra rule's `code()` return:
-- Each section's prefix, suffix and mark read back as literal text, exactly as written and on either side of its placeholders. Nothing in them acts as code, or as one of an .xlsx file's `_x0022_` escapes.
+For the text that `format.code()` and each extra rule's `code()` return:
+- Each prefix, suffix, label and mark reads back as literal text, exactly as written and on its own side of the digits. Nothing in them acts as code, or as one of an .xlsx file's `_x0022_` escapes.
 - It has at most 255 characters, counted in UTF-16 units.
 
 ### Where the proofs stop
-- They rest on this package's account of Excel: how it picks a section, when it adds a minus, and how it reads quotes and escapes. **Nothing has been tried in a real spreadsheet.**
-- The first list is about conditions and sections before they're written as text. That a bound, a comparison, a color, a placeholder or a formula is then spelled correctly is only tested.
-- They count a sign in literal text where the package recognizes one. Which text it recognizes is only tested. It knows only dashes, parentheses and a plus before the digits. Anything else in a prefix or a suffix is only text, so -5 can show as `-▲5`, `-5 CR` or `-5+`.
-- They count a mark as one sign if the package accepts it. That it refuses just the marks that are blank, have two signs or have a plus is only tested.
-- They take comparisons to be exact. Excel's formulas may compare only 15 digits, and then an extra rule would treat 0.1 + 0.2 as 0.3, where a preview has it just above.
-- A preview's digits are only tested, and so is which numbers under half a unit round to zero. The proofs take the package's word for that, even where it leaves out a minus to save an extra rule.
-- Just where a number reaches a step, between those two limits, is only tested. So **that you never see `1000.0K` is tested and not proved,** at the switch for every start, unit and number of places. That a step has its own unit and places, and the display's grouping and width, is only tested too.
-- They're about calls that return, and don't say that `compile` accepts good rules or never panics.
+- **Excel.** The proofs rest on this package's account of how Excel picks a section, when it adds a minus, and how it reads quotes and escapes. **Nothing has been tried in a real spreadsheet.**
+- **Comparisons.** They're taken to be exact. Excel's formulas may compare only 15 digits, and then an extra rule would treat 0.1 + 0.2 as 0.3, where a preview has it just above.
+- **Spelling.** Which section a number reaches is proved before the code is written as text. That each bound, comparison, color, placeholder and formula is then spelled correctly is only tested.
+- **Signs in your text.** "One sign" counts only those that the package recognizes, and which it recognizes is only tested. It looks for dashes, parentheses and a plus before the digits. Anything else in a prefix, a suffix or a label is only text, so -5 can show as `-▲5`, `-5 CR` or `-5+`.
+- **Marks.** Any mark that's accepted counts as one sign, even if a reader wouldn't take it for one, as in `5+`. It's judged apart from the text beside it, so a mark and a suffix can add up to `5 CR CR`. Which marks are refused as blank, as two signs or as a plus is only tested.
+- **Rounding.** A preview's digits are only tested, and so is which numbers under half a unit round to zero. The proofs rely on that rounding where a minus is left out to save an extra rule.
+- **Steps.** Exactly where the switch comes, between 49% of a step's start and the start itself, is only tested. So **that you never see `1000.0K` is tested and not proved,** at the switch for every start, unit and number of places. It's also only tested that a step gets the start, unit, places and label that you gave it, and the display's grouping and width.
+- **Refusals and panics.** The proofs don't say that `compile` accepts good rules, or that no call panics.
 
 ## What's only tested
 Besides the above: that good rules are accepted, which `Problem` bad ones get, that empty ranges and bad bounds are refused, which ranges the code keeps, and that there are no extra rules when one code would do. That counts a code if its conditions are at zero, at your bounds or at a switch between steps, written without an exponent, and it leaves no minus in doubt (see NOTES.md). Generated rules are compared with a stand-in spreadsheet in tests/, which reads only the text.
@@ -152,4 +154,4 @@ Besides the above: that good rules are accepted, which `Problem` bad ones get, t
 ## What's checked at run time
 A code's type allows at most two conditions and three sections, and `Digits` or a `Step` at most 30 places. Those are checked whenever one is made, unless the compiler can tell that they hold. Asking for more places panics, and so does a `min_width` outside 1 to 255 or a palette color outside 1 to 56.
 
-That the code alone shows no step too early is checked on every call, and the proof rests on that check. A code that fails it is replaced by a plain one.
+`compile` also checks that the code alone shows no step too early, and replaces one that does with a plain code.
