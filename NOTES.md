@@ -26,6 +26,7 @@
 - An extra rule's formula has plain comparisons, such as `B2>0.3`.
 - Rule 5 counts only conditions at zero or at my bounds, written without an exponent. So a bound such as 1e300 fits in no code, and its extra rule is needed. A switch between steps counts as one of my bounds.
 - Ranges that touch or overlap are merged if they look alike. The sign only sets two displays apart where there are negative numbers. The range around zero is split there if its two sections are too long for one code.
+- Displays with no digits look alike if their whole text and their color are the same, whichever of the prefix, the label and the suffix hold that text. A code has it as one text.
 - `.and_below` and `.and_at_most` replace a range's upper end, even with a higher one.
 - A code is only used if no negative number can reach a section whose minus is in doubt, such as the second of `[<-10]a;b`. Rule 5 counts only those codes. So that one is written `[<-10]a;[=0]b;b`, or if that's too long, `[<-10]a;[>=-10]b;0`, where no number reaches the last section.
 - That holds even for a negative number that rounds to zero. So blue numbers above -0.4 and up to and including 0, among plain ones, take an extra rule.

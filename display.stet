@@ -84,9 +84,13 @@ internal spec fn Display.at(self, value: F64) -> Display {
 spec fn Display.has_look(self, level: Int, look: Look) -> Bool {
   0 <= level <= @steps.size
     and look.digits == @digits_at(level)
-    and look.prefix == @prefix
-    and look.suffix.bytes == @label_at(level).bytes + @suffix.bytes
     and look.color == @color
+    and if @digits is none {
+      look.prefix.bytes == @prefix.bytes + @label_at(level).bytes + @suffix.bytes
+        and look.suffix == ""
+    } else {
+      look.prefix == @prefix and look.suffix.bytes == @label_at(level).bytes + @suffix.bytes
+    }
 }
 
 // Whether the look is that of a step, and the number hasn't reached any level that has it.
@@ -98,17 +102,17 @@ internal spec fn Display.is_unreached(self, look: Look, value: F64) -> Bool {
 }
 
 // Returns a display with no steps or label, as a caller would write it by hand for the numbers that
-// have reached this many steps.
+// have reached this many steps. With no digits, all of its text is in the prefix, so that displays
+// that show the same are equal.
 internal fn Display.written_out(self, level: Size) -> Display {
   claim @has_look(level, result.look()) and result.sign == @sign
 
-  Display {
-    digits: @digits_at(level),
-    prefix: @prefix,
-    suffix: @label_at(level) + @suffix,
-    color: @color,
-    sign: @sign,
+  suffix = @label_at(level) + @suffix
+  if @digits is none {
+    return Display { digits: none, prefix: @prefix + suffix, color: @color, sign: @sign }
   }
+
+  Display { digits: @digits_at(level), prefix: @prefix, suffix, color: @color, sign: @sign }
 }
 
 fn Display.label_at(self, level: Size) -> Str {
