@@ -202,3 +202,28 @@ test "a refusal of a mark says what to change" {
     "it puts a plus before a loss, so remove the plus",
   ]
 }
+
+test "a mark that the text repeats, or adds a sign to, is refused" {
+  display = each(
+    Display { sign: credit, suffix: " CR" },
+    Display { sign: credit, suffix: " USD CR" },
+    Display { sign: credit, label: " CR" },
+    Display { sign: pictured("▲#"), prefix: "▲¥" },
+    Display { sign: pictured("-(#"), suffix: ")" },
+    Display { sign: pictured("-#)"), prefix: "(" },
+  )
+
+  expect compile([], display) fails :sign_in_text(Range.everything())
+  losses = Rule { range: Range.below(-5), display }
+  expect compile([losses], Display {}) fails :sign_in_text(losses.range)
+  expect compile([Rule { range: Range.at_least(0), display }], Display {}) succeeds
+}
+
+test "text that's only like the mark is accepted" {
+  (display, text) = each(
+    (Display { sign: credit, suffix: " SCR" }, "5 SCR CR"),
+    (Display { sign: pictured("(#)"), suffix: " (est.)" }, "(5 (est.))"),
+  )
+
+  expect_shown(compile([], display), [(-5.0, text)])
+}
