@@ -227,3 +227,47 @@ test "text that's only like the mark is accepted" {
 
   expect_shown(compile([], display), [(-5.0, text)])
 }
+
+const pieces = ["-", "(", ")", " ", "CR", "▲"]
+type Piece = Int where 0 <= it < 6
+
+// The mark's text before, the prefix, the label, the suffix and the mark's text after.
+data Draft { fields: [[Piece?; 2]; 5] }
+
+fn Draft.text(self, field: Int) -> Text {
+  @fields[field].filter_map(piece => piece).map(piece => pieces[piece]).join("")
+}
+
+fn problem_of(display: Display) -> Problem? {
+  _ = compile([], display) catch problem { return problem }
+  none
+}
+
+fn check_together(mark: Mark, own: Display) {
+  // The mark and the text are each fine alone.
+  if problem_of(own) is not none or problem_of(Display { sign: :mark(mark) }) is not none { return }
+
+  // A reader sees only what's shown, so that's judged as if it were all a mark.
+  bare = compile([], own).preview(5).text
+  shown = "{mark.before}{bare}{mark.after}"
+  has_two = problem_of(Display { sign: pictured(shown.replace("5", "#")) })
+    is some(:bad_mark(_, :two_signs))
+
+  is_repeated = bare.starts_with(mark.before) and bare.ends_with(mark.after)
+  is_built_in = ["-5", "(5)", "5-"].has("{mark.before}5{mark.after}")
+  problem = problem_of(Display { ..own, sign: :mark(mark) })
+  if not is_built_in and (has_two or is_repeated) {
+    expect (shown, problem) == (shown, some(:sign_in_text(Range.everything())))
+  } else {
+    expect (shown, problem) == (shown, none)
+  }
+}
+
+test "a mark and its text are refused just where a loss would show two signs" (drafts: [Draft; 8]) {
+  for draft in drafts {
+    mark = Mark { before: draft.text(0), after: draft.text(4) }
+    own = Display { prefix: draft.text(1), label: draft.text(2), suffix: draft.text(3) }
+    check_together(mark, own)
+    check_together(mark, Display { ..own, prefix: mark.before + own.prefix, suffix: mark.after })
+  }
+}
