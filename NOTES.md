@@ -1,8 +1,5 @@
 # Notes
 
-## Open questions
-- **Should any text be allowed as a mark?** The ticket refuses none, but rule 2 outranks it. So a mark is refused if a reader would see no sign in it (it's empty or blank), two signs (`(-5)`, `-5-`) or a plus before the digits (`+5`). `:hidden` with a rule for the losses can still show those.
-
 ## Rules that must always hold
 1. Every number is shown the way I asked for its range, even when it's exactly on a boundary.
 2. A negative number shows exactly one sign unless I hid it, counting a plus in its text. No other number gets a sign.
@@ -21,7 +18,7 @@
 - `:minus` keeps the sign of a number that rounds to zero, so -0.2 shows as `-0`. `:minus_unless_zero` opts out.
 - Gaps and conflicting overlaps are refused. Ranges may overlap where they look alike, and an `otherwise` display fills the gaps.
 - Text that looks like a sign is allowed under `:hidden`, and on numbers that aren't negative. So the prefix `-` shows 5 as `-5`. Rule 2 says that the package adds no sign there.
-- In a prefix, a suffix or a label, only dashes, pluses and parentheses, in the places listed below, count as signs. Anything else there, such as `▲` or `CR`, is only text, even if it's the same as the display's mark.
+- In a prefix, a suffix or a label, only dashes, pluses and parentheses, in the places listed below, count as signs. Anything else there, such as `▲` or `CR`, is only text, unless it repeats the display's mark.
 - A trailing minus may follow a decimal point, as in `5.-`.
 - An extra rule's formula has plain comparisons, such as `B2>0.3`.
 - Rule 5 counts only conditions at zero or at my bounds, written without an exponent. So a bound such as 1e300 fits in no code, and its extra rule is needed. A switch between steps counts as one of my bounds.
@@ -45,8 +42,10 @@
 ### Marks
 - A mark is the number's one sign, even if it has text on both sides, as in `-5 CR`. So the display's own text can't have another, as with `:minus`.
 - A mark is literal text, so rule 3 covers it. It counts toward a code's length, and a workbook has to be able to store it.
-- A mark is judged by itself, as the text around some digits. It's blank if it has only spaces and invisible characters. It has two signs if it looks like a sign, and still would without any one of its dashes or parentheses.
-- A mark that no negative number takes isn't judged. A problem with a mark is only reported if the rules have no other, apart from `:plus_in_text`.
+- A mark is refused if it's blank, has two signs or has a plus before the digits. Any other mark is my own choice, even one that a reader wouldn't take for a sign.
+- A mark is judged first by itself, as the text around some digits. It's blank if it has only spaces and invisible characters. It has two signs if it looks like a sign, and still would without any one of its dashes or parentheses.
+- It's then judged for two signs in the same way, together with the display's text. With no digits, that text is tried both as a prefix and as a suffix that touches no digits.
+- A mark that no negative number takes isn't judged. A problem with a mark, by itself or with the text, is only reported if the rules have no other, apart from `:plus_in_text`.
 - Marks are compared exactly. Where rules overlap on negative numbers, a mark conflicts with every other kind of sign, even `-` with `:minus`.
 - A mark that's spelled like `:minus`, `:parentheses` or `:trailing_minus` gets the same codes as that sign, and shares its sections.
 - For rule 5, a sign isn't the same as text in a prefix or a suffix. So the mark ` CR` shares no section with a hidden sign and the suffix ` CR`, just as `:trailing_minus` shares none with the suffix `-`.

@@ -66,6 +66,12 @@ fn main() {
 
 A mark is literal text, and goes where parentheses would, outside the prefix and the suffix. No space is added. Every negative number gets it, at any step, even if it rounds to zero or its display has only text. Where two rules overlap on negative numbers, different marks are a conflict.
 
+A display is refused if its text would give a loss a second sign beside the mark:
+- The text has the whole mark already, as in `5 CR CR` or `▲▲¥5`. That is, it starts with the mark's `before` and ends with its `after`, compared exactly. So `5 SCR CR`, `5 cr CR` and `CR 5 CR` are accepted, and so is text with just one side of a mark that has two.
+- The mark and the text look like two signs together, as in `-(5)`. Only dashes and parentheses count for that.
+
+A mark that's spelled like `:minus`, `:parentheses` or `:trailing_minus` is judged as that sign is.
+
 ## Steps
 One display can show 950, 1.2K and 3.4M. `standard_steps` gives `K`, `M`, `B` and `T`, each with one place, or you can list your own.
 
@@ -110,7 +116,8 @@ Steps often need extra rules. A viewer that ignores those may show a number in a
 - a range is empty, or has a bound that a spreadsheet can't hold, such as one with over 15 digits
 - a negative number's text looks like a second sign, as in `-5`, `5K-` or `$(5)`, and the sign isn't `:hidden`
 - a negative number's prefix has a plus in such a place, as in `+5`, `$+5` or `Change: +$5`, and the sign isn't `:hidden`. Give the plus only to a range above zero
-- a negative number's mark is empty or blank, looks like two signs, as in `(-5)`, or has a plus before the digits
+- a negative number's mark is empty or blank, looks like two signs, as in `(-5)`, or has a plus before the digits. Any other mark is your own choice
+- a negative number's text repeats its mark, or makes two signs with it (see Marks)
 - text, or a negative number's mark, has a character that a workbook can't store: one below U+0020 other than a tab or a line feed, or U+FFFE or U+FFFF
 - one display needs a code of over 255 characters, for its negative numbers or for its others
 - a display has steps, and it has no digits, its own scale isn't `:ones`, the starts don't strictly rise, or two units have the same label. The display's own `label` counts as one for ones.
@@ -143,7 +150,7 @@ For the text that `format.code()` and each extra rule's `code()` return:
 - **Comparisons.** They're taken to be exact. Excel's formulas may compare only 15 digits, and then an extra rule would treat 0.1 + 0.2 as 0.3, where a preview has it just above.
 - **Spelling.** Which section a number reaches is proved before the code is written as text. That each bound, comparison, color, placeholder and formula is then spelled correctly is only tested.
 - **Signs in your text.** "One sign" counts only those that the package recognizes, and which it recognizes is only tested. It looks for dashes, parentheses and a plus before the digits. Anything else in a prefix, a suffix or a label is only text, so -5 can show as `-▲5`, `-5 CR` or `-5+`.
-- **Marks.** Any mark that's accepted counts as one sign, even if a reader wouldn't take it for one, as in `5+`. It's judged apart from the text beside it, so a mark and a suffix can add up to `5 CR CR`. Which marks are refused as blank, as two signs or as a plus is only tested.
+- **Marks.** Any mark that's accepted counts as one sign, even if a reader wouldn't take it for one, as in `5+`. Which marks are refused as blank, as two signs or as a plus is only tested, and so is which text counts as a second sign beside one.
 - **Rounding.** A preview's digits are only tested, and so is which numbers under half a unit round to zero. The proofs rely on that rounding where a minus is left out to save an extra rule.
 - **Steps.** Exactly where the switch comes, between 49% of a step's start and the start itself, is only tested. So **that you never see `1000.0K` is tested and not proved,** at the switch for every start, unit and number of places. It's also only tested that a step gets the start, unit, places and label that you gave it, and the display's grouping and width.
 - **Refusals and panics.** The proofs don't say that `compile` accepts good rules, or that no call panics.

@@ -50,10 +50,14 @@ pub spec fn has_plus_on_loss(display: Display, value: F64) -> Bool {
   value < 0 and display.sign != :hidden and display.look().has_plus_in_text()
 }
 
-// Whether any mark that this number gets from the display can be stored, and is one sign.
+// Whether any mark that this number gets from the display can be stored, and is one sign, even
+// with the display's text.
 pub spec fn has_good_mark(display: Display, value: F64) -> Bool {
   if value < 0 and display.sign is :mark(mark) {
-    is_storable(mark.before) and is_storable(mark.after) and mark.is_one_sign()
+    is_storable(mark.before)
+      and is_storable(mark.after)
+      and mark.is_one_sign()
+      and not display.doubles_its_mark()
   }
 }
 
@@ -185,6 +189,7 @@ pub fn check_marks(bands: [Rule]) fails Problem {
     }
 
     if mark.find_fault() is some(fault) { fail :bad_mark(band.range, fault) }
+    if band.display.doubles_its_mark() { fail :sign_in_text(band.range) }
   }
 }
 

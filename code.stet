@@ -161,6 +161,7 @@ pub spec fn Code.sign_count(self, value: F64, is_zero: Bool) -> Int? {
   index = @routing.index_for(value)
   Section { look, sign } = @sections[index]
   if sign is :mark(mark) and not mark.is_one_sign() { return none }
+  if sign is :mark(mark) and look.doubles(mark) { return 2 }
   written = (if sign == :unmarked { 0 } else { 1 }) + look.signs_in_text()
   if value >= 0 or @routing.own_minus(index) == :dropped { return written }
   if @routing.own_minus(index) == :uncertain or look.digits is none { return none }
@@ -170,7 +171,7 @@ pub spec fn Code.sign_count(self, value: F64, is_zero: Bool) -> Int? {
 pub proof fn has_one_sign(code: Code, value: F64, display: Display, is_zero: Bool) {
   require value < 0, code.is_right_for(value, display), display.look().signs_in_text() == 0
   require display.sign != :hidden, not (display.sign == :minus_unless_zero and is_zero)
-  require if display.sign is :mark(mark) { mark.is_one_sign() }
+  require if display.sign is :mark(mark) { mark.is_one_sign() and not display.doubles_its_mark() }
   require if is_zero {
     display.digits is some(shown) and not (value <= -shown.smallest_visible())
   }

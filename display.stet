@@ -153,6 +153,11 @@ internal fn Display.look(self) -> Look {
   Look { digits: @digits, prefix: @prefix, suffix: @suffix, color: @color }
 }
 
+// A mark that's spelled like another sign is judged as that sign is, by `has_sign_in_text` alone.
+internal fn Display.doubles_its_mark(self) -> Bool {
+  @sign.simplest() is :mark(mark) and @look().doubles(mark)
+}
+
 // Whether two displays show the numbers in this range alike.
 internal fn Display.agrees_with(self, other: Display, range: Range) -> Bool {
   @look() == other.look() and (@sign == other.sign or not range.has_negatives())
@@ -207,6 +212,20 @@ internal fn Look.has_plus_in_text(self) -> Bool {
   prefix = sign_text.as_seen(@prefix)
   if @digits is not none { return sign_text.is_plus_prefix(prefix) }
   sign_text.is_plus_prefix(prefix + sign_text.as_seen(@suffix))
+}
+
+// Whether the literal text has all of this mark already, or looks like two signs together with it.
+internal fn Look.doubles(self, mark: Mark) -> Bool {
+  if @digits is not none {
+    return (@prefix.starts_with(mark.before) and @suffix.ends_with(mark.after))
+      or mark.has_two_signs_with(@prefix, @suffix)
+  }
+
+  // The text can pair up with either side of the mark. The space says that it touches no digits.
+  whole = @prefix + @suffix
+  (whole.starts_with(mark.before) and whole.ends_with(mark.after))
+    or mark.has_two_signs_with(whole, "")
+    or mark.has_two_signs_with("", " {whole}")
 }
 
 // How many kinds of sign the literal text has, of a negative sign and a plus.

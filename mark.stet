@@ -38,3 +38,8 @@ internal fn Mark.find_fault(self) -> MarkFault? {
   if sign_text.has_two_signs(before, after) { return :two_signs }
   if sign_text.is_plus_prefix(before) { :plus } else { none }
 }
+
+// Whether a reader would see two signs in this mark and the text inside it, around some digits.
+internal fn Mark.has_two_signs_with(self, prefix: Str, suffix: Str) -> Bool {
+  sign_text.has_two_signs(sign_text.as_seen(@before + prefix), sign_text.as_seen(suffix + @after))
+}

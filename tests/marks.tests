@@ -169,6 +169,7 @@ test "a mark that a workbook can't store is refused" {
 }
 
 test "a mark is judged after the length, and before a plus in the text" {
+  expect compile([], Display { prefix: "+", suffix: " CR", sign: credit }) fails :sign_in_text(_)
   expect compile([], Display { sign: pictured("-".repeat(100_000) + "#") }) fails :too_long(_)
   expect compile([], Display { prefix: "+", sign: pictured("#") }) fails :bad_mark(_, :blank)
 }
@@ -219,10 +220,33 @@ test "a mark that the text repeats, or adds a sign to, is refused" {
   expect compile([Rule { range: Range.at_least(0), display }], Display {}) succeeds
 }
 
+test "with no digits, the mark is judged with the whole text" {
+  (picture, text) = each(
+    ("# CR", "large CR"),
+    ("<#>", "<large>"),
+    ("-(#", "large)"),
+    ("(-#", "large)"),
+    ("#-)", "(large"),
+  )
+
+  at = each(0, 1, text.size)
+  display = Display {
+    digits: none,
+    prefix: text[..at],
+    suffix: text[at..],
+    sign: pictured(picture),
+  }
+
+  expect compile([], display) fails :sign_in_text(Range.everything())
+}
+
 test "text that's only like the mark is accepted" {
   (display, text) = each(
     (Display { sign: credit, suffix: " SCR" }, "5 SCR CR"),
     (Display { sign: pictured("(#)"), suffix: " (est.)" }, "(5 (est.))"),
+    (Display { sign: pictured("(#)"), prefix: "(a) ", suffix: " (b)" }, "((a) 5 (b))"),
+    (Display { sign: pictured("<#>"), prefix: "<" }, "<<5>"),
+    (Display { ..Display.only_text("short- or long"), sign: pictured("−#") }, "−short- or long"),
   )
 
   expect_shown(compile([], display), [(-5.0, text)])

@@ -278,7 +278,11 @@ test "a mark is literal text, in the code and in extra rules" (
   for n, drawn in texts {
     // A plus can't come just before the digits of a loss.
     parts = drawn.map(index => tricky[index].replace("+", "+0"))
-    (before, prefix, suffix, after) = (parts[0], parts[1], parts[2], parts[3])
+    (before, suffix, after) = (parts[0], parts[2], parts[3])
+
+    // Nor can the text have the whole mark already.
+    is_repeated = parts[1].starts_with(before) and suffix.ends_with(after)
+    prefix = if is_repeated { "a{parts[1]}" } else { parts[1] }
     digits: Digits? = if has_digits { Digits {} } else { none }
     display = Display { digits, prefix, suffix, sign: :mark(Mark { before, after }) }
     rules.push(Rule { range: Range.exactly(F64(-n - 1)), display })
