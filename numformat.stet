@@ -101,6 +101,15 @@ pub fn compile(rules: [Rule], otherwise: Display? = none) -> Format fails Proble
     }
   }
 
+  // The code alone shows digits for every number whose own display has them.
+  claim if succeeds {
+    every value: F64, wanted: Display {
+      if asks_for(rules, otherwise, value, wanted) and wanted.digits is not none {
+        result.main.look_for(value).digits is not none
+      }
+    }
+  }
+
   // Every code fits in 255 characters.
   claim if succeeds {
     is_short_enough(result.code())

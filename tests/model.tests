@@ -120,6 +120,8 @@ fn is_consistent(wishes: [Wish], otherwise: Style?) -> Bool {
   })
 }
 
+fn has_digits(cell: Cell) -> Bool { cell.text.bytes.any(byte => byte.is_digit()) }
+
 fn has_mark(cell: Cell) -> Bool { [" CR", "▲", "<"].any(mark => cell.text.contains(mark)) }
 
 fn check(wishes: [Wish], otherwise: Style?) {
@@ -140,6 +142,8 @@ fn check(wishes: [Wish], otherwise: Style?) {
     // Even without its extra rules, the code leaves no minus in doubt.
     alone = sheet.show(format.code(), x, :by_wording)
     expect alone == sheet.show(format.code(), x, :by_reach)
+
+    if has_digits(wanted) { expect (x, has_digits(alone)) == (x, true) }
 
     // Nor does it show a loss as a gain, unless some sign was hidden.
     if x < 0 and not hides_a_sign and alone.text.bytes.any(byte => byte is '1'..='9') {
