@@ -12,6 +12,7 @@
 9. In one display, a loss takes the same step as a gain of the same size, and shows exactly one sign, as it would without steps.
 10. Without its extra rules, the code may show a number in an earlier step than its own, but never in a step that it hasn't reached, unless its own rule asks for that look.
 11. A mark changes nothing about a number's digits, step or color.
+12. Without its extra rules, the code shows digits for every number whose own display has digits. That outranks saving an extra rule.
 
 ## Other rules
 - The codes are Excel's, as an .xlsx file stores them. The package avoids the shapes of code where Excel's reading is in doubt.

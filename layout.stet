@@ -4,6 +4,7 @@
 import ./bands { Rule }
 import ./code { Code, Condition, Routing, is_short_enough, max_length, parts_by_sign }
 import ./display { Display, Look }
+import ./misread { ranges_misread_in }
 import ./range { Cut, Range }
 import ./section { OwnMinus, Section }
 import ./unreached { ranges_barred_from }
@@ -54,18 +55,21 @@ fn sections_for(band: Rule) -> List<Section?> {
   OwnMinus.all.map(own_minus => Section.showing(band.display, band.range, own_minus))
 }
 
-// Numbers that mustn't go to a section with this look, since it's a step that they haven't reached.
+// Numbers that mustn't go to a section with this look, since it's a step that they haven't reached
+// or they would be misread there.
 data Bar { look: Look, range: Range }
 
 fn bars_for(nearby: [Rule], bands: [Rule], stepped: [Display]) -> List<Bar> {
   var looks = List<Look>(), bars = List<Bar>()
   for band in nearby { looks.push_unique(band.display.look()) }
   for look in looks {
-    ranges = ranges_barred_from(look, bands, stepped)
-    for at, range in ranges {
-      // No condition splits the numbers beyond the nearby bands, so each end stands for its side.
-      if at == 0 or at == ranges.size - 1 or nearby.any(band => range.is_within(band.range)) {
-        bars.push(Bar { look, range })
+    unreached = ranges_barred_from(look, bands, stepped)
+    for ranges in [unreached, ranges_misread_in(Section { look }, bands)] {
+      for at, range in ranges {
+        // No condition splits the numbers beyond the nearby bands, so each end stands for its side.
+        if at == 0 or at == ranges.size - 1 or nearby.any(band => range.is_within(band.range)) {
+          bars.push(Bar { look, range })
+        }
       }
     }
   }

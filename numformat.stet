@@ -12,6 +12,7 @@ import ./display
 import ./layout { best_code }
 import ./literal { reads_as }
 import ./mark { one_sign_has_text }
+import ./misread { avoids_misreading, is_never_misread }
 import ./problem
 import ./range
 import ./steps
@@ -354,18 +355,23 @@ fn Format.code_for(self, value: F64) -> read Code {
 fn main_code_for(all_bands: [Rule], center: Size, stepped: [Display]) -> Code fails Problem {
   claim if succeeds { is_short_enough(result.text()) }
   claim if succeeds { is_never_early(result, all_bands, stepped) }
+  claim if succeeds { is_never_misread(result, all_bands) }
 
   best = best_code(all_bands, center, stepped) else short_code_for(all_bands[center])
-  if avoids_unreached_steps(best, all_bands, stepped) { return best }
+  if is_safe_alone(best, all_bands, stepped) { return best }
 
-  // Even the look at zero can be a step of another display.
+  // Plain digits are the last resort, but even those can be a step of some display.
   for scale in [Scale.ones, Scale.percent] {
     display = Display { digits: Digits { scale } }
     plain = short_code_for(Rule { range: Range.everything(), display })
-    if avoids_unreached_steps(plain, all_bands, stepped) { return plain }
+    if is_safe_alone(plain, all_bands, stepped) { return plain }
   }
 
   panic("no step is a percentage")
+}
+
+fn is_safe_alone(code: Code, all_bands: [Rule], stepped: [Display]) -> Bool {
+  avoids_unreached_steps(code, all_bands, stepped) and avoids_misreading(code, all_bands)
 }
 
 fn extra_rules_for(all_bands: [Rule], main: Code) -> List<ExtraRule> fails Problem {
