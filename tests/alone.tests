@@ -1,6 +1,6 @@
 // What a viewer that ignores extra rules shows.
 
-import numformat { Digits, Display, Format, Range, Rule, compile }
+import numformat { Digits, Display, Format, Range, Rule, compile, standard_steps }
 import ./sheet { Account, Cell }
 import ./step_cases { expect_shown }
 
@@ -30,4 +30,45 @@ test "a text for small percentages doesn't take over the gains" {
   expect format.extra_rules.size == 1
   expect_shown(format, [(0.005, "<1%")])
   expect_alone(format, [(0.5, "50%"), (-0.5, "-50%")])
+}
+
+test "a hidden sign doesn't spread to other losses" {
+  hidden = Rule { range: Range.at_least(-1).and_below(0), display: Display { sign: :hidden } }
+  large = Rule { range: Range.below(-1), display: Display { color: :red, sign: :parentheses } }
+  format = compile([hidden, large, dash_for_zero], Display {})
+  expect format.extra_rules.size == 1
+  expect_shown(format, [(-0.7, "1")])
+  expect_alone(format, [(-500.0, "(500)")], "Red")
+  expect_alone(format, [(500.0, "500")])
+}
+
+test "a loss doesn't get the text or the color of the gains" {
+  prefix = each("+", "▲")
+  gains = Rule { range: Range.above(0), display: Display { ..percent, prefix, color: :green } }
+  red = Display { ..percent, color: :red, sign: :minus_unless_zero }
+  format = compile([gains, Rule { range: Range.below(0), display: red }], percent)
+  expect format.extra_rules.size == 1
+  expect_shown(format, [(-0.2, "-20%"), (-0.001, "0%")], "Red")
+  expect_alone(format, [(0.2, "{prefix}20%")], "Green")
+  expect_alone(format, [(-0.2, "-20%")], "Red")
+}
+
+test "README.md's examples keep their losses and their nearest ranges" {
+  whole = Display { digits: Digits { is_grouped: true } }
+  losses = Rule {
+    range: Range.below(0),
+    display: Display { ..whole, color: :red, sign: :parentheses },
+  }
+
+  millions = Rule {
+    range: Range.at_least(1_000_000),
+    display: Display { digits: Digits { places: 1, scale: :millions }, suffix: "M" },
+  }
+
+  format = compile([losses, dash_for_zero, millions], whole)
+  expect format.code() == `#,##0;[Red](#,##0);"-"`
+  expect format.extra_rules.map(rule => rule.range) == [millions.range]
+
+  dollars = compile([], Display { prefix: "$", steps: standard_steps })
+  expect_alone(dollars, [(950.0, "$950"), (5_000.0, "$5.0K"), (-950.0, "-$950")])
 }
