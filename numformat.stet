@@ -207,6 +207,22 @@ pub proof fn sign_is_shown_once(rules: [Rule], otherwise: Display?, value: F64, 
   }
 }
 
+// Nor does a viewer that ignores extra rules show a loss as a gain, unless its own sign is hidden.
+pub proof fn code_alone_shows_one_sign(
+  rules: [Rule],
+  otherwise: Display?,
+  value: F64,
+  wanted: Display,
+) {
+  require asks_for(rules, otherwise, value, wanted), value < 0, wanted.sign != :hidden
+
+  claim if compile(rules, otherwise) returns format
+      and format.main.look_for(value).shows_zero(value) returns is_zero {
+    signs = format.main.sign_count(value, is_zero)
+    (signs == 1 or (is_zero and signs == 0)) and not format.main.look_for(value).has_plus_in_text()
+  }
+}
+
 // A number never stays behind a step whose start it has got to, or takes one from far below. Just
 // where the switch comes, between those limits, is only tested.
 pub proof fn steps_follow_the_size(display: Display, value: F64) {

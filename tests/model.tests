@@ -132,10 +132,9 @@ fn check(wishes: [Wish], otherwise: Style?) {
   }
 
   expect is_consistent(wishes, otherwise)
-  hides_a_sign =
-    probes.any(x => x < 0 and signs[styles_at(wishes, otherwise, x)[0].sign] == :hidden)
   for x in probes {
-    wanted = asked(styles_at(wishes, otherwise, x)[0], x)
+    style = styles_at(wishes, otherwise, x)[0]
+    wanted = asked(style, x)
     expect (x, previewed(format, x)) == (x, wanted)
     for account in Account.all { expect (x, in_sheet(format, x, account)) == (x, wanted) }
 
@@ -145,8 +144,8 @@ fn check(wishes: [Wish], otherwise: Style?) {
 
     if has_digits(wanted) { expect (x, has_digits(alone)) == (x, true) }
 
-    // Nor does it show a loss as a gain, unless some sign was hidden.
-    if x < 0 and not hides_a_sign and alone.text.bytes.any(byte => byte is '1'..='9') {
+    // Nor does it show a loss as a gain, unless its own sign is hidden.
+    if x < 0 and signs[style.sign] != :hidden and alone.text.bytes.any(byte => byte is '1'..='9') {
       expect alone.text.has('-') or alone.text.has('(') or has_mark(alone)
     }
 
