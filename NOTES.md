@@ -13,6 +13,7 @@
 10. Without its extra rules, the code may show a number in an earlier step than its own, but never in a step that it hasn't reached, unless its own rule asks for that look.
 11. A mark changes nothing about a number's digits, step or color.
 12. Without its extra rules, the code shows digits for every number whose own display has digits. That outranks saving an extra rule.
+13. Without its extra rules, the code shows exactly one sign on a loss whose own sign isn't hidden, or at most one if it shows it as zero. That loss gets no text or color that I gave only to numbers above zero. This outranks saving an extra rule too.
 
 ## Other rules
 - The codes are Excel's, as an .xlsx file stores them. The package avoids the shapes of code where Excel's reading is in doubt.
@@ -29,8 +30,10 @@
 - A code is only used if no negative number can reach a section whose minus is in doubt, such as the second of `[<-10]a;b`. Rule 5 counts only those codes. So that one is written `[<-10]a;[=0]b;b`, or if that's too long, `[<-10]a;[>=-10]b;0`, where no number reaches the last section.
 - That holds even for a negative number that rounds to zero. So blue numbers above -0.4 and up to and including 0, among plain ones, take an extra rule.
 - `:minus_unless_zero` relies on the spreadsheet's own minus near zero. So if those negative numbers have a look of their own, such as red, they usually take an extra rule. They needn't if they all round to zero, and then `:minus_unless_zero` and `:hidden` can each use the other's section. Not all of those above -0.5 do, since -0.49999999999999994 rounds to -1.
-- Unless some sign is hidden, the code gives a sign to every negative number that it doesn't show as zero, even without its extra rules. If one is hidden, the code alone may send other losses to its section, where they show no sign.
-- When not everything fits, the code serves as many as it can find room for of the eight ranges nearest to zero, and prefers the nearer ones. That isn't always the fewest extra rules possible.
+- For rule 13, the prefix, the suffix with its label, and the color are each compared exactly. One that zero or any loss takes isn't only for numbers above zero, so green from zero upward can reach a loss.
+- Nor does the code alone give such a loss text that looks like a sign or a plus, even as its one sign. In another number's text, such as `100:-`, that may not be meant as one.
+- When not everything fits, the code serves as many as it can of the eight ranges nearest to zero. Of the codes that do, it prefers those with fewer sections of plain digits, and then those that serve the nearer ranges. With more ranges, that isn't always the fewest extra rules possible.
+- A section may serve no range, so that the others can. It takes the look of a range that goes to it, or else of another range near zero, with a minus if losses go there. Plain whole numbers are the last resort, or percentages if rule 10 rules those out.
 - A display with only text still gets the sign, as in `-n/a`, unless it's `:hidden`.
 - Text looks like a minus sign if a dash starts or ends the prefix, ends the suffix, or comes straight after the digits with no letter next. So does a dash that starts the prefix's last word, or ends a word that touches the digits. So `5K-`, `5-€`, `Loss: -$5` and `5K- a year` have a sign, but `5-day` doesn't, and nor do the prices `5.-`, `5,-` and `5/-`. A dash is a minus, a hyphen or an en dash, and not an em dash.
 - A plus, `+` or `＋`, is a sign wherever a dash in the prefix is one, and is refused just when that dash would be. In `5+` and `A+B: 5` it's only text. Its problem is `:plus_in_text`, which is only reported if the rules have no other.
@@ -58,4 +61,3 @@
 - Overlaps, stored characters, second signs and length are judged as if each step were written out by hand, with its label joined to the suffix, and a problem names the range that it would then. A step that none of the display's numbers take isn't judged for these.
 - Steps are refused if the display has no digits or its own scale isn't ones, if their starts don't strictly rise, or if two units have the same label. That's so even for a step that no number takes, or an `otherwise` display that fills no gap. Labels are compared exactly.
 - Rule 10 covers the steps of every display, and not just the number's own, even those that no number takes. A look is the digits, text and color. If one display has a look at several steps, or under the first, it counts from the earliest.
-- If the search finds no code that keeps rule 10 with the looks near zero, the code shows plain whole numbers. If a step's look rules those out too, it shows percentages, which no step can.

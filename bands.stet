@@ -57,7 +57,7 @@ pub spec fn has_good_mark(display: Display, value: F64) -> Bool {
     is_storable(mark.before)
       and is_storable(mark.after)
       and mark.is_one_sign()
-      and not display.doubles_its_mark()
+      and if display.sign.simplest() is :mark(_) { display.look().has_room_for(mark) }
   }
 }
 
@@ -189,7 +189,11 @@ pub fn check_marks(bands: [Rule]) fails Problem {
     }
 
     if mark.find_fault() is some(fault) { fail :bad_mark(band.range, fault) }
-    if band.display.doubles_its_mark() { fail :sign_in_text(band.range) }
+
+    // A mark that's spelled like another sign is judged as that sign is, by `check_text` alone.
+    if band.display.sign.simplest() is :mark(_) and band.display.look().doubles(mark) {
+      fail :sign_in_text(band.range)
+    }
   }
 }
 

@@ -155,23 +155,17 @@ pub spec fn Code.is_right_for_all(self, range: Range, display: Display) -> Bool 
   }
 }
 
-// How many signs a number gets from the section's own, its literal text and the spreadsheet, or
-// none if that's in doubt. `is_zero` says whether the number's digits round to zero.
+// How many signs a number gets in its section, or none if that's in doubt.
 pub spec fn Code.sign_count(self, value: F64, is_zero: Bool) -> Int? {
   index = @routing.index_for(value)
-  Section { look, sign } = @sections[index]
-  if sign is :mark(mark) and not mark.is_one_sign() { return none }
-  if sign is :mark(mark) and look.doubles(mark) { return 2 }
-  written = (if sign == :unmarked { 0 } else { 1 }) + look.signs_in_text()
-  if value >= 0 or @routing.own_minus(index) == :dropped { return written }
-  if @routing.own_minus(index) == :uncertain or look.digits is none { return none }
-  if is_zero { written } else { written + 1 }
+  @sections[index].sign_count(value, @routing.own_minus(index), is_zero)
 }
 
 pub proof fn has_one_sign(code: Code, value: F64, display: Display, is_zero: Bool) {
   require value < 0, code.is_right_for(value, display), display.look().signs_in_text() == 0
   require display.sign != :hidden, not (display.sign == :minus_unless_zero and is_zero)
-  require if display.sign is :mark(mark) { mark.is_one_sign() and not display.doubles_its_mark() }
+  require if display.sign is :mark(mark) { mark.is_one_sign() }
+  require if display.sign.simplest() is :mark(mark) { display.look().has_room_for(mark) }
   require if is_zero {
     display.digits is some(shown) and not (value <= -shown.smallest_visible())
   }
@@ -248,11 +242,13 @@ pub spec fn is_short_enough(code: Str) -> Bool {
   chars.size + chars.count(char => char >= 0x10000) <= 255
 }
 
-// The length as a spreadsheet counts it, in UTF-16 units.
-pub fn Code.length(self) -> Int {
-  claim (result <= max_length) == is_short_enough(@text())
+pub fn Code.length(self) -> Int { utf16_length(@text()) }
 
-  @text().char_list().sum(char => if Int(char) > 0xffff { 2 } else { 1 })
+// The length as a spreadsheet counts it.
+pub fn utf16_length(text: Str) -> Int {
+  claim (result <= max_length) == is_short_enough(text)
+
+  text.char_list().sum(char => if Int(char) > 0xffff { 2 } else { 1 })
 }
 
 // Splits a range into its negative numbers, zero and its positive numbers, where it has them.

@@ -153,11 +153,6 @@ internal fn Display.look(self) -> Look {
   Look { digits: @digits, prefix: @prefix, suffix: @suffix, color: @color }
 }
 
-// A mark that's spelled like another sign is judged as that sign is, by `has_sign_in_text` alone.
-internal fn Display.doubles_its_mark(self) -> Bool {
-  @sign.simplest() is :mark(mark) and @look().doubles(mark)
-}
-
 // Whether two displays show the numbers in this range alike.
 internal fn Display.agrees_with(self, other: Display, range: Range) -> Bool {
   @look() == other.look() and (@sign == other.sign or not range.has_negatives())
@@ -226,6 +221,12 @@ internal fn Look.doubles(self, mark: Mark) -> Bool {
   (whole.starts_with(mark.before) and whole.ends_with(mark.after))
     or mark.has_two_signs_with(whole, "")
     or mark.has_two_signs_with("", " {whole}")
+}
+
+internal spec fn Look.has_room_for(self, mark: Mark) -> Bool {
+  opaque
+
+  not @doubles(mark)
 }
 
 // How many kinds of sign the literal text has, of a negative sign and a plus.

@@ -2,31 +2,29 @@
 // extra rule, so a poor choice here can make a format longer but not wrong.
 
 import ./bands { Rule }
+import ./choices { Choice, Zones, choices_for, zones_for, zones_where }
 import ./code { Code, Condition, Routing, is_short_enough, max_length, parts_by_sign }
-import ./display { Display, Look }
-import ./misread { ranges_misread_in }
+import ./display { Display }
 import ./range { Cut, Range }
 import ./section { OwnMinus, Section }
-import ./unreached { ranges_barred_from }
 
 // Two conditions cut the number line into at most five pieces, and a few more come from where the
 // numbers start to round to zero. So once `runs_of` has joined the bands that show alike, one code
 // never serves more than this. Past that, the search only considers the ones nearest to zero.
 const searched_bands = 8
 
-// Returns the best code that's short enough, if there is one. `center` is the band with zero in it,
-// and `stepped` has the displays with steps.
+// Returns the best code that's short enough and serves some band, if there is one. `center` is the
+// band with zero in it, and `stepped` has the displays with steps.
 pub fn best_code(bands: [Rule], center: Size, stepped: [Display]) -> Code? {
   claim if result is some(code) { is_short_enough(code.text()) }
 
-  nearby = nearest_first(bands, center)
-  near = search(nearby, bars_for(nearby, bands, stepped))
+  near = search(nearest_first(bands, center), bands, stepped)
   if bands.size <= searched_bands or serves_all(near, bands) { return near }
 
   // That left out some bands, but many of them may show alike. A code that serves them all gives
-  // each number its own look, so it needs no bars.
+  // each number its own look, so it shows no step too early.
   runs = runs_of(bands) else return near
-  whole = search(runs, [])
+  whole = search(runs, runs, [])
   if serves_all(whole, bands) { whole } else { near }
 }
 
@@ -55,41 +53,29 @@ fn sections_for(band: Rule) -> List<Section?> {
   OwnMinus.all.map(own_minus => Section.showing(band.display, band.range, own_minus))
 }
 
-// Numbers that mustn't go to a section with this look, since it's a step that they haven't reached
-// or they would be misread there.
-data Bar { look: Look, range: Range }
-
-fn bars_for(nearby: [Rule], bands: [Rule], stepped: [Display]) -> List<Bar> {
-  var looks = List<Look>(), bars = List<Bar>()
-  for band in nearby { looks.push_unique(band.display.look()) }
-  for look in looks {
-    unreached = ranges_barred_from(look, bands, stepped)
-    for ranges in [unreached, ranges_misread_in(Section { look }, bands)] {
-      for at, range in ranges {
-        // No condition splits the numbers beyond the nearby bands, so each end stands for its side.
-        if at == 0 or at == ranges.size - 1 or nearby.any(band => range.is_within(band.range)) {
-          bars.push(Bar { look, range })
-        }
-      }
-    }
-  }
-
-  bars
-}
-
-// Returns the code that costs least, where the earlier bands matter more.
-fn search(nearby: [Rule], bars: [Bar]) -> Code? {
+// Returns the code that costs least for the nearby bands, of which the earlier ones matter more.
+fn search(nearby: [Rule], bands: [Rule], stepped: [Display]) -> Code? {
   claim if result is some(code) { is_short_enough(code.text()) }
 
   parts = nearby.flat_map(band => parts_by_sign(band.range).map(range => Rule { ..band, range }))
+  zones = zones_for(parts)
+  choices = choices_for(parts, bands, stepped)
+  band_zones = nearby.map(band => zones_where(zones, zone => zone.is_within(band.range)))
 
   var best: (Code, Cost)? = none
   for routing in routings(conditions_for(parts)) {
-    code = filled(routing, parts, bars) else continue
-    cost = cost_of(code, nearby)
-    if cost.length > max_length or (cost.is_padded and cost.extra_rules > 0) { continue }
-    if best is some((_, least)) and least <= cost { continue }
-    best = (code, cost)
+    for draft in drafts(routing, zones, choices) {
+      // So far the length leaves out the conditions. Few drafts are worth writing out for those.
+      var cost = cost_of(draft, routing, band_zones)
+      if cost.extra_rules == nearby.size or (cost.is_padded and cost.extra_rules > 0) { continue }
+      if best is some((_, least)) and least <= cost { continue }
+
+      picks = draft.picks.first_items(routing.section_count())
+      code = Code { routing, sections: picks.map(pick => choices[pick].section) }
+      cost.length = code.length()
+      if cost.length > max_length or (best is some((_, least)) and least <= cost) { continue }
+      best = (code, cost)
+    }
   }
 
   best.map(((code, _)) => code)
@@ -97,20 +83,33 @@ fn search(nearby: [Rule], bars: [Bar]) -> Code? {
 
 // The fields are compared in order. Serving the bands near zero keeps ordinary numbers right in a
 // viewer that ignores extra rules.
-data Cost { extra_rules: Int, distance_from_zero: Int, is_padded: Bool, length: Int }
+data Cost {
+  extra_rules: Int,
+  plain_sections: Int,
+  distance_from_zero: Int,
+  // The sum of the sections' places in `Fit`.
+  misfit: Int,
+  is_padded: Bool,
+  length: Int,
+  // The sections that don't serve the nearest zone that goes to them.
+  skips: Int,
+}
 
 Cost is Ordered
 
-fn cost_of(code: Code, nearby: [Rule]) -> Cost {
+fn cost_of(draft: Draft, routing: Routing, band_zones: [Zones]) -> Cost {
   var cost = Cost {
     extra_rules: 0,
+    plain_sections: draft.plain_sections,
     distance_from_zero: 0,
-    is_padded: is_padded(code.routing),
-    length: code.length(),
+    misfit: draft.misfit,
+    is_padded: is_padded(routing),
+    length: draft.length,
+    skips: draft.skips,
   }
 
-  for rank, band in nearby {
-    if code.serves(band.display, band.range) {
+  for rank, needed in band_zones {
+    if draft.served & needed == needed {
       cost.distance_from_zero += rank
     } else {
       cost.extra_rules += 1
@@ -176,38 +175,69 @@ fn is_padded(routing: Routing) -> Bool {
     and routing.reach(2).is_empty()
 }
 
-// Gives each section the display that suits the most of the parts that go to it, of those that
-// aren't barred. Returns none if a section would be of no use, or if a negative number could reach
-// one whose minus is uncertain.
-fn filled(routing: Routing, parts: [Rule], bars: [Bar]) -> Code? {
-  var sections = List<Section>()
+// How well a section suits the numbers that go to it, from best to worst. One that serves none of
+// them still has to show them somehow, so that the other sections can serve theirs.
+type Fit = serves | own_look | other_look | plain
+
+fn fit_of(choice: Choice, sent: Zones) -> Fit {
+  if sent == 0 or choice.served & sent != 0 { return :serves }
+  if choice.alike & sent != 0 { return :own_look }
+  if choice.is_plain { :plain } else { :other_look }
+}
+
+// The position of each section's choice, and the totals for those.
+data Draft {
+  picks: [Size; 3] = [0, 0, 0],
+  served: Zones = 0,
+  plain_sections: Int = 0,
+  misfit: Int = 0,
+  length: Int = 0,
+  skips: Int = 0,
+}
+
+// Returns the ways to fill the routing's sections that are worth trying. There are none if a
+// section would be of no use, or if a negative number could reach one whose minus is uncertain.
+fn drafts(routing: Routing, zones: [Range], choices: [Choice]) -> List<Draft> {
+  losses = zones_where(zones, zone => zone.has_negatives())
+  var all: List<Draft> = [Draft {}]
   for index in 0..routing.section_count() {
-    if index == 2 and is_padded(routing) {
-      sections.push(Section { look: Display {}.look() })
-      continue
-    }
+    sent = zones_where(zones, zone => routing.may_send(zone, index))
+    if sent == 0 and not (index == 2 and is_padded(routing)) { return [] }
 
-    own_minus = routing.own_minus(index)
-    reach = routing.reach(index)
-    if own_minus == :uncertain and reach.has_negatives() { return none }
-
-    var routed = parts.filter(part => routing.index_for_all(part.range) == index)
-
-    // A viewer that ignores extra rules sends the section every loss within its reach. So it can
-    // only leave out a minus that isn't hidden if all of those round to zero.
-    if own_minus == :dropped {
-      for edit part in routed { part.range.from = reach.from }
-    }
-
-    for bar in bars {
-      if routing.may_send(bar.range, index) {
-        routed.retain(part => part.display.look() != bar.look)
+    // No choice has an uncertain minus, and where no loss goes, it makes no difference.
+    own_minus: OwnMinus = if sent & losses == 0 { :added } else { routing.own_minus(index) }
+    var longer = List<Draft>()
+    for pick in picks_for(sent, own_minus, choices) {
+      choice = choices[pick]
+      fit = fit_of(choice, sent)
+      served = choice.served & sent
+      for draft in all {
+        var next = draft
+        next.picks[index] = pick
+        next.served |= served
+        next.plain_sections += if fit == :plain { 1 } else { 0 }
+        next.misfit += Int(fit)
+        next.length += choice.length
+        next.skips += if served.trailing_zeros() == sent.trailing_zeros() { 0 } else { 1 }
+        if next.length <= max_length { longer.push(next) }
       }
     }
 
-    wanted = routed.filter_map(part => Section.showing(part.display, part.range, own_minus))
-    sections.push(try wanted.min_by(section => -wanted.count(other => other == section)))
+    all = longer
   }
 
-  Code { routing, sections }
+  all
+}
+
+// Returns the choices to try for a section that these zones go to. Of those that aren't barred,
+// they're each that serves one, the best fit, and the shortest, which leaves room for the others.
+fn picks_for(sent: Zones, own_minus: OwnMinus, choices: [Choice]) -> List<Size> {
+  var allowed = List<Size>()
+  for at, choice in choices {
+    if choice.own_minus == own_minus and choice.barred & sent == 0 { allowed.push(at) }
+  }
+
+  best = allowed.min_by(at => (Int(fit_of(choices[at], sent)), choices[at].length))
+  shortest = allowed.min_by(at => choices[at].length)
+  allowed.filter(at => choices[at].served & sent != 0 or best == at or shortest == at)
 }

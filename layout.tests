@@ -1,10 +1,9 @@
-import ./display { Display }
-
 test "a routing is passed over if a negative number could reach a minus that's in doubt" {
-  parts = [Range.exactly(0), Range.above(0)].map(range => Rule { range, display: Display {} })
+  parts = parts_by_sign(Range.everything()).map(range => Rule { range, display: Display {} })
+  (zones, choices) = (zones_for(parts), choices_for(parts, parts, []))
   zero = Condition { comparison: :exactly, bound: 0 }
-  expect filled(Routing { conditions: [zero] }, parts, []) is not none
+  expect not drafts(Routing { conditions: [zero] }, zones, choices).is_empty()
 
   doubtful = Condition { comparison: each(:above, :at_most), bound: 0 }
-  expect filled(Routing { conditions: [doubtful] }, parts, []) is none
+  expect drafts(Routing { conditions: [doubtful] }, zones, choices).is_empty()
 }

@@ -6,13 +6,14 @@ import ./bands {
   all_have_good_steps, asks_for, bands_for, check_marks, covers, find_plus_on_loss, has_good_mark,
   has_plus_on_loss, has_safe_text, is_in_order, split_at_zero,
 }
+import ./choices { plain_displays }
 import ./code { Code, conditions_of, has_no_added_sign, has_one_sign, is_short_enough, max_length }
 import ./digits { power_of_ten }
 import ./display
 import ./layout { best_code }
 import ./literal { reads_as }
 import ./mark { one_sign_has_text }
-import ./misread { avoids_misreading, is_never_misread }
+import ./misread { avoids_misreading, is_never_misread, shows_readably }
 import ./problem
 import ./range
 import ./steps
@@ -111,6 +112,13 @@ pub fn compile(rules: [Rule], otherwise: Display? = none) -> Format fails Proble
     }
   }
 
+  // It shows each loss as a loss too, unless its own display hides the sign.
+  claim if succeeds {
+    every value: F64, wanted: Display {
+      if asks_for(rules, otherwise, value, wanted) { shows_readably(result.main, value, wanted) }
+    }
+  }
+
   // Every code fits in 255 characters.
   claim if succeeds {
     is_short_enough(result.code())
@@ -198,6 +206,9 @@ pub proof fn sign_is_shown_once(rules: [Rule], otherwise: Display?, value: F64, 
   }
 
   if compile(rules, otherwise) returns format and wanted.look().shows_zero(value) returns is_zero {
+    prove format.code_for(value).is_right_for(value, wanted)
+    prove if value < 0 and wanted.sign != :hidden { wanted.look().signs_in_text() == 0 }
+    prove has_good_mark(wanted, value)
     is_hidden = wanted.sign == :hidden or (wanted.sign == :minus_unless_zero and is_zero)
     if value < 0 and not is_hidden {
       has_one_sign(format.code_for(value), value, wanted, is_zero)
@@ -376,9 +387,7 @@ fn main_code_for(all_bands: [Rule], center: Size, stepped: [Display]) -> Code fa
   best = best_code(all_bands, center, stepped) else short_code_for(all_bands[center])
   if is_safe_alone(best, all_bands, stepped) { return best }
 
-  // Plain digits are the last resort, but even those can be a step of some display.
-  for scale in [Scale.ones, Scale.percent] {
-    display = Display { digits: Digits { scale } }
+  for display in plain_displays {
     plain = short_code_for(Rule { range: Range.everything(), display })
     if is_safe_alone(plain, all_bands, stepped) { return plain }
   }

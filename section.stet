@@ -62,6 +62,17 @@ pub spec fn Section.is_right_for(self, value: F64, own_minus: OwnMinus, display:
   }
 }
 
+// How many signs a number gets from the section's own, its literal text and the spreadsheet, or
+// none if that's in doubt. `is_zero` says whether the number's digits round to zero.
+pub spec fn Section.sign_count(self, value: F64, own_minus: OwnMinus, is_zero: Bool) -> Int? {
+  if @sign is :mark(mark) and not mark.is_one_sign() { return none }
+  if @sign is :mark(mark) and not @look.has_room_for(mark) { return 2 }
+  written = (if @sign == :unmarked { 0 } else { 1 }) + @look.signs_in_text()
+  if value >= 0 or own_minus == :dropped { return written }
+  if own_minus == :uncertain or @look.digits is none { return none }
+  if is_zero { written } else { written + 1 }
+}
+
 // Returns a section that shows the range's numbers as the display asks, if there is one.
 pub fn Section.showing(display: Display, range: Range, own_minus: OwnMinus) -> Section? {
   claim if result is some(section) {
