@@ -72,3 +72,39 @@ test "README.md's examples keep their losses and their nearest ranges" {
   dollars = compile([], Display { prefix: "$", steps: standard_steps })
   expect_alone(dollars, [(950.0, "$950"), (5_000.0, "$5.0K"), (-950.0, "-$950")])
 }
+
+test "plain digits make room for a range that would otherwise need a rule" {
+  gains = Display { prefix: "a".repeat(130) }
+  losses = Rule { range: Range.below(0), display: Display { prefix: "b".repeat(130) } }
+  format = compile([losses, dash_for_zero], gains)
+  expect format.extra_rules.map(rule => rule.range) == [losses.range]
+  expect_alone(format, [(-5.0, "-5"), (0.0, "-"), (5.0, "{gains.prefix}5")])
+}
+
+test "if no range can be served safely, the code is plain digits" {
+  // Each fills a code by itself, and would hide the other's digits or sign.
+  small = Rule {
+    range: Range.at_least(0).and_below(1),
+    display: Display.only_text("a".repeat(253)),
+  }
+
+  gains = Rule { range: Range.at_least(1), display: Display { suffix: "b".repeat(252) } }
+  near = Rule {
+    range: Range.at_least(-1).and_below(0),
+    display: Display { suffix: "c".repeat(250), sign: :hidden },
+  }
+
+  format = compile([small, gains, near], Display.only_text("d".repeat(250)))
+  expect format.code() == "0;-0" and format.extra_rules.size == 4
+}
+
+test "numbers beyond the nearest ranges keep their digits and their sign" {
+  grades = List.filled_by(20, n => Rule {
+    range: Range.at_least(F64(n - 10)).and_below(F64(n - 9)),
+    display: Display { ..Display.only_text("grade {n}"), sign: :hidden },
+  })
+
+  format = compile(grades, Display { prefix: "$" })
+  expect format.extra_rules.size == 21
+  expect_alone(format, [(-500.0, "-500"), (0.0, "grade 10"), (500.0, "500")])
+}

@@ -98,3 +98,92 @@ test "the code alone drops no digits, and shows no loss as a gain" (
     }
   }
 }
+
+const few_pieces: List<Piece> = [Piece { range: Range.below(-400), ends: [-5e6, -400.5] }]
+  + pieces[2..6]
+  + [Piece { range: Range.at_least(1), ends: [1, 5e6] }]
+
+// Each way to cut the number line between two of those, or to pick out zero.
+const conditions = [
+  "[<-400]",
+  "[>=-400]",
+  "[<-0.4]",
+  "[>=-0.4]",
+  "[<0]",
+  "[>=0]",
+  "[=0]",
+  "[<=0]",
+  "[>0]",
+  "[<1]",
+  "[>=1]",
+]
+
+type ConditionIndex = Int where 0 <= it < 11
+
+// Returns sections with the display's look, and each sign that could be written in one.
+fn sections_like(display: Display) -> List<Text> {
+  digits = match display.digits {
+    none => ""
+    some(Digits { scale: :thousands, .. }) => "0,"
+    else => "0"
+  }
+
+  color = if display.color is some(:palette(index)) { "[Color{index}]" } else { "" }
+  body = "\"{display.prefix}\"{digits}\"{display.suffix}\""
+  [body, "-{body}", "({body})", "{body}\" CR\""].map(text => color + text)
+}
+
+// Returns how many of the rules a code with these conditions can serve, without misleading anyone.
+// No two look alike, so a section serves one at most, and plain digits will do for the others.
+fn most_served(rules: [Rule], wanted: [[Cell; 2]], first: Str, second: Str) -> Int {
+  others = wanted[..4].map(cells => cells[0])
+  plain = "{first}0;{second}0;0"
+  var served = Set<Int>()
+  for at, rule in rules {
+    ends = few_pieces[at].ends
+    index = sheet.section_for(plain, ends[0])
+    is_dropped = sheet.drops_minus(plain, ends[0], :by_wording)
+    if ends[0] < 0 and is_dropped != sheet.drops_minus(plain, ends[0], :by_reach) { return 0 }
+
+    for section in sections_like(rule.display) {
+      var texts: List<Text> = ["0", "0", "0"]
+      texts[index] = section
+      code = "{first}{texts[0]};{second}{texts[1]};{texts[2]}"
+      if ends.map(x => sheet.show(code, x, :by_wording)) != wanted[at][..] { continue }
+
+      var is_safe = true
+      for other, piece in few_pieces {
+        for x in piece.ends.filter(x => sheet.section_for(code, x) == index) {
+          own = rules[other].display
+
+          // A dash in another number's text isn't trusted as a sign.
+          is_borrowed = x < 0 and own.sign != :hidden and rule.display.prefix == "-"
+          cell = sheet.show(code, x, :by_wording)
+          if is_borrowed or misleads(cell, x, own, others) { is_safe = false }
+        }
+      }
+
+      if is_safe { served.add(index) }
+    }
+  }
+
+  served.size
+}
+
+test "the code serves as many ranges as any other that misleads nobody" (
+  styles: [Style; 6],
+  tried: [(ConditionIndex, ConditionIndex); 6],
+) {
+  rules = List.filled_by(6, at => {
+    Piece { range, ends } = few_pieces[at]
+    Rule { range, display: Display { ..styles[at].display(ends[0] < 0), color: :palette(at + 1) } }
+  })
+
+  format = compile(rules)
+  wanted =
+    few_pieces.map(piece => [previewed(format, piece.ends[0]), previewed(format, piece.ends[1])])
+  for (first, second) in tried {
+    expect 6 - format.extra_rules.size
+      >= most_served(rules, wanted, conditions[first], conditions[second])
+  }
+}
