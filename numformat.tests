@@ -193,6 +193,14 @@ test "a long display isn't written twice to make its minus certain" {
   expect shown(format, [-11, -5]) == ["-11far", "-5" + "x".repeat(130)]
 }
 
+test "a long bound isn't written twice to make a minus certain" {
+  losses = Rule { range: Range.below(-1_000_000), display: Display { sign: :parentheses } }
+  suffix = "x".repeat(each(224..=230))
+  format = compile([losses], Display { ..plain, suffix })
+  expect format.extra_rules.is_empty()
+  expect shown(format, [-2_000_000, -5]) == ["(2000000)", "-5{suffix}"]
+}
+
 test "sections that come to exactly 255 characters stay in one code" {
   first = labeled(Range.exactly(1), "a".repeat(119))
   full = compile([first, labeled(Range.exactly(2), "b".repeat(119))], plain)
