@@ -20,12 +20,9 @@ const operators = ["<", "<=", "=", ">=", ">"]
 type BoundIndex = Int where 0 <= it < 6
 type OperatorIndex = Int where 0 <= it < 5
 data Condition { operator: OperatorIndex, bound: BoundIndex }
-data Section { is_blue: Bool, has_minus: Bool, is_long: Bool = false }
+data Section { is_blue: Bool, has_minus: Bool, suffix_size: u8 = 0 }
 
-// A long suffix only fits in a code once.
-fn Section.suffix(self) -> Text {
-  if @is_long { "x".repeat(130) } else { "" }
-}
+fn Section.suffix(self) -> Text { "x".repeat(Int(@suffix_size)) }
 
 data Sketch {
   scale: Scale,
@@ -69,7 +66,7 @@ fn Sketch.code(self) -> Text {
     section = @sections[index]
     color = if section.is_blue { "[Blue]" } else { "" }
     minus = if section.has_minus { "-" } else { "" }
-    suffix = if section.is_long { "\"{section.suffix()}\"" } else { "" }
+    suffix = if section.suffix_size > 0 { "\"{section.suffix()}\"" } else { "" }
     texts.push("{color}{condition}{minus}{@placeholders()}{suffix}")
   }
 
@@ -100,8 +97,10 @@ fn Sketch.displays_for(self, piece: Piece) -> List<Display> {
 fn Sketch.rules(self, choices: [u8; 13]) -> List<Rule>? {
   code = @code()
 
-  // The package distrusts `[>-1]a;b` too, so this leaves room for a second condition.
-  if code.size > 195 and code.has('x') { return none }
+  // The package distrusts `[>-1]a;b` too, so that one has to leave room for a second condition.
+  is_distrusted =
+    @second is none and operators[@first.operator].has('>') and @bound(@first.bound) < 0
+  if code.has('x') and code.size > (if is_distrusted { 195 } else { 255 }) { return none }
 
   var rules = List<Rule>()
   for at, piece in @pieces() {
@@ -133,14 +132,38 @@ fn check(sketch: Sketch, rules: [Rule]) {
   }
 }
 
-test "what one code shows near zero gets no extra rules" (sketch: Sketch, choices: [u8; 13]) {
-  var short = sketch
-  for edit section in short.sections { section.is_long = false }
+// Gives a suffix of this size to each section that was drawn as long.
+fn Sketch.with_suffixes(self, are_long: [Bool; 3], size: Int) -> Sketch {
+  var sketch = self
+  for at in 0..3 {
+    sketch.sections[at].suffix_size = if are_long[at] { u8(size) } else { 0 }
+  }
+
+  sketch
+}
+
+// Lengthens the first section's suffix until the code has 255 characters.
+fn Sketch.filled_up(self) -> Sketch {
+  var sketch = self
+  sketch.sections[0].suffix_size = 1
+  sketch.sections[0].suffix_size = u8(max(256 - sketch.code().size, 1))
+  sketch
+}
+
+test "what one code shows near zero gets no extra rules" (
+  sketch: Sketch,
+  are_long: [Bool; 3],
+  choices: [u8; 13],
+) {
+  // A suffix of 130 only fits in a code once.
+  short = sketch.with_suffixes(are_long, 0)
+  long = sketch.with_suffixes(are_long, 130)
+  full = sketch.with_suffixes(are_long, 40).filled_up()
 
   // Taking turns keeps neighbors from being merged.
   in_turn: [u8; 13] = [0, 1, 0, 1, 0, 1, 0, 1, 0, 1, 0, 1, 0]
   for picks in [[choices[0]; 13], in_turn, choices] {
-    for tried in [sketch, short] {
+    for tried in [long, short, full] {
       if tried.rules(picks) is some(rules) { check(tried, rules) }
     }
   }
@@ -160,4 +183,24 @@ test "at every scale and place, all that rounds to zero can do without a minus" 
   }
 
   check(sketch, sketch.rules([each(0, 1); 13]) else panic("rules can ask for this"))
+}
+
+test "a code of 255 characters gets no extra rules, whatever its conditions" {
+  first = Condition { operator: each(0..5), bound: each(0..6) }
+  for operator in 0..5 {
+    for bound in 0..6 {
+      for signed in 0..3 {
+        // The last section is as short as can be, in case no number goes to it.
+        sections: [Section; 3] = [
+          Section { is_blue: false, has_minus: signed == 0 },
+          Section { is_blue: true, has_minus: signed == 1 },
+          Section { is_blue: false, has_minus: false },
+        ]
+
+        second = Condition { operator, bound }
+        sketch = Sketch { scale: :ones, places: 0, first, second, sections }.filled_up()
+        if sketch.rules([0; 13]) is some(rules) { check(sketch, rules) }
+      }
+    }
+  }
 }
