@@ -27,7 +27,7 @@
 - Ranges that touch or overlap are merged if they look alike. The sign only sets two displays apart where there are negative numbers. The range around zero is split there if its two sections are too long for one code.
 - Displays with no digits look alike if their whole text and their color are the same, whichever of the prefix, the label and the suffix hold that text. A code has it as one text.
 - `.and_below` and `.and_at_most` replace a range's upper end, even with a higher one.
-- A code is only used if no negative number can reach a section whose minus is in doubt, such as the second of `[<-10]a;b`. Rule 5 counts only those codes. So that one is written `[<-10]a;[=0]b;b`, or if that's too long, `[<-10]a;[>=-10]b;0`, where no number reaches the last section.
+- A code is only used if no negative number can reach a section whose minus is in doubt, such as the second of `[<-10]a;b`. Rule 5 counts only those codes. So that one is written `[<-10]a;[=0]b;b`, or if that's too long, `[<-10]a;[>=-10]b;0`, where no number reaches the last section. If even that's too long, any two conditions will do, as in `[>=-10]b;[<0]a;0`. A section that no number reaches is `0`, and is never left empty.
 - That holds even for a negative number that rounds to zero. So blue numbers above -0.4 and up to and including 0, among plain ones, take an extra rule.
 - `:minus_unless_zero` relies on the spreadsheet's own minus near zero. So if those negative numbers have a look of their own, such as red, they usually take an extra rule. They needn't if they all round to zero, and then `:minus_unless_zero` and `:hidden` can each use the other's section. Not all of those above -0.5 do, since -0.49999999999999994 rounds to -1.
 - For rule 13, the prefix, the suffix with its label, and the color are each compared exactly. One that zero or any loss takes isn't only for numbers above zero, so green from zero upward can reach a loss.

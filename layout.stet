@@ -67,7 +67,7 @@ fn search(nearby: [Rule], bands: [Rule], stepped: [Display]) -> Code? {
     for draft in drafts(routing, zones, choices) {
       // So far the length leaves out the conditions. Few drafts are worth writing out for those.
       var cost = cost_of(draft, routing, band_zones)
-      if cost.extra_rules == nearby.size or (cost.is_padded and cost.extra_rules > 0) { continue }
+      if cost.extra_rules == nearby.size { continue }
       if best is some((_, least)) and least <= cost { continue }
 
       picks = draft.picks.first_items(routing.section_count())
@@ -87,9 +87,11 @@ data Cost {
   extra_rules: Int,
   plain_sections: Int,
   distance_from_zero: Int,
+  // A section that no number reaches is only worth having where it saves room, and is clearest
+  // after two opposite conditions.
+  padding: Int,
   // The sum of the sections' places in `Fit`.
   misfit: Int,
-  is_padded: Bool,
   length: Int,
   // The sections that don't serve the nearest zone that goes to them.
   skips: Int,
@@ -102,8 +104,8 @@ fn cost_of(draft: Draft, routing: Routing, band_zones: [Zones]) -> Cost {
     extra_rules: 0,
     plain_sections: draft.plain_sections,
     distance_from_zero: 0,
+    padding: if not draft.is_padded { 0 } else if has_opposites(routing) { 1 } else { 2 },
     misfit: draft.misfit,
-    is_padded: is_padded(routing),
     length: draft.length,
     skips: draft.skips,
   }
@@ -165,10 +167,8 @@ fn routings(conditions: [Condition]) -> List<Routing> {
   all
 }
 
-// Whether the code is like `[<-10]a;[>=-10]b;0`, where no number reaches the last section. That's a
-// last resort for when b is too long for `[<-10]a;[=0]b;b`, since `[<-10]a;b` leaves its minus in
-// doubt.
-fn is_padded(routing: Routing) -> Bool {
+// Whether the code is like `[<-10]a;[>=-10]b;0`.
+fn has_opposites(routing: Routing) -> Bool {
   routing.conditions is [first, second]
     and first.bound == second.bound
     and routing.own_minus(0) == :dropped
@@ -191,18 +191,20 @@ data Draft {
   served: Zones = 0,
   plain_sections: Int = 0,
   misfit: Int = 0,
+  // Whether some section gets no number. That's a way to make a minus certain, where `[<-10]a;b`
+  // leaves it in doubt and b is too long for `[<-10]a;[=0]b;b`.
+  is_padded: Bool = false,
   length: Int = 0,
   skips: Int = 0,
 }
 
 // Returns the ways to fill the routing's sections that are worth trying. There are none if a
-// section would be of no use, or if a negative number could reach one whose minus is uncertain.
+// negative number could reach one whose minus is uncertain.
 fn drafts(routing: Routing, zones: [Range], choices: [Choice]) -> List<Draft> {
   losses = zones_where(zones, zone => zone.has_negatives())
   var all: List<Draft> = [Draft {}]
   for index in 0..routing.section_count() {
     sent = zones_where(zones, zone => routing.may_send(zone, index))
-    if sent == 0 and not (index == 2 and is_padded(routing)) { return [] }
 
     // No choice has an uncertain minus, and where no loss goes, it makes no difference.
     own_minus: OwnMinus = if sent & losses == 0 { :added } else { routing.own_minus(index) }
@@ -217,6 +219,7 @@ fn drafts(routing: Routing, zones: [Range], choices: [Choice]) -> List<Draft> {
         next.served |= served
         next.plain_sections += if fit == :plain { 1 } else { 0 }
         next.misfit += Int(fit)
+        next.is_padded = next.is_padded or sent == 0
         next.length += choice.length
         next.skips += if served.trailing_zeros() == sent.trailing_zeros() { 0 } else { 1 }
         if next.length <= max_length { longer.push(next) }

@@ -100,7 +100,7 @@ fn Sketch.rules(self, choices: [u8; 13]) -> List<Rule>? {
   // The package distrusts `[>-1]a;b` too, so that one has to leave room for a second condition.
   is_distrusted =
     @second is none and operators[@first.operator].has('>') and @bound(@first.bound) < 0
-  if code.has('x') and code.size > (if is_distrusted { 195 } else { 255 }) { return none }
+  if code.has('x') and code.size > (if is_distrusted { 249 } else { 255 }) { return none }
 
   var rules = List<Rule>()
   for at, piece in @pieces() {
