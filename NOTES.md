@@ -25,10 +25,10 @@
 - An extra rule's formula has plain comparisons, such as `B2>0.3`.
 - Rule 5 counts only conditions at zero or at my bounds, written without an exponent. So a bound such as 1e300 fits in no code, and its extra rule is needed. A switch between steps counts as one of my bounds.
 - Ranges that touch or overlap are merged if they look alike. The sign only sets two displays apart where there are negative numbers. The range around zero is split there if its two sections are too long for one code.
-- Displays with no digits look alike if their whole text and their color are the same, whichever of the prefix, the label and the suffix hold that text. A code has it as one text.
+- Displays with no digits look alike if their whole text and their color are the same, whichever of the prefix, the label and the suffix hold that text. They get the same codes too.
 - `.and_below` and `.and_at_most` replace a range's upper end, even with a higher one.
 - A code is only used if no negative number can reach a section whose minus is in doubt, such as the second of `[<-10]a;b`. Rule 5 counts only those codes. So that one is written `[<-10]a;[=0]b;b`, or if that's too long, `[<-10]a;[>=-10]b;0`, where no number reaches the last section. If even that's too long, any two conditions will do, as in `[>=-10]b;[<0]a;0`. A section that no number reaches is `0`, and is never left empty.
-- That holds even for a negative number that rounds to zero. So blue numbers above -0.4 and up to and including 0, among plain ones, take an extra rule.
+- A minus in doubt rules a code out even for a negative number that rounds to zero. So blue numbers above -0.4 and up to and including 0, among plain ones, take an extra rule.
 - `:minus_unless_zero` relies on the spreadsheet's own minus near zero. So if those negative numbers have a look of their own, such as red, they usually take an extra rule. They needn't if they all round to zero, and then `:minus_unless_zero` and `:hidden` can each use the other's section. Not all of those above -0.5 do, since -0.49999999999999994 rounds to -1.
 - For rule 13, the prefix, the suffix with its label, and the color are each compared exactly. One that zero or any loss takes isn't only for numbers above zero, so green from zero upward can reach a loss.
 - Nor does the code alone give such a loss text that looks like a sign or a plus, even as its one sign. In another number's text, such as `100:-`, that may not be meant as one.
@@ -40,7 +40,7 @@
 - Parentheses look like a sign if they go around the digits, as in `$(5)`, or around all of a display that has only text.
 - In looking for a sign, invisible characters such as direction marks are skipped, and full-width parentheses count. With no digits, the prefix and the suffix are judged together as one prefix.
 - Negative zero is zero. An infinite bound leaves its end of a range open. NaN and the infinities have no preview.
-- A preview rounds the first 15 significant digits, with halves going away from zero, and uses `,` and `.` as an English spreadsheet does. It doesn't know the column's width.
+- A preview rounds the first 15 significant digits of the shortest decimal that reads back as the number, with halves going away from zero. It uses `,` and `.` as an English spreadsheet does, and doesn't know the column's width.
 - Numbers are compared with bounds exactly.
 
 ### Marks

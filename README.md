@@ -28,7 +28,7 @@ fn main() {
 }
 ```
 
-Give the cells `format.code()` as their number format, and **add each extra rule** as a conditional format, in any order. A code has room for only three sections, and the ranges that didn't fit are shown wrongly without their rules. **If you hide a sign,** a viewer that ignores the rules may also show other losses with none. If you write the XML yourself, a code goes in an attribute, so escape its quote marks, tabs and line feeds as well as `&` and `<`. demo/main.stet is another example.
+Give the cells `format.code()` as their number format, and **add each extra rule** as a conditional format, in any order. A code has room for only three sections, and the ranges that didn't fit are shown wrongly without their rules. A viewer that ignores the rules still keeps digits and signs, as described below. If you write the XML yourself, a code goes in an attribute, so escape its quote marks, tabs and line feeds as well as `&` and `<`. demo/main.stet is another example.
 
 ## Describing a display
 A **Range** is `everything()`, `exactly(x)`, `below(x)`, `at_most(x)`, `above(x)` or `at_least(x)`. The last two can go on with `.and_below(y)` or `.and_at_most(y)`. It's about the cell's value, before any scaling or rounding.
@@ -44,6 +44,12 @@ A **Range** is `everything()`, `exactly(x)`, `below(x)`, `at_most(x)`, `above(x)
 With `:minus`, -0.2 rounds to `-0`. With `:minus_unless_zero` it rounds to `0`, and negative numbers can share a section with positive ones that look the same. That's how plain numbers, thousands and millions fit in one code: `[<1000]0;[<1000000]0.0,"K";0.0,,"M"`.
 
 With `:trailing_minus` and only optional places, -5 shows as `5.-`. **That can be read as a price** of 5, as it's written in Switzerland, so give such a display a fixed place or another sign.
+
+### A sign in your text
+To write a sign yourself, set the sign to `:hidden`, in a rule for just the losses that it's meant for.
+- **`<-999%` needs a hidden sign.** Its dash isn't recognized as one, so `Display.only_text("<-999%")` is accepted, and shows a loss as `-<-999%`.
+- `-/- 5` is refused as a mark, since it looks like two signs. Give `Range.below(0)` the prefix `-/- ` and a hidden sign.
+- `100:-` is refused for losses, since its dash looks like a sign. Give the suffix `:-` to `Range.at_least(0)`. For `-100:-`, give `Range.below(0)` that suffix, the prefix `-` and a hidden sign.
 
 ## Marks
 For a sign of your own, give a **Mark**, with text that goes before the number, after it or both.
@@ -110,6 +116,14 @@ A number takes the last step that it reaches. It reaches one when its size, roun
 
 Steps often need extra rules. A viewer that ignores those may show a number in an earlier step, such as `$5000.0K`, but won't show 12 as `$0.0K`.
 
+## Without the extra rules
+Some viewers ignore conditional formats, and show the code alone. A range that has an extra rule then gets the look of another, or plain digits as a last resort. Even so:
+- A number keeps its digits, if its own display has any. They may be scaled or rounded differently.
+- A loss shows exactly one sign, or at most one if it shows as zero, unless its own sign is `:hidden`. It may not be the kind of sign that you chose.
+- That loss gets no text or color that you gave only to numbers above zero.
+
+These come before saving an extra rule. Within them, the code serves as many as it can of the eight ranges nearest to zero.
+
 ## What's refused
 `compile` fails with a `Problem` that names the range, the bound or the `otherwise` display, if:
 - two rules give one number different displays, or a number has no rule and there's no `otherwise`
@@ -128,12 +142,16 @@ Overlaps, text and length are judged as if you'd written each step out by hand, 
 When `compile` succeeds and the extra rules are applied, these hold for every finite number:
 - It reaches a section with the digits, text, color and sign that its rule asked for, even on a boundary. With steps, that's the last step that it reaches.
 - It meets at most one extra rule, so their order doesn't matter. Each rule's comparisons pick out just the numbers in its range.
-- A negative number shows exactly one sign, unless it's `:hidden`. A mark counts as that sign, and the prefix and the suffix add no second one.
+- A negative number shows exactly one sign, unless it's `:hidden`. A mark counts as that sign, and the prefix and the suffix add no second one, alone or together with it.
 - The one exception is `:minus_unless_zero`, which shows no sign on a number that rounds to zero. A loss of half a unit or more, such as -0.5, or -500 in thousands, always keeps its sign.
 - No sign is added to a number that's `:hidden`, zero or positive. It keeps your text, such as a dash for zero.
 - Its text, and any mark that it gets, have only characters that XML can hold.
 - Its preview has the color, the text and the sign that were asked for. `preview` refuses only NaN and the infinities.
 - A mark changes nothing else. If you give just an `otherwise` display with a mark, each preview is the one that a hidden sign would give, with the mark added to a negative number. That mark is never empty.
+
+Without its extra rules, the code does these for every finite number. `compile` checks them on every call, and the proof rests on that check.
+- It shows digits, if the number's own display has any.
+- It shows exactly one sign on a loss whose own sign isn't `:hidden`, or at most one if it shows it as zero, and no plus before its digits.
 
 For a display with steps:
 - A loss takes the same step as a gain of the same size.
@@ -151,14 +169,14 @@ For the text that `format.code()` and each extra rule's `code()` return:
 - **Spelling.** Which section a number reaches is proved before the code is written as text. That each bound, comparison, color, placeholder and formula is then spelled correctly is only tested.
 - **Signs in your text.** "One sign" counts only those that the package recognizes, and which it recognizes is only tested. It looks for dashes, parentheses and a plus before the digits. Anything else in a prefix, a suffix or a label is only text, so -5 can show as `-▲5`, `-5 CR` or `-5+`.
 - **Marks.** Any mark that's accepted counts as one sign, even if a reader wouldn't take it for one, as in `5+`. Which marks are refused as blank, as two signs or as a plus is only tested, and so is which text counts as a second sign beside one.
-- **Rounding.** A preview's digits are only tested, and so is which numbers under half a unit round to zero. The proofs rely on that rounding where a minus is left out to save an extra rule.
+- **Rounding.** A preview rounds the first 15 digits of the shortest decimal that reads back as the number. Its digits are only tested, and so is which numbers under half a unit round to zero. The proofs rely on that rounding where a minus is left out to save an extra rule.
 - **Steps.** Exactly where the switch comes, between 49% of a step's start and the start itself, is only tested. So **that you never see `1000.0K` is tested and not proved,** at the switch for every start, unit and number of places. It's also only tested that a step gets the start, unit, places and label that you gave it, and the display's grouping and width.
 - **Refusals and panics.** The proofs don't say that `compile` accepts good rules, or that no call panics.
 
 ## What's only tested
-Besides the above: that good rules are accepted, which `Problem` bad ones get, that empty ranges and bad bounds are refused, which ranges the code keeps, and that there are no extra rules when one code would do. That counts a code if its conditions are at zero, at your bounds or at a switch between steps, written without an exponent, and it leaves no minus in doubt (see NOTES.md). Generated rules are compared with a stand-in spreadsheet in tests/, which reads only the text.
+Besides the above: that good rules are accepted, which `Problem` bad ones get, that empty ranges and bad bounds are refused, which ranges the code keeps, that the code alone gives a loss no text or color of the gains, and that there are no extra rules when one code would do. That counts a code if its conditions are at zero, at your bounds or at a switch between steps, written without an exponent, and it leaves no minus in doubt (see NOTES.md). Generated rules are compared with a stand-in spreadsheet in tests/, which reads only the text.
 
 ## What's checked at run time
 A code's type allows at most two conditions and three sections, and `Digits` or a `Step` at most 30 places. Those are checked whenever one is made, unless the compiler can tell that they hold. Asking for more places panics, and so does a `min_width` outside 1 to 255 or a palette color outside 1 to 56.
 
-`compile` also checks that the code alone shows no step too early, and replaces one that does with a plain code.
+`compile` also checks that the code alone shows no step too early, drops no digits and shows no loss as a gain. It replaces one that does with a plain code.

@@ -26,6 +26,12 @@ test "a negative number that rounds to zero keeps its sign unless asked not to" 
   expect shown(relaxed, [-0.2, -0.5]) == ["0", "-1"]
 }
 
+test "a preview rounds the shortest decimal that reads back as the number" {
+  // The stored number is 38.549999999999947, whose first 15 digits would give 38.5.
+  expect shown(compile([], Display { digits: Digits { places: 1 } }), [38.54999999999995])
+    == ["38.6"]
+}
+
 test "a literal percent sign doesn't scale" {
   expect shown(compile([], Display { suffix: "%" }), [5]) == ["5%"]
   expect shown(compile([], Display { digits: Digits { scale: :percent } }), [5]) == ["500%"]

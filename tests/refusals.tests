@@ -1,6 +1,6 @@
 // Which literal text `compile` refuses, and which it has to accept.
 
-import numformat { Digits, Display, Problem, Range, Rule, Sign, compile }
+import numformat { Digits, Display, Mark, Problem, Range, Rule, Sign, compile }
 import ./model { SignIndex, signs }
 
 const shown_signs = signs.filter(sign => sign != :hidden)
@@ -153,6 +153,24 @@ test "a number's sign is still one with other words around it" {
       }
     }
   }
+}
+
+test "a sign that the package won't write can be given as text, with the sign hidden" {
+  far = Display.only_text("<-999%")
+  expect compile([], far).preview(-20).text == "-<-999%"
+  expect compile([], Display { sign: :mark(Mark { before: "-/- " }) }) fails :bad_mark(
+    _, :two_signs,
+  )
+  expect compile([], Display { suffix: ":-" }) fails :sign_in_text(_)
+
+  (losses, gains, texts) = each(
+    (far, Display {}, ["<-999%", "100"]),
+    (Display { prefix: "-/- " }, Display {}, ["-/- 100", "100"]),
+    (Display { prefix: "-", suffix: ":-" }, Display { suffix: ":-" }, ["-100:-", "100:-"]),
+  )
+
+  hidden = Rule { range: Range.below(0), display: Display { ..losses, sign: :hidden } }
+  expect compile([hidden], gains).previews([-100, 100]).map(it => it.text) == [texts[0], texts[1]]
 }
 
 const percent = Digits { places: 1, scale: :percent }
