@@ -128,3 +128,17 @@ pub fn quoted(text: Str) -> Text {
   if is_open { code.push('"') }
   code.into_text() else panic("only ASCII was added, and only next to ASCII or at an end")
 }
+
+// Quotes the text in two parts, if that saves a character. It does where ending the first after an
+// underscore avoids an escape that would interrupt the quotes.
+pub fn tightly_quoted(text: Str) -> Text {
+  claim reads_as(result, as_literal(text))
+
+  for at in 2..text.size {
+    if text[at] == 'x' and text[at - 1] == '_' and text[at - 2] is not '"' | '\\' {
+      return quoted(text[..at]) + quoted(text[at..])
+    }
+  }
+
+  quoted(text)
+}

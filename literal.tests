@@ -18,3 +18,13 @@ test "an underscore is only escaped where it could start one of a workbook's esc
 }
 
 test "any text can be quoted" (text: Text) { expect quoted(text).size >= text.size }
+
+const bits = ["a", "_", "x", `"`, `\`, "é"]
+type Bit = Int where 0 <= it < 6
+
+test "joining two texts never makes their code longer" (start: List<Bit>, rest: List<Bit>) {
+  (a, b) = (start.map(bit => bits[bit]).join(""), rest.map(bit => bits[bit]).join(""))
+  for (left, right) in [(a, b), ("{a}_", "x{b}")] {
+    expect tightly_quoted(left + right).size <= quoted(left).size + quoted(right).size
+  }
+}

@@ -2,7 +2,8 @@
 
 import ./display { Display, Look }
 import ./literal {
-  Token, active_part, as_active, as_literal, has_no_quoting, quoted, reads_as, tokens_in,
+  Token, active_part, as_active, as_literal, has_no_quoting, quoted, reads_as, tightly_quoted,
+  tokens_in,
 }
 import ./mark { Mark }
 import ./range { Range }
@@ -170,7 +171,11 @@ fn Section.body(self) -> Text {
     if digits.is_empty() { quoted(start + end) } else { "{quoted(start)}{digits}{quoted(end)}" }
   } else {
     prove has_no_quoting(@sign.opening()) and has_no_quoting(@sign.closing())
-    "{@sign.opening()}{quoted(@look.prefix)}{@digits_code()}{quoted(@look.suffix)}{@sign.closing()}"
+
+    // With no digits, the prefix has the caller's fields joined, which mustn't make it longer.
+    prefix = if @look.digits is none { tightly_quoted(@look.prefix) } else { quoted(@look.prefix) }
+    prove reads_as(prefix, as_literal(@look.prefix))
+    "{@sign.opening()}{prefix}{@digits_code()}{quoted(@look.suffix)}{@sign.closing()}"
   }
 
   // An empty code would mean the General format, so showing nothing takes empty quotes.

@@ -69,3 +69,11 @@ test "it makes no difference which fields hold the text" (wishes: List<Wish>) {
     }
   }
 }
+
+test "a text that fits in two fields isn't too long once they're joined" {
+  prefix = each("a".repeat(249) + "_", `"_x` + "a".repeat(244) + "_")
+  display = Display { digits: none, prefix, suffix: "x" }
+  format = compile([Rule { range: Range.at_least(0), display }], Display {})
+  expect format.extra_rules.map(rule => rule.code().size) == [255]
+  expect_shown(format, [(5.0, "{prefix}x")])
+}
