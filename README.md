@@ -43,6 +43,8 @@ A **Range** is `everything()`, `exactly(x)`, `below(x)`, `at_most(x)`, `above(x)
 
 With `:minus`, -0.2 rounds to `-0`. With `:minus_unless_zero` it rounds to `0`, and negative numbers can share a section with positive ones that look the same. That's how plain numbers, thousands and millions fit in one code: `[<1000]0;[<1000000]0.0,"K";0.0,,"M"`.
 
+A display with only text still gets its sign, as in `-n/a`, unless that's `:hidden`.
+
 With `:trailing_minus` and only optional places, -5 shows as `5.-`. **That can be read as a price** of 5, as it's written in Switzerland, so give such a display a fixed place or another sign.
 
 ### A sign in your text
@@ -70,7 +72,7 @@ fn main() {
 }
 ```
 
-A mark is literal text, and goes where parentheses would, outside the prefix and the suffix. No space is added. Every negative number gets it, at any step, even if it rounds to zero or its display has only text. Where two rules overlap on negative numbers, different marks are a conflict.
+A mark is literal text, and goes where parentheses would, outside the prefix and the suffix. No space is added. It's the number's one sign, even if it has text on both sides. Every negative number gets it, at any step, even if it rounds to zero or its display has only text. Where two rules overlap on negative numbers, different marks are a conflict.
 
 A display is refused if its text would give a loss a second sign beside the mark:
 - The text has the whole mark already, as in `5 CR CR` or `▲▲¥5`. That is, it starts with the mark's `before` and ends with its `after`, compared exactly. So `5 SCR CR`, `5 cr CR` and `CR 5 CR` are accepted, and so is text with just one side of a mark that has two.
@@ -110,7 +112,7 @@ fn main() {
 | `places`, `optional_places` | As in `Digits`. Both are 0 by default. |
 | `label` | Literal text, between the digits and the suffix. |
 
-Under the first step, a number has the display's own digits and `label`. The prefix, suffix, color, sign, grouping and width apply at every step.
+Under the first step, or if there are no steps, a number has the display's own digits and `label`. The prefix, suffix, color, sign, grouping and width apply at every step.
 
 A number takes the last step that it reaches. It reaches one when its size, rounded as it would show just before that step, is at least the step's start. So 999,950 is `1.0M`, and not `1000.0K`. A code holds only 15 digits, so the switch comes just after the last 15-digit number that falls short, as in `[>999949.999999999]`. Ranges are still about the cell's value, and can cut through steps.
 
@@ -121,6 +123,8 @@ Some viewers ignore conditional formats, and show the code alone. A range that h
 - A number keeps its digits, if its own display has any. They may be scaled or rounded differently.
 - A loss shows exactly one sign, or at most one if it shows as zero, unless its own sign is `:hidden`. It may not be the kind of sign that you chose.
 - That loss gets no text or color that you gave only to numbers above zero.
+
+**A loss can still get any text or color that zero or another loss has.** Say that losses are red, with `:minus_unless_zero`, and the rest are green. Zero is green too, so the code is `[Green]0`, and without its extra rule -5 shows as a green `-5`. Give zero no color, and -5 is red either way.
 
 These come before saving an extra rule. Within them, the code serves as many as it can of the eight ranges nearest to zero.
 
@@ -133,7 +137,7 @@ These come before saving an extra rule. Within them, the code serves as many as 
 - a negative number's mark is empty or blank, looks like two signs, as in `(-5)`, or has a plus before the digits. Any other mark is your own choice
 - a negative number's text repeats its mark, or makes two signs with it (see Marks)
 - text, or a negative number's mark, has a character that a workbook can't store: one below U+0020 other than a tab or a line feed, or U+FFFE or U+FFFF
-- one display needs a code of over 255 characters, for its negative numbers or for its others
+- one display needs a code of over 255 characters, for its negative numbers, with any mark, or for its others
 - a display has steps, and it has no digits, its own scale isn't `:ones`, the starts don't strictly rise, or two units have the same label. The display's own `label` counts as one for ones.
 
 Overlaps, text and length are judged as if you'd written each step out by hand, with its label joined to the suffix. A step that none of the display's numbers take isn't judged for those.
