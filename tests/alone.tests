@@ -108,3 +108,53 @@ test "numbers beyond the nearest ranges keep their digits and their sign" {
   expect format.extra_rules.size == 21
   expect_alone(format, [(-500.0, "-500"), (0.0, "grade 10"), (500.0, "500")])
 }
+
+test "a text for each far end doesn't take over the ordinary percentages" {
+  high = Rule { range: Range.above(9.99), display: Display.only_text(">999%") }
+  low = Rule {
+    range: Range.below(-9.99),
+    display: Display { ..Display.only_text("<-999%"), sign: :hidden },
+  }
+
+  rest = Display { digits: Digits { places: 1, scale: :percent } }
+  format = compile([dash_for_zero, high, low], rest)
+  expect format.code() == `0.0%;-0.0%;"-"` and format.extra_rules.size == 2
+  expect_shown(format, [(-20.0, "<-999%"), (9.99, "999.0%"), (20.0, ">999%")])
+  expect_alone(format, [(-20.0, "-2000.0%"), (20.0, "2000.0%")])
+}
+
+test "a loss can get the color of the gains only if zero has it too" {
+  green = Display { color: :green }
+  losses = Rule {
+    range: Range.below(0),
+    display: Display { color: :red, sign: :minus_unless_zero },
+  }
+
+  format = compile([losses], green)
+  expect format.code() == "[Green]0" and format.extra_rules.map(it => it.code()) == ["[Red]0"]
+  expect_shown(format, [(-5.0, "-5")], "Red")
+  expect_alone(format, [(-5.0, "-5")], "Green")
+
+  apart = compile([losses, Rule { range: Range.exactly(0), display: Display {} }], green)
+  expect apart.code() == "[Green]0;[Red]-0;0"
+  expect apart.extra_rules.map(it => (it.range, it.code())) == [(losses.range, "[Red]0")]
+  expect_alone(apart, [(-5.0, "-5")], "Red")
+}
+
+test "a loss that rounds to zero may get a minus that it didn't ask for" {
+  cents = Display { digits: Digits { places: 2 }, sign: :minus_unless_zero }
+  small = Rule { range: Range.at_least(0).and_below(0.5), display: Display.only_text("n/a") }
+  format = compile([Rule { range: Range.below(0), display: cents }, small], Display {})
+  expect format.code() == `[<0]-0.00;[<0.5]"n/a";0`
+  expect format.extra_rules.map(rule => rule.code()) == ["0.00"]
+  expect_shown(format, [(-0.001, "0.00")])
+  expect_alone(format, [(-0.001, "-0.00"), (-1.25, "-1.25")])
+}
+
+test "another range's look is preferred to plain digits" {
+  long = Display { suffix: "x".repeat(130), sign: :parentheses }
+  format = compile([Rule { range: Range.at_most(0), display: long }], Display { color: :green })
+  expect format.code() == "[Green]0;(0\"{long.suffix}\")"
+  expect format.extra_rules.map(rule => rule.range) == [Range.exactly(0)]
+  expect_alone(format, [(0.0, "0")], "Green")
+}

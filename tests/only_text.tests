@@ -1,6 +1,6 @@
 // Displays with no digits, whose text can be in any of their fields.
 
-import numformat { Display, Range, Rule, compile }
+import numformat { Display, Mark, Range, Rule, compile }
 import ./model { SignIndex, signs }
 import ./step_cases { expect_shown }
 
@@ -76,4 +76,21 @@ test "a text that fits in two fields isn't too long once they're joined" {
   format = compile([Rule { range: Range.at_least(0), display }], Display {})
   expect format.extra_rules.map(rule => rule.code().size) == [255]
   expect_shown(format, [(5.0, "{prefix}x")])
+}
+
+test "a workbook's escape shows as it's written, however it's quoted" {
+  text = "a_x0041_"
+  alone = Display.only_text(text)
+  for_zero = compile([Rule { range: Range.exactly(0), display: alone }], Display {})
+  expect for_zero.code() == `0;-0;"a_""x0041_"`
+  expect_shown(for_zero, [(0.0, text)])
+
+  as_prefix = compile([], Display { prefix: text, sign: :minus_unless_zero })
+  expect as_prefix.code() == `"a"\_"x0041_"0`
+  expect_shown(as_prefix, [(5.0, "{text}5")])
+
+  marked = Display { ..alone, sign: :mark(Mark { after: " CR" }) }
+  for_losses = compile([Rule { range: Range.below(0), display: marked }], Display {})
+  expect for_losses.code() == `0;"a"\_"x0041_ CR"`
+  expect_shown(for_losses, [(-5.0, "{text} CR")])
 }
