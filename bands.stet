@@ -29,6 +29,20 @@ pub spec fn all_have_good_steps(rules: [Rule], otherwise: Display?) -> Bool {
     and if otherwise is some(display) { display.has_good_steps() }
 }
 
+// Returns each of the caller's displays that has steps.
+pub fn displays_with_steps(rules: [Rule], otherwise: Display?) -> List<Display> {
+  claim every rule in rules { rule.display.steps.is_empty() or result.has(rule.display) }
+  claim if otherwise is some(display) { display.steps.is_empty() or result.has(display) }
+
+  var stepped = List<Display>()
+  for rule in rules {
+    if not rule.display.steps.is_empty() { stepped.push(rule.display) }
+  }
+
+  if otherwise is some(display) and not display.steps.is_empty() { stepped.push(display) }
+  stepped
+}
+
 // Whether some band has this number, and each one that does shows it as the display would.
 pub spec fn shows(bands: [Rule], value: F64, display: Display) -> Bool {
   covers(bands, value) and every band in bands {

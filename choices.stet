@@ -1,20 +1,12 @@
 // The sections that the search can put in a code, and which numbers each one suits.
 
+import ./alone { ranges_barred_from }
 import ./bands { Rule }
 import ./code { max_length, utf16_length }
-import ./digits { Digits }
 import ./display { Display, Look }
-import ./misread { ranges_misread_in }
+import ./last_resort { plain_displays }
 import ./range { Range }
 import ./section { OwnMinus, Section }
-import ./unreached { ranges_barred_from }
-
-// Plain digits are the last resort. Whole numbers can be a step of some display, but no step is a
-// percentage.
-pub const plain_displays: List<Display> = [
-  Display {},
-  Display { digits: Digits { scale: :percent } },
-]
 
 // A set of the search's zones, with a bit for each.
 pub type Zones = u16
@@ -51,8 +43,7 @@ pub data Choice {
   served: Zones,
   // The parts that have its look, whatever their sign.
   alike: Zones,
-  // The zones that mustn't go to it, since it's a step that they haven't reached or they would be
-  // misread there.
+  // The zones that mustn't go to it, since the code alone would mislead a reader about them.
   barred: Zones,
 }
 
@@ -66,7 +57,6 @@ pub fn choices_for(parts: [Rule], bands: [Rule], stepped: [Display]) -> List<Cho
 
   for look in looks {
     alike = zones_where(parts, part => part.display.look() == look)
-    unreached = zones_meeting(zones, ranges_barred_from(look, bands, stepped))
     for (section, own_minus) in sections_with(look, parts) {
       // This comes first, since a long mark takes long to judge.
       length = utf16_length(section.code(""))
@@ -82,7 +72,7 @@ pub fn choices_for(parts: [Rule], bands: [Rule], stepped: [Display]) -> List<Cho
           it => Section.showing(it.display, it.range, own_minus) == section,
         ),
         alike,
-        barred: unreached | zones_meeting(zones, ranges_misread_in(section, own_minus, bands)),
+        barred: zones_meeting(zones, ranges_barred_from(section, own_minus, bands, stepped)),
       })
     }
   }

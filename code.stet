@@ -161,6 +161,11 @@ pub spec fn Code.sign_count(self, value: F64, is_zero: Bool) -> Int? {
   @sections[index].sign_count(value, @routing.own_minus(index), is_zero)
 }
 
+pub spec fn Code.shows_as_loss(self, value: F64) -> Bool {
+  index = @routing.index_for(value)
+  @sections[index].shows_as_loss(value, @routing.own_minus(index))
+}
+
 pub proof fn has_one_sign(code: Code, value: F64, display: Display, is_zero: Bool) {
   require value < 0, code.is_right_for(value, display), display.look().signs_in_text() == 0
   require display.sign != :hidden, not (display.sign == :minus_unless_zero and is_zero)

@@ -2,22 +2,21 @@
 
 pub module
 
+import ./alone { is_safe_alone, misleads_nobody }
 import ./bands {
-  all_have_good_steps, asks_for, bands_for, check_marks, covers, find_plus_on_loss, has_good_mark,
-  has_plus_on_loss, has_safe_text, is_in_order, split_at_zero,
+  all_have_good_steps, asks_for, bands_for, check_marks, covers, displays_with_steps,
+  find_plus_on_loss, has_good_mark, has_plus_on_loss, has_safe_text, is_in_order, split_at_zero,
 }
-import ./choices { plain_displays }
 import ./code { Code, conditions_of, has_no_added_sign, has_one_sign, is_short_enough, max_length }
 import ./digits { power_of_ten }
 import ./display
 import ./layout { best_code }
 import ./literal { reads_as }
 import ./mark { one_sign_has_text }
-import ./misread { avoids_misreading, is_never_misread, shows_readably }
+import ./last_resort { plain_band_for }
 import ./problem
 import ./range
 import ./steps
-import ./unreached { avoids_unreached_steps, displays_with_steps, is_never_early }
 
 pub type Rule = bands.Rule
 pub type Range = range.Range
@@ -115,7 +114,9 @@ pub fn compile(rules: [Rule], otherwise: Display? = none) -> Format fails Proble
   // It shows each loss as a loss too, unless its own display hides the sign.
   claim if succeeds {
     every value: F64, wanted: Display {
-      if asks_for(rules, otherwise, value, wanted) { shows_readably(result.main, value, wanted) }
+      if asks_for(rules, otherwise, value, wanted) and value < 0 and wanted.sign != :hidden {
+        result.main.shows_as_loss(value)
+      }
     }
   }
 
@@ -381,22 +382,18 @@ fn Format.code_for(self, value: F64) -> read Code {
 // Returns the cell's own code. `center` is the band with zero in it.
 fn main_code_for(all_bands: [Rule], center: Size, stepped: [Display]) -> Code fails Problem {
   claim if succeeds { is_short_enough(result.text()) }
-  claim if succeeds { is_never_early(result, all_bands, stepped) }
-  claim if succeeds { is_never_misread(result, all_bands) }
+  claim if succeeds { misleads_nobody(result, all_bands, stepped) }
 
-  best = best_code(all_bands, center, stepped) else short_code_for(all_bands[center])
-  if is_safe_alone(best, all_bands, stepped) { return best }
+  match best_code(all_bands, center, stepped) {
+    // The search passes over barred sections, but it isn't proved to, so its answer is checked.
+    some(best) => if is_safe_alone(best, all_bands, stepped) { return best }
 
-  for display in plain_displays {
-    plain = short_code_for(Rule { range: Range.everything(), display })
-    if is_safe_alone(plain, all_bands, stepped) { return plain }
+    // Each band near zero is too long, or its section would mislead a reader about other numbers.
+    // If the one at zero is too long, it's named ahead of any other.
+    none => _ = short_code_for(all_bands[center])
   }
 
-  panic("no step is a percentage")
-}
-
-fn is_safe_alone(code: Code, all_bands: [Rule], stepped: [Display]) -> Bool {
-  avoids_unreached_steps(code, all_bands, stepped) and avoids_misreading(code, all_bands)
+  short_code_for(plain_band_for(all_bands, stepped))
 }
 
 fn extra_rules_for(all_bands: [Rule], main: Code) -> List<ExtraRule> fails Problem {

@@ -74,6 +74,15 @@ pub spec fn Section.sign_count(self, value: F64, own_minus: OwnMinus, is_zero: B
   if is_zero { written } else { written + 1 }
 }
 
+// Whether a loss gets no plus here, and just one sign. It may have none if its digits round to
+// zero.
+pub spec fn Section.shows_as_loss(self, value: F64, own_minus: OwnMinus) -> Bool {
+  must_round_to_zero = @look.digits is some(shown) and value >= -shown.largest_invisible()
+  not @look.has_plus_in_text()
+    and @sign_count(value, own_minus, true) is some(0 | 1)
+    and (must_round_to_zero or @sign_count(value, own_minus, false) == 1)
+}
+
 // Returns a section that shows the range's numbers as the display asks, if there is one.
 pub fn Section.showing(display: Display, range: Range, own_minus: OwnMinus) -> Section? {
   claim if result is some(section) {
