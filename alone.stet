@@ -2,10 +2,10 @@
 // number to a section that was meant for others, which could show 5,000,000 as a dash, -500 as 500,
 // or 12 as $0.0K. Throughout, `stepped` has each of the caller's displays that has steps.
 
-import ./bands { Rule }
 import ./code { Code, parts_by_sign }
 import ./display { Display, Look }
 import ./range { Range }
+import ./rule { Rule }
 import ./section { OwnMinus, Section }
 
 // Whether the section misleads nobody about a number of this band. It has digits if the band does,

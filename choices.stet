@@ -1,11 +1,11 @@
 // The sections that the search can put in a code, and which numbers each one suits.
 
 import ./alone { ranges_barred_from }
-import ./bands { Rule }
 import ./code { max_length, utf16_length }
 import ./display { Display, Look }
 import ./last_resort { plain_displays }
 import ./range { Range }
+import ./rule { Rule }
 import ./section { OwnMinus, Section }
 
 // A set of the search's zones, with a bit for each.

@@ -3,11 +3,11 @@
 // serves any band, they make up the whole code.
 
 import ./alone { is_safe_alone, misleads_nobody }
-import ./bands { Rule }
 import ./code { Code }
 import ./digits { Digits }
 import ./display { Display }
 import ./range { Range }
+import ./rule { Rule }
 
 // Both have digits and a minus, and no text or color, so one can only mislead by being a step.
 // Whole numbers can be one, but no step's unit is a percent.

@@ -1,11 +1,12 @@
 // Searches for the conditions that let one code serve the most bands. Whatever it misses gets an
 // extra rule, so a poor choice here can make a format longer but not wrong.
 
-import ./bands { Rule }
+import ./bands { center_of }
 import ./choices { Choice, Zones, choices_for, zones_for, zones_where }
 import ./code { Code, Condition, Routing, is_short_enough, max_length, parts_by_sign }
 import ./display { Display }
 import ./range { Cut, Range }
+import ./rule { Rule }
 import ./section { OwnMinus, Section }
 
 // Two conditions cut the number line into at most five pieces, and a few more come from where the
@@ -13,12 +14,12 @@ import ./section { OwnMinus, Section }
 // never serves more than this. Past that, the search only considers the ones nearest to zero.
 const searched_bands = 8
 
-// Returns the best code that's short enough and serves some band, if there is one. `center` is the
-// band with zero in it, and `stepped` has the displays with steps.
-pub fn best_code(bands: [Rule], center: Size, stepped: [Display]) -> Code? {
+// Returns the best code that's short enough and serves some band, if there is one. `stepped` has
+// the displays with steps.
+pub fn best_code(bands: [Rule], stepped: [Display]) -> Code? {
   claim if result is some(code) { is_short_enough(code.text()) }
 
-  near = search(nearest_first(bands, center), bands, stepped)
+  near = search(nearest_first(bands), bands, stepped)
   if bands.size <= searched_bands or serves_all(near, bands) { return near }
 
   // That left out some bands, but many of them may show alike. A code that serves them all gives
@@ -122,7 +123,8 @@ fn cost_of(draft: Draft, routing: Routing, band_zones: [Zones]) -> Cost {
 }
 
 // Of two bands at the same distance, the positive one comes first.
-fn nearest_first(bands: [Rule], center: Size) -> List<Rule> {
+fn nearest_first(bands: [Rule]) -> List<Rule> {
+  center = center_of(bands)
   var nearby: List<Rule> = [bands[center]]
   for distance in 1..searched_bands {
     for index in [center + distance, center - distance] {

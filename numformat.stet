@@ -3,11 +3,8 @@
 pub module
 
 import ./alone { is_safe_alone, misleads_nobody }
-import ./bands {
-  all_have_good_steps, asks_for, bands_for, check_marks, covers, displays_with_steps,
-  find_plus_on_loss, has_good_mark, has_plus_on_loss, has_safe_text, is_in_order, split_at_zero,
-}
-import ./code { Code, conditions_of, has_no_added_sign, has_one_sign, is_short_enough, max_length }
+import ./bands { bands_for, center_of, is_in_order, shows, split_if_too_long }
+import ./code { Code, conditions_of, has_no_added_sign, has_one_sign, is_short_enough }
 import ./digits { power_of_ten }
 import ./display
 import ./layout { best_code }
@@ -16,9 +13,14 @@ import ./mark { one_sign_has_text }
 import ./last_resort { plain_band_for }
 import ./problem
 import ./range
+import ./refusals {
+  check_marks, check_pluses, check_rules, check_text, has_good_mark, has_plus_on_loss,
+  has_safe_text, short_code_for,
+}
+import ./rule { all_have_good_steps, asks_for, covers, displays_with_steps }
 import ./steps
 
-pub type Rule = bands.Rule
+pub type Rule = rule.Rule
 pub type Range = range.Range
 pub type Cut = range.Cut
 pub type Display = display.Display
@@ -138,49 +140,16 @@ pub fn compile(rules: [Rule], otherwise: Display? = none) -> Format fails Proble
     }
   }
 
-  var all_bands = bands_for(rules, otherwise)
-  plus_on_loss = find_plus_on_loss(all_bands)
-  var center = all_bands.find_where(band => band.range.has(0)) else panic("the bands have no gaps")
+  // Each of these steps can refuse the rules, so their order decides which problem is reported.
+  check_rules(rules, otherwise)
+  merged = bands_for(rules, otherwise)  // This refuses a gap or an overlap.
+  check_text(merged)
+  bands = split_if_too_long(merged)
+  format = format_for(bands, displays_with_steps(rules, otherwise))  // This refuses a long code.
 
-  // A band on both sides of zero may need its text twice, which can be too much for one code.
-  Rule { range, display } = all_bands[center]
-  if range.has_negatives() and Code.showing(display, range).length() > max_length {
-    split_at_zero(edit all_bands, center)
-    center += 1
-  }
-
-  prove every value: F64, wanted: Display {
-    if asks_for(rules, otherwise, value, wanted) {
-      value.is_finite() and bands.shows(all_bands, value, wanted)
-    }
-  }
-
-  main = main_code_for(all_bands, center, displays_with_steps(rules, otherwise))
-  extra_rules = extra_rules_for(all_bands, main)
-
-  // By now each mark has fitted in a code, so none takes long to judge.
-  check_marks(all_bands)
-
-  // This is reported last, so that rules with any other problem get that one.
-  if plus_on_loss is some(refused) { fail :plus_in_text(refused) }
-
-  format = Format { main, extra_rules }
-
-  // Without this, the proof that every number is shown as asked takes a long search.
-  prove every band in all_bands {
-    every value: F64 {
-      if value.is_finite() and band.range.has(value) {
-        format.code_for(value).is_right_for(value, band.display)
-      }
-    }
-  }
-
-  prove every value: F64, wanted: Display {
-    if value.is_finite() and bands.shows(all_bands, value, wanted) {
-      format.code_for(value).is_right_for(value, wanted)
-    }
-  }
-
+  // If the band at zero was split, a bad mark names its negative half, but a plus names all of it.
+  check_marks(bands)
+  check_pluses(merged)
   format
 }
 
@@ -379,34 +348,49 @@ fn Format.code_for(self, value: F64) -> read Code {
   }
 }
 
-// Returns the cell's own code. `center` is the band with zero in it.
-fn main_code_for(all_bands: [Rule], center: Size, stepped: [Display]) -> Code fails Problem {
-  claim if succeeds { is_short_enough(result.text()) }
-  claim if succeeds { misleads_nobody(result, all_bands, stepped) }
+// Returns the cell's own code, and an extra rule for each band that it doesn't serve.
+fn format_for(bands: [Rule], stepped: [Display]) -> Format fails Problem {
+  proved require is_in_order(bands)
 
-  match best_code(all_bands, center, stepped) {
+  claim if succeeds {
+    every value: F64, wanted: Display {
+      if value.is_finite() and shows(bands, value, wanted) {
+        result.code_for(value).is_right_for(value, wanted)
+      }
+    }
+  }
+
+  main = main_code_for(bands, stepped)
+  Format { main, extra_rules: extra_rules_for(bands, main) }
+}
+
+fn main_code_for(bands: [Rule], stepped: [Display]) -> Code fails Problem {
+  claim if succeeds { is_short_enough(result.text()) }
+  claim if succeeds { misleads_nobody(result, bands, stepped) }
+
+  match best_code(bands, stepped) {
     // The search passes over barred sections, but it isn't proved to, so its answer is checked.
-    some(best) => if is_safe_alone(best, all_bands, stepped) { return best }
+    some(best) => if is_safe_alone(best, bands, stepped) { return best }
 
     // Each band near zero is too long, or its section would mislead a reader about other numbers.
     // If the one at zero is too long, it's named ahead of any other.
-    none => _ = short_code_for(all_bands[center])
+    none => _ = short_code_for(bands[center_of(bands)])
   }
 
-  short_code_for(plain_band_for(all_bands, stepped))
+  short_code_for(plain_band_for(bands, stepped))
 }
 
-fn extra_rules_for(all_bands: [Rule], main: Code) -> List<ExtraRule> fails Problem {
-  claim if succeeds { stand_in_for(result, all_bands, main) }
-  claim if succeeds and is_in_order(all_bands) { are_apart(result) }
+fn extra_rules_for(bands: [Rule], main: Code) -> List<ExtraRule> fails Problem {
+  claim if succeeds { stand_in_for(result, bands, main) }
+  claim if succeeds and is_in_order(bands) { are_apart(result) }
   claim if succeeds {
     every rule in result { is_short_enough(rule.code()) }
   }
 
   var rules = List<ExtraRule>()
-  for at, band in all_bands {
-    invariant if is_in_order(all_bands) { are_apart(rules) }
-    invariant stand_in_for(rules, all_bands[..at], main)
+  for at, band in bands {
+    invariant if is_in_order(bands) { are_apart(rules) }
+    invariant stand_in_for(rules, bands[..at], main)
 
     if main.serves(band.display, band.range) { continue }
     rules.push(ExtraRule { range: band.range, own: short_code_for(band) })
@@ -427,23 +411,14 @@ spec fn are_apart(rules: [ExtraRule]) -> Bool {
 
 // Whether each rule is right for one of the bands, and each band that the main code gets wrong has
 // a rule.
-spec fn stand_in_for(rules: [ExtraRule], all_bands: [Rule], main: Code) -> Bool {
+spec fn stand_in_for(rules: [ExtraRule], bands: [Rule], main: Code) -> Bool {
   (every rule in rules {
-    any band in all_bands {
+    any band in bands {
       identical(rule.range, band.range) and rule.own.is_right_for_all(band.range, band.display)
     }
   })
-    and every band in all_bands {
+    and every band in bands {
       main.is_right_for_all(band.range, band.display)
         or any rule in rules { identical(rule.range, band.range) }
     }
-}
-
-fn short_code_for(band: Rule) -> Code fails Problem {
-  claim if succeeds { result.is_right_for_all(band.range, band.display) }
-  claim if succeeds { is_short_enough(result.text()) }
-
-  own = Code.showing(band.display, band.range)
-  if own.length() > max_length { fail :too_long(band.range) }
-  own
 }

@@ -1,0 +1,105 @@
+// Writes steps out, by cutting each rule into pieces whose numbers all take the same step.
+
+import ./display { Display }
+import ./range { Cut, Range }
+import ./rule { Rule, covers }
+
+// Returns the rules that a caller would write by hand, with one for each step on each side of zero.
+pub fn without_steps(rules: [Rule]) -> List<Rule> {
+  proved require every rule in rules { rule.range.is_proper() and rule.display.has_good_steps() }
+
+  claim every piece in result { piece.range.is_proper() }
+  claim stand_for(result, rules)
+
+  var pieces = List<Rule>()
+  for at, rule in rules {
+    invariant every piece in pieces { piece.range.is_proper() }
+    invariant stand_for(pieces, rules[..at])
+
+    pieces.append(pieces_of(rule.range, rule.display))
+  }
+
+  pieces
+}
+
+// Whether the pieces have just the rules' numbers, and ask for all that the rules do.
+spec fn stand_for(pieces: [Rule], rules: [Rule]) -> Bool {
+  (every value: F64 {
+    if covers(pieces, value) { covers(rules, value) }
+  })
+    and every rule in rules {
+      every value: F64 {
+        if rule.range.has(value) {
+          any piece in pieces {
+            piece.range.has(value) and piece.display == rule.display.at(value)
+          }
+        }
+      }
+    }
+}
+
+// Whether the pieces follow one another from the range's start to its end, and each has the display
+// that's asked for all of its numbers.
+spec fn divide(pieces: [Rule], range: Range, display: Display) -> Bool {
+  range.to == (if pieces.last() is some(last) { last.range.to } else { range.from })
+    and (every at, piece in pieces {
+      piece.range.is_proper()
+        and piece.range.is_within(range)
+        and piece.range.from == if at == 0 { range.from } else { pieces[at - 1].range.to }
+    })
+    and (every value: F64 {
+      if range.has(value) { covers(pieces, value) }
+    })
+    and every piece in pieces {
+      every value: F64 {
+        if piece.range.has(value) { piece.display == display.at(value) }
+      }
+    }
+}
+
+// Returns a rule for each piece of the range that takes one step, from its lowest numbers up.
+pub fn pieces_of(range: Range, display: Display) -> List<Rule> {
+  proved require range.is_proper() and display.has_good_steps()
+
+  claim divide(result, range, display)
+
+  var pieces = List<Rule>(), from = range.from
+  for position in -display.steps.size..display.steps.size + 1 {
+    invariant range.from.is_at_most(from) and from.is_at_most(range.to)
+    invariant divide(pieces, Range { ..range, to: from }, display)
+    invariant position == -display.steps.size
+      or range.to.is_at_most(from)
+      or end_at(display, position - 1).is_at_most(from)
+
+    rest = Range { from, to: range.to }
+    piece = rest.intersection(Range { from, to: end_at(display, position) })
+    if piece.is_empty() { continue }
+    prove every value: F64 {
+      if piece.has(value) { display.at(value) == display.written_out(position.abs()) }
+    } by {
+      if piece.has(value) { position_is_level(display, position, value) }
+    }
+
+    pieces.push(Rule { range: piece, display: display.written_out(position.abs()) })
+    from = piece.to
+  }
+
+  pieces
+}
+
+// A number takes the step of the position that it lies in.
+proof fn position_is_level(display: Display, position: Int, value: F64) {
+  require display.has_good_steps(), value.is_finite()
+  require -display.steps.size <= position <= display.steps.size
+  require end_at(display, position).is_above(value)
+  require position == -display.steps.size or end_at(display, position - 1).is_below(value)
+
+  claim display.last_reached(display.steps.size, value) == position.abs()
+}
+
+// Where the numbers at a position end. Gains that have reached n steps are at n, and losses at -n.
+fn end_at(display: Display, position: Int) -> Cut {
+  if position < 0 { return Cut.before(-display.largest_before(-position - 1)) }
+  if position == display.steps.size { return Range.everything().to }
+  Cut.after(display.largest_before(position))
+}
