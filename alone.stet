@@ -2,10 +2,11 @@
 // number to a section that was meant for others, which could show 5,000,000 as a dash, -500 as 500,
 // or 12 as $0.0K. Throughout, `stepped` has each of the caller's displays that has steps.
 
+import ./bands { Band }
 import ./code { Code, parts_by_sign }
-import ./display { Display, Look }
+import ./display { Display }
+import ./look { Look }
 import ./range { Range }
-import ./rule { Rule }
 import ./section { OwnMinus, Section }
 
 // Whether the section misleads nobody about a number of this band. It has digits if the band does,
@@ -14,12 +15,12 @@ spec fn may_show(
   section: Section,
   own_minus: OwnMinus,
   value: F64,
-  band: Rule,
+  band: Band,
   stepped: [Display],
 ) -> Bool {
-  (band.display.digits is none or section.look.digits is not none)
-    and (value >= 0 or band.display.sign == :hidden or section.shows_as_loss(value, own_minus))
-    and (band.display.look() == section.look or not is_too_early(section.look, value, stepped))
+  (band.style.look.digits is none or section.look.digits is not none)
+    and (value >= 0 or band.style.sign == :hidden or section.shows_as_loss(value, own_minus))
+    and (band.style.look == section.look or not is_too_early(section.look, value, stepped))
 }
 
 spec fn is_too_early(look: Look, value: F64, stepped: [Display]) -> Bool {
@@ -27,7 +28,7 @@ spec fn is_too_early(look: Look, value: F64, stepped: [Display]) -> Bool {
 }
 
 // Whether the code sends every number to a section that may show it.
-pub spec fn misleads_nobody(code: Code, bands: [Rule], stepped: [Display]) -> Bool {
+pub spec fn misleads_nobody(code: Code, bands: [Band], stepped: [Display]) -> Bool {
   every band in bands {
     every value: F64 {
       index = code.routing.index_for(value)
@@ -39,7 +40,7 @@ pub spec fn misleads_nobody(code: Code, bands: [Rule], stepped: [Display]) -> Bo
 }
 
 // Checks a whole code. The search uses `ranges_barred_from` itself, to pass over bad sections.
-pub fn is_safe_alone(code: Code, bands: [Rule], stepped: [Display]) -> Bool {
+pub fn is_safe_alone(code: Code, bands: [Band], stepped: [Display]) -> Bool {
   claim if result { misleads_nobody(code, bands, stepped) }
 
   for index, section in code.sections {
@@ -54,7 +55,7 @@ pub fn is_safe_alone(code: Code, bands: [Rule], stepped: [Display]) -> Bool {
 pub fn ranges_barred_from(
   section: Section,
   own_minus: OwnMinus,
-  bands: [Rule],
+  bands: [Band],
   stepped: [Display],
 ) -> List<Range> {
   claim every band in bands {
@@ -81,15 +82,15 @@ pub fn ranges_barred_from(
       }
     }
 
-    if band.display.digits is not none and look.digits is none {
+    if band.style.look.digits is not none and look.digits is none {
       barred.append(parts_by_sign(band.range))
       continue
     }
 
     losses = band.range.intersection(Range.below(lowest))
-    if band.display.sign != :hidden and not losses.is_empty() { barred.push(losses) }
+    if band.style.sign != :hidden and not losses.is_empty() { barred.push(losses) }
 
-    if too_small is some(small) and not band.range.misses(small) and band.display.look() != look {
+    if too_small is some(small) and not band.range.misses(small) and band.style.look != look {
       barred.append(parts_by_sign(band.range.intersection(small)))
     }
   }
@@ -98,14 +99,14 @@ pub fn ranges_barred_from(
 }
 
 // Whether the look has a prefix, a suffix or a color that only numbers above zero were given.
-fn is_for_gains(look: Look, bands: [Rule]) -> Bool {
+fn is_for_gains(look: Look, bands: [Band]) -> Bool {
   var has_prefix = look.prefix.is_empty(), has_suffix = look.suffix.is_empty()
   var has_color = look.color is none
   for band in bands {
     if band.range.is_within(Range.above(0)) { continue }
-    has_prefix = has_prefix or band.display.prefix == look.prefix
-    has_suffix = has_suffix or band.display.suffix == look.suffix
-    has_color = has_color or band.display.color == look.color
+    has_prefix = has_prefix or band.style.look.prefix == look.prefix
+    has_suffix = has_suffix or band.style.look.suffix == look.suffix
+    has_color = has_color or band.style.look.color == look.color
   }
 
   not (has_prefix and has_suffix and has_color)

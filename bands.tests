@@ -1,7 +1,7 @@
 fn suffixed(range: Range, suffix: Str) -> Rule { Rule { range, display: Display { suffix } } }
 
 fn outline(rules: [Rule], otherwise: Display? = none) -> Text {
-  bands_for(rules, otherwise).map(band => "{band.range}{band.display.suffix}").join(" ")
+  bands_for(rules, otherwise).map(band => "{band.range}{band.style.look.suffix}").join(" ")
 }
 
 test "rules are put in order, and gaps get the other display" {
@@ -24,7 +24,7 @@ test "ranges that touch, overlap or nest are merged if they look alike" {
 test "a merged band keeps the sign of its negative numbers" {
   losses = Display { sign: :parentheses }
   bands = bands_for([Rule { range: Range.below(0), display: losses }], Display {})
-  expect bands == [Rule { range: Range.everything(), display: losses }]
+  expect bands == [Band { range: Range.everything(), style: Style { sign: :parentheses } }]
 }
 
 test "negative zero is the same bound as zero" {

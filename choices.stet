@@ -1,11 +1,12 @@
 // The sections that the search can put in a code, and which numbers each one suits.
 
 import ./alone { ranges_barred_from }
+import ./bands { Band }
 import ./code { max_length, utf16_length }
-import ./display { Display, Look }
-import ./last_resort { plain_displays }
+import ./display { Display }
+import ./look { Look }
+import ./last_resort { plain_looks }
 import ./range { Range }
-import ./rule { Rule }
 import ./section { OwnMinus, Section }
 
 // A set of the search's zones, with a bit for each.
@@ -13,7 +14,7 @@ pub type Zones = u16
 
 // Returns the parts' ranges, and then whatever lies beyond them on each side. No condition that the
 // search tries splits one of these.
-pub fn zones_for(parts: [Rule]) -> List<Range> {
+pub fn zones_for(parts: [Band]) -> List<Range> {
   var below = Range.everything(), above = Range.everything()
   for part in parts {
     below = below.intersection(Range { ..below, to: part.range.from })
@@ -48,15 +49,14 @@ pub data Choice {
 }
 
 // Returns the choices that fit in a code, in the order of the parts whose look they have.
-pub fn choices_for(parts: [Rule], bands: [Rule], stepped: [Display]) -> List<Choice> {
+pub fn choices_for(parts: [Band], bands: [Band], stepped: [Display]) -> List<Choice> {
   zones = zones_for(parts)
   var looks = List<Look>(), choices = List<Choice>()
-  for display in parts.map(part => part.display) + plain_displays {
-    looks.push_unique(display.look())
-  }
+  for part in parts { looks.push_unique(part.style.look) }
+  for look in plain_looks { looks.push_unique(look) }
 
   for look in looks {
-    alike = zones_where(parts, part => part.display.look() == look)
+    alike = zones_where(parts, part => part.style.look == look)
     for (section, own_minus) in sections_with(look, parts) {
       // This comes first, since a long mark takes long to judge.
       length = utf16_length(section.code(""))
@@ -67,10 +67,7 @@ pub fn choices_for(parts: [Rule], bands: [Rule], stepped: [Display]) -> List<Cho
         own_minus,
         length,
         is_plain: alike == 0,
-        served: zones_where(
-          parts,
-          it => Section.showing(it.display, it.range, own_minus) == section,
-        ),
+        served: zones_where(parts, it => Section.showing(it.style, it.range, own_minus) == section),
         alike,
         barred: zones_meeting(zones, ranges_barred_from(section, own_minus, bands, stepped)),
       })
@@ -82,11 +79,11 @@ pub fn choices_for(parts: [Rule], bands: [Rule], stepped: [Display]) -> List<Cho
 
 // Returns the look with each sign that a part could need written, and with a minus of either kind,
 // which can stand in for any sign.
-fn sections_with(look: Look, parts: [Rule]) -> List<(Section, OwnMinus)> {
+fn sections_with(look: Look, parts: [Band]) -> List<(Section, OwnMinus)> {
   var sections: List<(Section, OwnMinus)> = [(Section { look }, :added)]
   for part in parts {
-    if not part.range.has_negatives() or part.display.look() != look { continue }
-    section = Section.showing(part.display, part.range, :dropped) else continue
+    if not part.range.has_negatives() or part.style.look != look { continue }
+    section = Section.showing(part.style, part.range, :dropped) else continue
     sections.push_unique((section, :dropped))
   }
 

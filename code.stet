@@ -1,10 +1,11 @@
 // A whole format code: its sections, the conditions that choose among them, and how a spreadsheet
 // follows those.
 
-import ./display { Display, Look }
 import ./literal { Token, as_active, has_no_quoting, reads_as }
+import ./look { Look }
 import ./range { Range }
 import ./section { OwnMinus, Section }
+import ./style { Style }
 
 pub const max_length = 255
 
@@ -143,15 +144,15 @@ pub data Code { routing: Routing, sections: List<Section> }
 
 pub spec fn Code.look_for(self, value: F64) -> Look { @sections[@routing.index_for(value)].look }
 
-// Whether the section that a number goes to shows it as the display asks.
-pub spec fn Code.is_right_for(self, value: F64, display: Display) -> Bool {
+// Whether the section that a number goes to shows it as the style asks.
+pub spec fn Code.is_right_for(self, value: F64, style: Style) -> Bool {
   index = @routing.index_for(value)
-  @sections[index].is_right_for(value, @routing.own_minus(index), display)
+  @sections[index].is_right_for(value, @routing.own_minus(index), style)
 }
 
-pub spec fn Code.is_right_for_all(self, range: Range, display: Display) -> Bool {
+pub spec fn Code.is_right_for_all(self, range: Range, style: Style) -> Bool {
   every value: F64 {
-    if value.is_finite() and range.has(value) { @is_right_for(value, display) }
+    if value.is_finite() and range.has(value) { @is_right_for(value, style) }
   }
 }
 
@@ -166,56 +167,58 @@ pub spec fn Code.shows_as_loss(self, value: F64) -> Bool {
   @sections[index].shows_as_loss(value, @routing.own_minus(index))
 }
 
-pub proof fn has_one_sign(code: Code, value: F64, display: Display, is_zero: Bool) {
-  require value < 0, code.is_right_for(value, display), display.look().signs_in_text() == 0
-  require display.sign != :hidden, not (display.sign == :minus_unless_zero and is_zero)
-  require if display.sign is :mark(mark) { mark.is_one_sign() }
-  require if display.sign.simplest() is :mark(mark) { display.look().has_room_for(mark) }
+pub proof fn has_one_sign(code: Code, value: F64, style: Style, is_zero: Bool) {
+  require value < 0, code.is_right_for(value, style), style.look.signs_in_text() == 0
+  require style.sign != :hidden, not (style.sign == :minus_unless_zero and is_zero)
+  require if style.sign is :mark(mark) { mark.is_one_sign() }
+  require if style.sign.simplest() is :mark(mark) { style.look.has_room_for(mark) }
   require if is_zero {
-    display.digits is some(shown) and not (value <= -shown.smallest_visible())
+    style.look.digits is some(shown) and not (value <= -shown.smallest_visible())
   }
 
-  require if display.digits is some(shown) and value >= -shown.largest_invisible() { is_zero }
+  require if style.look.digits is some(shown) and value >= -shown.largest_invisible() { is_zero }
 
   claim code.sign_count(value, is_zero) == 1
 }
 
-pub proof fn has_no_added_sign(code: Code, value: F64, display: Display, is_zero: Bool) {
-  require value.is_finite(), code.is_right_for(value, display)
-  require value >= 0 or display.sign == :hidden or (display.sign == :minus_unless_zero and is_zero)
+pub proof fn has_no_added_sign(code: Code, value: F64, style: Style, is_zero: Bool) {
+  require value.is_finite(), code.is_right_for(value, style)
+  require value >= 0 or style.sign == :hidden or (style.sign == :minus_unless_zero and is_zero)
   require if is_zero {
-    display.digits is some(shown) and not (value <= -shown.smallest_visible())
+    style.look.digits is some(shown) and not (value <= -shown.smallest_visible())
   }
 
-  require if display.digits is some(shown) and -shown.largest_invisible() <= value <= 0 { is_zero }
+  require if style.look.digits is some(shown) and -shown.largest_invisible() <= value <= 0 {
+    is_zero
+  }
 
-  claim code.sign_count(value, is_zero) == display.look().signs_in_text()
+  claim code.sign_count(value, is_zero) == style.look.signs_in_text()
 }
 
-// Returns a code for just one display, which is right for every number in the range.
-pub fn Code.showing(display: Display, range: Range) -> Code {
-  claim result.is_right_for_all(range, display)
+// Returns a code for just one style, which is right for every number in the range.
+pub fn Code.showing(style: Style, range: Range) -> Code {
+  claim result.is_right_for_all(range, style)
 
-  if Section.showing(display, range, :added) is some(section) {
+  if Section.showing(style, range, :added) is some(section) {
     return Code { routing: Routing { conditions: [] }, sections: [section] }
   }
 
-  signed = Section.showing(display, Range.below(0), :dropped)
+  signed = Section.showing(style, Range.below(0), :dropped)
     else panic("a sign that the spreadsheet can't add can be written")
 
   // If no number will reach the first section, it's as short as it can be.
-  unsigned = if range.is_within(Range.below(0)) { Display {} } else { display }
+  unsigned = if range.is_within(Range.below(0)) { Look {} } else { style.look }
   Code {
     routing: Routing { conditions: [not_negative] },
-    sections: [Section { look: unsigned.look() }, signed],
+    sections: [Section { look: unsigned }, signed],
   }
 }
 
-// Whether this code shows every number in the range as the display asks.
-pub fn Code.serves(self, display: Display, range: Range) -> Bool {
-  claim if result { @is_right_for_all(range, display) }
+// Whether this code shows every number in the range as the style asks.
+pub fn Code.serves(self, style: Style, range: Range) -> Bool {
+  claim if result { @is_right_for_all(range, style) }
 
-  parts_by_sign(range).all(part => @serves_in_one_section(display, part))
+  parts_by_sign(range).all(part => @serves_in_one_section(style, part))
 }
 
 // What a spreadsheet should find in the text of the first `count` sections.
@@ -262,11 +265,11 @@ pub fn parts_by_sign(range: Range) -> List<Range> {
   signs.map(sign => range.intersection(sign)).filter(part => not part.is_empty())
 }
 
-fn Code.serves_in_one_section(self, display: Display, range: Range) -> Bool {
-  claim if result { @is_right_for_all(range, display) }
+fn Code.serves_in_one_section(self, style: Style, range: Range) -> Bool {
+  claim if result { @is_right_for_all(range, style) }
 
   index = @routing.index_for_all(range) else return false
-  Section.showing(display, range, @routing.own_minus(index)) == @sections[index]
+  Section.showing(style, range, @routing.own_minus(index)) == @sections[index]
 }
 
 fn Code.condition_text(self, index: Size) -> Text {

@@ -5,9 +5,11 @@ fn minuses(conditions: List<Condition>) -> List<OwnMinus> {
   List.filled_by(routing.section_count(), index => routing.own_minus(index))
 }
 
+fn only_text(prefix: Str) -> Style { Style { look: Look { digits: none, prefix } } }
+
 // Returns a code whose sections show "a", "b" and "c".
 fn lettered(conditions: List<Condition>) -> Code {
-  letters = ["a", "b", "c"].map(letter => Section { look: Display.only_text(letter).look() })
+  letters = ["a", "b", "c"].map(letter => Section { look: only_text(letter).look })
   Code { routing: Routing { conditions }, sections: letters[..conditions.size + 1] }
 }
 
@@ -38,20 +40,20 @@ test "conditions are only written where they aren't implied" {
     == `[<-0.0000001]"a";[<=1000000000000000000000]"b";"c"`
 }
 
-test "a code for one display" {
-  losses = Display { prefix: "$", sign: :parentheses }
+test "a code for one style" {
+  losses = Style { look: Look { prefix: "$" }, sign: :parentheses }
   expect Code.showing(losses, Range.at_least(0)).text() == `"$"0`
   expect Code.showing(losses, Range.above(-1)).text() == `"$"0;("$"0)`
   expect Code.showing(losses, Range.below(0)).text() == `0;("$"0)`
-  expect Code.showing(Display {}, Range.below(0)).text() == "0;-0"
-  expect Code.showing(Display {}, Range.below(-1)).text() == "0"
+  expect Code.showing(Style {}, Range.below(0)).text() == "0;-0"
+  expect Code.showing(Style {}, Range.below(-1)).text() == "0"
 }
 
 test "a code doesn't serve a range whose boundary goes elsewhere" {
   code = lettered([when(:above, 10)])
-  expect code.serves(Display.only_text("a"), Range.above(10))
-  expect not code.serves(Display.only_text("a"), Range.at_least(10))
-  expect not code.serves(Display.only_text("b"), Range.above(10))
+  expect code.serves(only_text("a"), Range.above(10))
+  expect not code.serves(only_text("a"), Range.at_least(10))
+  expect not code.serves(only_text("b"), Range.above(10))
 }
 
-expect Code.showing(Display.only_text("é😀"), Range.above(0)).length() == 5
+expect Code.showing(only_text("é😀"), Range.above(0)).length() == 5

@@ -1,12 +1,11 @@
 // Searches for the conditions that let one code serve the most bands. Whatever it misses gets an
 // extra rule, so a poor choice here can make a format longer but not wrong.
 
-import ./bands { center_of }
+import ./bands { Band, center_of }
 import ./choices { Choice, Zones, choices_for, zones_for, zones_where }
 import ./code { Code, Condition, Routing, is_short_enough, max_length, parts_by_sign }
 import ./display { Display }
 import ./range { Cut, Range }
-import ./rule { Rule }
 import ./section { OwnMinus, Section }
 
 // Two conditions cut the number line into at most five pieces, and a few more come from where the
@@ -16,7 +15,7 @@ const searched_bands = 8
 
 // Returns the best code that's short enough and serves some band, if there is one. `stepped` has
 // the displays with steps.
-pub fn best_code(bands: [Rule], stepped: [Display]) -> Code? {
+pub fn best_code(bands: [Band], stepped: [Display]) -> Code? {
   claim if result is some(code) { is_short_enough(code.text()) }
 
   near = search(nearest_first(bands), bands, stepped)
@@ -29,14 +28,14 @@ pub fn best_code(bands: [Rule], stepped: [Display]) -> Code? {
   if serves_all(whole, bands) { whole } else { near }
 }
 
-fn serves_all(code: Code?, bands: [Rule]) -> Bool {
-  code is some(found) and bands.all(band => found.serves(band.display, band.range))
+fn serves_all(code: Code?, bands: [Band]) -> Bool {
+  code is some(found) and bands.all(band => found.serves(band.style, band.range))
 }
 
 // Joins the neighbors that the same sections suit, such as `:minus` and `:minus_unless_zero` far
 // from zero. Returns none if that leaves too many for one code.
-fn runs_of(bands: [Rule]) -> List<Rule>? {
-  var runs = List<Rule>()
+fn runs_of(bands: [Band]) -> List<Band>? {
+  var runs = List<Band>()
   for band in bands {
     if edit runs.last() is some(run) and sections_for(run) == sections_for(band) {
       run.range.to = band.range.to
@@ -50,15 +49,15 @@ fn runs_of(bands: [Rule]) -> List<Rule>? {
   runs
 }
 
-fn sections_for(band: Rule) -> List<Section?> {
-  OwnMinus.all.map(own_minus => Section.showing(band.display, band.range, own_minus))
+fn sections_for(band: Band) -> List<Section?> {
+  OwnMinus.all.map(own_minus => Section.showing(band.style, band.range, own_minus))
 }
 
 // Returns the code that costs least for the nearby bands, of which the earlier ones matter more.
-fn search(nearby: [Rule], bands: [Rule], stepped: [Display]) -> Code? {
+fn search(nearby: [Band], bands: [Band], stepped: [Display]) -> Code? {
   claim if result is some(code) { is_short_enough(code.text()) }
 
-  parts = nearby.flat_map(band => parts_by_sign(band.range).map(range => Rule { ..band, range }))
+  parts = nearby.flat_map(band => parts_by_sign(band.range).map(range => Band { ..band, range }))
   zones = zones_for(parts)
   choices = choices_for(parts, bands, stepped)
   band_zones = nearby.map(band => zones_where(zones, zone => zone.is_within(band.range)))
@@ -123,9 +122,9 @@ fn cost_of(draft: Draft, routing: Routing, band_zones: [Zones]) -> Cost {
 }
 
 // Of two bands at the same distance, the positive one comes first.
-fn nearest_first(bands: [Rule]) -> List<Rule> {
+fn nearest_first(bands: [Band]) -> List<Band> {
   center = center_of(bands)
-  var nearby: List<Rule> = [bands[center]]
+  var nearby: List<Band> = [bands[center]]
   for distance in 1..searched_bands {
     for index in [center + distance, center - distance] {
       if nearby.size < searched_bands and bands.get(index) is some(band) { nearby.push(band) }
@@ -136,7 +135,7 @@ fn nearest_first(bands: [Rule]) -> List<Rule> {
 }
 
 // Returns each condition that starts or stops holding just where a part ends.
-fn conditions_for(parts: [Rule]) -> List<Condition> {
+fn conditions_for(parts: [Band]) -> List<Condition> {
   var conditions = List<Condition>()
   for part in parts {
     Range { from, to } = part.range

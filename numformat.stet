@@ -3,8 +3,9 @@
 pub module
 
 import ./alone { is_safe_alone, misleads_nobody }
-import ./bands { bands_for, center_of, is_in_order, shows, split_if_too_long }
+import ./bands { Band, bands_for, center_of, is_in_order, shows, split_if_too_long }
 import ./code { Code, conditions_of, has_no_added_sign, has_one_sign, is_short_enough }
+import ./color
 import ./digits { power_of_ten }
 import ./display
 import ./layout { best_code }
@@ -19,16 +20,17 @@ import ./refusals {
 }
 import ./rule { all_have_good_steps, asks_for, covers, displays_with_steps }
 import ./steps
+import ./style { Style }
 
 pub type Rule = rule.Rule
 pub type Range = range.Range
 pub type Cut = range.Cut
 pub type Display = display.Display
-pub type Sign = display.Sign
+pub type Sign = style.Sign
 pub type Mark = mark.Mark
 pub type MarkFault = mark.MarkFault
-pub type Color = display.Color
-pub type PaletteIndex = display.PaletteIndex
+pub type Color = color.Color
+pub type PaletteIndex = color.PaletteIndex
 pub type Digits = digits.Digits
 pub type Places = digits.Places
 pub type Width = digits.Width
@@ -61,7 +63,7 @@ pub data Preview { value: F64, text: Text, color: Color? }
 pub fn compile(rules: [Rule], otherwise: Display? = none) -> Format fails Problem {
   // Every number is shown as its rule asks.
   claim if succeeds {
-    every value: F64, wanted: Display {
+    every value: F64, wanted: Style {
       if asks_for(rules, otherwise, value, wanted) {
         result.code_for(value).is_right_for(value, wanted)
       }
@@ -76,7 +78,7 @@ pub fn compile(rules: [Rule], otherwise: Display? = none) -> Format fails Proble
 
   // Text that a workbook can't store, or that has a second sign, is refused.
   claim if succeeds {
-    every value: F64, wanted: Display {
+    every value: F64, wanted: Style {
       if asks_for(rules, otherwise, value, wanted) {
         has_safe_text(wanted, value) and not has_plus_on_loss(wanted, value)
       }
@@ -85,7 +87,7 @@ pub fn compile(rules: [Rule], otherwise: Display? = none) -> Format fails Proble
 
   // So is a mark that a workbook can't store, or that isn't one sign.
   claim if succeeds {
-    every value: F64, wanted: Display {
+    every value: F64, wanted: Style {
       if asks_for(rules, otherwise, value, wanted) { has_good_mark(wanted, value) }
     }
   }
@@ -95,9 +97,9 @@ pub fn compile(rules: [Rule], otherwise: Display? = none) -> Format fails Proble
 
   // The code alone shows no number in a step that it hasn't reached, unless that's its own look.
   claim if succeeds {
-    every value: F64, wanted: Display {
+    every value: F64, wanted: Style {
       look = result.main.look_for(value)
-      if asks_for(rules, otherwise, value, wanted) and look != wanted.look() {
+      if asks_for(rules, otherwise, value, wanted) and look != wanted.look {
         (every rule in rules { not rule.display.is_unreached(look, value) })
           and if otherwise is some(display) { not display.is_unreached(look, value) }
       }
@@ -106,8 +108,8 @@ pub fn compile(rules: [Rule], otherwise: Display? = none) -> Format fails Proble
 
   // The code alone shows digits for every number whose own display has them.
   claim if succeeds {
-    every value: F64, wanted: Display {
-      if asks_for(rules, otherwise, value, wanted) and wanted.digits is not none {
+    every value: F64, wanted: Style {
+      if asks_for(rules, otherwise, value, wanted) and wanted.look.digits is not none {
         result.main.look_for(value).digits is not none
       }
     }
@@ -115,7 +117,7 @@ pub fn compile(rules: [Rule], otherwise: Display? = none) -> Format fails Proble
 
   // It shows each loss as a loss too, unless its own display hides the sign.
   claim if succeeds {
-    every value: F64, wanted: Display {
+    every value: F64, wanted: Style {
       if asks_for(rules, otherwise, value, wanted) and value < 0 and wanted.sign != :hidden {
         result.main.shows_as_loss(value)
       }
@@ -142,27 +144,27 @@ pub fn compile(rules: [Rule], otherwise: Display? = none) -> Format fails Proble
 
   // Each of these steps can refuse the rules, so their order decides which problem is reported.
   check_rules(rules, otherwise)
-  merged = bands_for(rules, otherwise)  // This refuses a gap or an overlap.
-  check_text(merged)
-  bands = split_if_too_long(merged)
+  var bands = bands_for(rules, otherwise)  // This refuses a gap or an overlap.
+  check_text(bands)
+  split_if_too_long(edit bands)
   format = format_for(bands, displays_with_steps(rules, otherwise))  // This refuses a long code.
-
-  // If the band at zero was split, a bad mark names its negative half, but a plus names all of it.
   check_marks(bands)
-  check_pluses(merged)
+  check_pluses(bands)
   format
 }
 
 // Nobody takes a loss for a gain, or a gain for a loss.
-pub proof fn sign_is_shown_once(rules: [Rule], otherwise: Display?, value: F64, wanted: Display) {
+pub proof fn sign_is_shown_once(rules: [Rule], otherwise: Display?, value: F64, display: Display) {
+  spec wanted = display.at(value)
+
   require asks_for(rules, otherwise, value, wanted)
 
   claim if compile(rules, otherwise) returns format
-      and wanted.look().shows_zero(value) returns is_zero {
+      and wanted.look.shows_zero(value) returns is_zero {
     signs = format.code_for(value).sign_count(value, is_zero)
     if value >= 0 or wanted.sign == :hidden {
       // Nothing is added to a sign that the caller wrote, such as a dash for zero.
-      signs == wanted.look().signs_in_text()
+      signs == wanted.look.signs_in_text()
     } else if wanted.sign == :minus_unless_zero and is_zero {
       signs == 0
     } else {
@@ -171,13 +173,13 @@ pub proof fn sign_is_shown_once(rules: [Rule], otherwise: Display?, value: F64, 
   }
 
   // So `:minus_unless_zero` can't hide a loss of half a unit or more, however the rounding goes.
-  claim if wanted.look().shows_zero(value) returns true {
-    wanted.digits is some(shown) and value.abs() < shown.scale.unit() / 2
+  claim if wanted.look.shows_zero(value) returns true {
+    wanted.look.digits is some(shown) and value.abs() < shown.scale.unit() / 2
   }
 
-  if compile(rules, otherwise) returns format and wanted.look().shows_zero(value) returns is_zero {
+  if compile(rules, otherwise) returns format and wanted.look.shows_zero(value) returns is_zero {
     prove format.code_for(value).is_right_for(value, wanted)
-    prove if value < 0 and wanted.sign != :hidden { wanted.look().signs_in_text() == 0 }
+    prove if value < 0 and wanted.sign != :hidden { wanted.look.signs_in_text() == 0 }
     prove has_good_mark(wanted, value)
     is_hidden = wanted.sign == :hidden or (wanted.sign == :minus_unless_zero and is_zero)
     if value < 0 and not is_hidden {
@@ -193,9 +195,9 @@ pub proof fn code_alone_shows_one_sign(
   rules: [Rule],
   otherwise: Display?,
   value: F64,
-  wanted: Display,
+  display: Display,
 ) {
-  require asks_for(rules, otherwise, value, wanted), value < 0, wanted.sign != :hidden
+  require asks_for(rules, otherwise, value, display.at(value)), value < 0, display.sign != :hidden
 
   claim if compile(rules, otherwise) returns format
       and format.main.look_for(value).shows_zero(value) returns is_zero {
@@ -221,13 +223,15 @@ pub proof fn steps_follow_the_size(display: Display, value: F64) {
 
 // A preview has the color, the text and the sign that were asked for. How the digits are rounded
 // and written is only tested.
-pub proof fn preview_is_as_asked(rules: [Rule], otherwise: Display?, value: F64, wanted: Display) {
+pub proof fn preview_is_as_asked(rules: [Rule], otherwise: Display?, value: F64, display: Display) {
+  spec wanted = display.at(value)
+
   require asks_for(rules, otherwise, value, wanted)
 
   claim if compile(rules, otherwise) returns format and format.preview(value) returns preview {
-    look = wanted.look()
+    look = wanted.look
     preview.value == value
-      and preview.color == wanted.color
+      and preview.color == wanted.look.color
       and preview.text.bytes
         == wanted.text_for(value, look.show_digits(value), look.shows_zero(value))
   }
@@ -258,12 +262,12 @@ pub proof fn mark_adds_only_its_text(display: Display, mark: Mark, value: F64) {
 
   if marked.written_out(level) returns with_mark
       and hidden.written_out(level) returns without_mark {
-    prove with_mark.look() == without_mark.look()
+    prove with_mark.look == without_mark.look
     prove asks_for([], marked, value, with_mark) and asks_for([], hidden, value, without_mark)
     if compile([], marked) returns _ and value < 0 { one_sign_has_text(mark) }
 
-    preview_is_as_asked([], marked, value, with_mark)
-    preview_is_as_asked([], hidden, value, without_mark)
+    preview_is_as_asked([], marked, value, marked)
+    preview_is_as_asked([], hidden, value, hidden)
   }
 }
 
@@ -290,11 +294,11 @@ pub fn Format.code(self) -> Text {
 // Returns what a cell with this code and these extra rules would show.
 pub fn Format.preview(self, value: F64) -> Preview fails Problem {
   claim fails == not value.is_finite()
-  claim every wanted: Display {
+  claim every wanted: Style {
     if succeeds and @code_for(value).is_right_for(value, wanted) {
-      look = wanted.look()
+      look = wanted.look
       result.value == value
-        and result.color == wanted.color
+        and result.color == wanted.look.color
         and result.text.bytes
           == wanted.text_for(value, look.show_digits(value), look.shows_zero(value))
     }
@@ -349,11 +353,11 @@ fn Format.code_for(self, value: F64) -> read Code {
 }
 
 // Returns the cell's own code, and an extra rule for each band that it doesn't serve.
-fn format_for(bands: [Rule], stepped: [Display]) -> Format fails Problem {
+fn format_for(bands: [Band], stepped: [Display]) -> Format fails Problem {
   proved require is_in_order(bands)
 
   claim if succeeds {
-    every value: F64, wanted: Display {
+    every value: F64, wanted: Style {
       if value.is_finite() and shows(bands, value, wanted) {
         result.code_for(value).is_right_for(value, wanted)
       }
@@ -364,7 +368,7 @@ fn format_for(bands: [Rule], stepped: [Display]) -> Format fails Problem {
   Format { main, extra_rules: extra_rules_for(bands, main) }
 }
 
-fn main_code_for(bands: [Rule], stepped: [Display]) -> Code fails Problem {
+fn main_code_for(bands: [Band], stepped: [Display]) -> Code fails Problem {
   claim if succeeds { is_short_enough(result.text()) }
   claim if succeeds { misleads_nobody(result, bands, stepped) }
 
@@ -380,7 +384,7 @@ fn main_code_for(bands: [Rule], stepped: [Display]) -> Code fails Problem {
   short_code_for(plain_band_for(bands, stepped))
 }
 
-fn extra_rules_for(bands: [Rule], main: Code) -> List<ExtraRule> fails Problem {
+fn extra_rules_for(bands: [Band], main: Code) -> List<ExtraRule> fails Problem {
   claim if succeeds { stand_in_for(result, bands, main) }
   claim if succeeds and is_in_order(bands) { are_apart(result) }
   claim if succeeds {
@@ -392,7 +396,7 @@ fn extra_rules_for(bands: [Rule], main: Code) -> List<ExtraRule> fails Problem {
     invariant if is_in_order(bands) { are_apart(rules) }
     invariant stand_in_for(rules, bands[..at], main)
 
-    if main.serves(band.display, band.range) { continue }
+    if main.serves(band.style, band.range) { continue }
     rules.push(ExtraRule { range: band.range, own: short_code_for(band) })
   }
 
@@ -411,14 +415,14 @@ spec fn are_apart(rules: [ExtraRule]) -> Bool {
 
 // Whether each rule is right for one of the bands, and each band that the main code gets wrong has
 // a rule.
-spec fn stand_in_for(rules: [ExtraRule], bands: [Rule], main: Code) -> Bool {
+spec fn stand_in_for(rules: [ExtraRule], bands: [Band], main: Code) -> Bool {
   (every rule in rules {
     any band in bands {
-      identical(rule.range, band.range) and rule.own.is_right_for_all(band.range, band.display)
+      identical(rule.range, band.range) and rule.own.is_right_for_all(band.range, band.style)
     }
   })
     and every band in bands {
-      main.is_right_for_all(band.range, band.display)
+      main.is_right_for_all(band.range, band.style)
         or any rule in rules { identical(rule.range, band.range) }
     }
 }

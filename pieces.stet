@@ -1,17 +1,19 @@
-// Writes steps out, by cutting each rule into pieces whose numbers all take the same step.
+// Writes steps out, by cutting each rule into pieces whose numbers all take the same step. A
+// piece is a band that hasn't been merged with its neighbors yet.
 
+import ./bands { Band, has_band }
 import ./display { Display }
 import ./range { Cut, Range }
 import ./rule { Rule, covers }
 
-// Returns the rules that a caller would write by hand, with one for each step on each side of zero.
-pub fn without_steps(rules: [Rule]) -> List<Rule> {
+// Returns the pieces of all the rules, with one for each step on each side of zero.
+pub fn without_steps(rules: [Rule]) -> List<Band> {
   proved require every rule in rules { rule.range.is_proper() and rule.display.has_good_steps() }
 
   claim every piece in result { piece.range.is_proper() }
   claim stand_for(result, rules)
 
-  var pieces = List<Rule>()
+  var pieces = List<Band>()
   for at, rule in rules {
     invariant every piece in pieces { piece.range.is_proper() }
     invariant stand_for(pieces, rules[..at])
@@ -23,24 +25,24 @@ pub fn without_steps(rules: [Rule]) -> List<Rule> {
 }
 
 // Whether the pieces have just the rules' numbers, and ask for all that the rules do.
-spec fn stand_for(pieces: [Rule], rules: [Rule]) -> Bool {
+spec fn stand_for(pieces: [Band], rules: [Rule]) -> Bool {
   (every value: F64 {
-    if covers(pieces, value) { covers(rules, value) }
+    if has_band(pieces, value) { covers(rules, value) }
   })
     and every rule in rules {
       every value: F64 {
         if rule.range.has(value) {
           any piece in pieces {
-            piece.range.has(value) and piece.display == rule.display.at(value)
+            piece.range.has(value) and piece.style == rule.display.at(value)
           }
         }
       }
     }
 }
 
-// Whether the pieces follow one another from the range's start to its end, and each has the display
+// Whether the pieces follow one another from the range's start to its end, and each has the style
 // that's asked for all of its numbers.
-spec fn divide(pieces: [Rule], range: Range, display: Display) -> Bool {
+spec fn divide(pieces: [Band], range: Range, display: Display) -> Bool {
   range.to == (if pieces.last() is some(last) { last.range.to } else { range.from })
     and (every at, piece in pieces {
       piece.range.is_proper()
@@ -48,22 +50,22 @@ spec fn divide(pieces: [Rule], range: Range, display: Display) -> Bool {
         and piece.range.from == if at == 0 { range.from } else { pieces[at - 1].range.to }
     })
     and (every value: F64 {
-      if range.has(value) { covers(pieces, value) }
+      if range.has(value) { has_band(pieces, value) }
     })
     and every piece in pieces {
       every value: F64 {
-        if piece.range.has(value) { piece.display == display.at(value) }
+        if piece.range.has(value) { piece.style == display.at(value) }
       }
     }
 }
 
-// Returns a rule for each piece of the range that takes one step, from its lowest numbers up.
-pub fn pieces_of(range: Range, display: Display) -> List<Rule> {
+// Returns each piece of the range that takes one step, from its lowest numbers up.
+pub fn pieces_of(range: Range, display: Display) -> List<Band> {
   proved require range.is_proper() and display.has_good_steps()
 
   claim divide(result, range, display)
 
-  var pieces = List<Rule>(), from = range.from
+  var pieces = List<Band>(), from = range.from
   for position in -display.steps.size..display.steps.size + 1 {
     invariant range.from.is_at_most(from) and from.is_at_most(range.to)
     invariant divide(pieces, Range { ..range, to: from }, display)
@@ -80,7 +82,7 @@ pub fn pieces_of(range: Range, display: Display) -> List<Rule> {
       if piece.has(value) { position_is_level(display, position, value) }
     }
 
-    pieces.push(Rule { range: piece, display: display.written_out(position.abs()) })
+    pieces.push(Band { range: piece, style: display.written_out(position.abs()) })
     from = piece.to
   }
 

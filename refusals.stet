@@ -1,37 +1,39 @@
 // The checks that refuse a caller's rules, in the order that `compile` makes them. Gaps and
 // overlaps aren't here, since bands.stet finds those as it merges.
 
-import ./bands { shows }
+import ./bands { Band, shows }
 import ./code { Code, is_short_enough, max_length }
 import ./digits { is_writable }
-import ./display { Display, has_unstorable_char, is_storable }
+import ./display { Display }
 import ./problem { Problem }
 import ./range { Range }
 import ./rule { Rule, all_have_good_steps }
 import ./steps { find_fault }
+import ./storable { has_unstorable_char, is_storable }
+import ./style { Style }
 
-// Whether a workbook can store the display's text, and it adds no second sign to this number.
-pub spec fn has_safe_text(display: Display, value: F64) -> Bool {
+// Whether a workbook can store the style's text, and it adds no second sign to this number.
+pub spec fn has_safe_text(style: Style, value: F64) -> Bool {
   opaque
 
-  is_storable(display.prefix)
-    and is_storable(display.suffix)
-    and (value >= 0 or display.sign == :hidden or not display.look().has_sign_in_text())
+  is_storable(style.look.prefix)
+    and is_storable(style.look.suffix)
+    and (value >= 0 or style.sign == :hidden or not style.look.has_sign_in_text())
 }
 
-// Whether this number would get a plus from the display's text, as well as its own sign.
-pub spec fn has_plus_on_loss(display: Display, value: F64) -> Bool {
-  value < 0 and display.sign != :hidden and display.look().has_plus_in_text()
+// Whether this number would get a plus from the style's text, as well as its own sign.
+pub spec fn has_plus_on_loss(style: Style, value: F64) -> Bool {
+  value < 0 and style.sign != :hidden and style.look.has_plus_in_text()
 }
 
-// Whether any mark that this number gets from the display can be stored, and is one sign, even
-// with the display's text.
-pub spec fn has_good_mark(display: Display, value: F64) -> Bool {
-  if value < 0 and display.sign is :mark(mark) {
+// Whether any mark that this number gets from the style can be stored, and is one sign, even
+// with the style's text.
+pub spec fn has_good_mark(style: Style, value: F64) -> Bool {
+  if value < 0 and style.sign is :mark(mark) {
     is_storable(mark.before)
       and is_storable(mark.after)
       and mark.is_one_sign()
-      and if display.sign.simplest() is :mark(_) { display.look().has_room_for(mark) }
+      and if style.sign.simplest() is :mark(_) { style.look.has_room_for(mark) }
   }
 }
 
@@ -75,70 +77,78 @@ fn check_steps(display: Display, range: Range?) fails Problem {
 }
 
 // Refuses the first band whose text can't be stored, or gives a loss a second sign.
-pub fn check_text(bands: [Rule]) fails Problem {
+pub fn check_text(bands: [Band]) fails Problem {
   claim if succeeds {
-    every value: F64, display: Display {
-      if shows(bands, value, display) { has_safe_text(display, value) }
+    every value: F64, style: Style {
+      if shows(bands, value, style) { has_safe_text(style, value) }
     }
   }
 
   for band in bands {
-    if band.display.has_unstorable_text() { fail :control_character(band.range) }
-    if signs_losses(band) and band.display.look().has_sign_in_text() {
-      fail :sign_in_text(band.range)
-    }
+    look = band.style.look
+    check_stored(look.prefix, look.suffix, band.range)
+    if signs_losses(band) and look.has_sign_in_text() { fail :sign_in_text(band.range) }
   }
 }
 
 // Returns a code for just this band, or refuses the band if that's too long.
-pub fn short_code_for(band: Rule) -> Code fails Problem {
-  claim if succeeds { result.is_right_for_all(band.range, band.display) }
+pub fn short_code_for(band: Band) -> Code fails Problem {
+  claim if succeeds { result.is_right_for_all(band.range, band.style) }
   claim if succeeds { is_short_enough(result.text()) }
 
-  own = Code.showing(band.display, band.range)
+  own = Code.showing(band.style, band.range)
   if own.length() > max_length { fail :too_long(band.range) }
   own
 }
 
 // Refuses the first mark that a negative number takes, and that can't be stored or isn't one sign.
 // A long mark takes long to judge, so each has to have fitted in a code by now.
-pub fn check_marks(bands: [Rule]) fails Problem {
+pub fn check_marks(bands: [Band]) fails Problem {
   claim if succeeds {
-    every value: F64, display: Display {
-      if shows(bands, value, display) { has_good_mark(display, value) }
+    every value: F64, style: Style {
+      if shows(bands, value, style) { has_good_mark(style, value) }
     }
   }
 
   for band in bands {
-    :mark(mark) = band.display.sign else continue
+    :mark(mark) = band.style.sign else continue
     if not band.range.has_negatives() { continue }
-    if has_unstorable_char(mark.before) or has_unstorable_char(mark.after) {
-      fail :control_character(band.range)
-    }
-
+    check_stored(mark.before, mark.after, band.range)
     if mark.find_fault() is some(fault) { fail :bad_mark(band.range, fault) }
 
     // A mark that's spelled like another sign is judged as that sign is, by `check_text` alone.
-    if band.display.sign.simplest() is :mark(_) and band.display.look().doubles(mark) {
+    if band.style.sign.simplest() is :mark(_) and band.style.look.doubles(mark) {
       fail :sign_in_text(band.range)
     }
   }
 }
 
 // Refuses the first band whose text has a plus where the sign of a loss is shown too.
-pub fn check_pluses(bands: [Rule]) fails Problem {
+pub fn check_pluses(bands: [Band]) fails Problem {
   claim if succeeds {
-    every value: F64, display: Display {
-      if shows(bands, value, display) { not has_plus_on_loss(display, value) }
+    every value: F64, style: Style {
+      if shows(bands, value, style) { not has_plus_on_loss(style, value) }
     }
   }
 
-  for band in bands {
-    if signs_losses(band) and band.display.look().has_plus_in_text() {
-      fail :plus_in_text(band.range)
-    }
+  for at, band in bands {
+    if not (signs_losses(band) and band.style.look.has_plus_in_text()) { continue }
+
+    // Like any problem with the text, this names all of a band that was split at zero. Only its
+    // two halves can be neighbors with the same style.
+    is_half = bands.get(at + 1)?.style == band.style
+    fail :plus_in_text(Range {
+      ..band.range,
+      to: bands[if is_half { at + 1 } else { at }].range.to,
+    })
   }
 }
 
+fn check_stored(before: Str, after: Str, range: Range) fails Problem {
+  claim succeeds == (is_storable(before) and is_storable(after))
+
+  if has_unstorable_char(before) or has_unstorable_char(after) { fail :control_character(range) }
+}
+
 // Whether the band has negative numbers, and their sign isn't hidden.
-fn signs_losses(band: Rule) -> Bool { band.range.has_negatives() and band.display.sign != :hidden }
+fn signs_losses(band: Band) -> Bool { band.range.has_negatives() and band.style.sign != :hidden }

@@ -2,6 +2,7 @@
 
 import ./display { Display }
 import ./range { Range }
+import ./style { Style }
 
 // Asks for the numbers in a range to be shown in one way.
 pub data Rule { range: Range, display: Display }
@@ -10,13 +11,12 @@ pub spec fn covers(rules: [Rule], value: F64) -> Bool {
   any rule in rules { rule.range.has(value) }
 }
 
-// Whether the caller asked for this number to be shown by this display, once its step is written
-// out.
-pub spec fn asks_for(rules: [Rule], otherwise: Display?, value: F64, display: Display) -> Bool {
+// Whether the caller asked for this number to be shown in this style.
+pub spec fn asks_for(rules: [Rule], otherwise: Display?, value: F64, style: Style) -> Bool {
   if covers(rules, value) {
-    any rule in rules { rule.range.has(value) and rule.display.at(value) == display }
+    any rule in rules { rule.range.has(value) and rule.display.at(value) == style }
   } else {
-    value.is_finite() and otherwise is some(other) and other.at(value) == display
+    value.is_finite() and otherwise is some(display) and display.at(value) == style
   }
 }
 

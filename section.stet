@@ -1,12 +1,13 @@
-// One section of a format code, and which displays it can stand for.
+// One section of a format code, and which styles it can stand for.
 
-import ./display { Display, Look }
 import ./literal {
   Token, active_part, as_active, as_literal, has_no_quoting, quoted, reads_as, tightly_quoted,
   tokens_in,
 }
+import ./look { Look }
 import ./mark { Mark }
 import ./range { Range }
+import ./style { Style }
 
 // The sign that's written into a section. Every number that reaches the section gets it. A
 // mark is kept behind a pointer, since the search copies many sections and most have none.
@@ -36,13 +37,13 @@ pub type OwnMinus = added | dropped | uncertain
 
 pub data Section { look: Look, sign: WrittenSign = :unmarked }
 
-// Whether a number that reaches this section is shown as the display asks.
-pub spec fn Section.is_right_for(self, value: F64, own_minus: OwnMinus, display: Display) -> Bool {
-  Display { digits, prefix, suffix, color, .. } = display
-  if @look != (Look { digits, prefix, suffix, color }) { return false }
+// Whether a number that reaches this section is shown as the style asks.
+pub spec fn Section.is_right_for(self, value: F64, own_minus: OwnMinus, style: Style) -> Bool {
+  if @look != style.look { return false }
   if value >= 0 { return @sign == :unmarked }
 
-  sign = display.sign.simplest()
+  digits = @look.digits
+  sign = style.sign.simplest()
   may_round_to_zero = digits is some(shown) and not (value <= -shown.smallest_visible())
   must_round_to_zero = digits is some(shown) and value >= -shown.largest_invisible()
   match own_minus {
@@ -83,15 +84,15 @@ pub spec fn Section.shows_as_loss(self, value: F64, own_minus: OwnMinus) -> Bool
     and (must_round_to_zero or @sign_count(value, own_minus, false) == 1)
 }
 
-// Returns a section that shows the range's numbers as the display asks, if there is one.
-pub fn Section.showing(display: Display, range: Range, own_minus: OwnMinus) -> Section? {
+// Returns a section that shows the range's numbers as the style asks, if there is one.
+pub fn Section.showing(style: Style, range: Range, own_minus: OwnMinus) -> Section? {
   claim if result is some(section) {
     every value: F64 {
-      if range.has(value) { section.is_right_for(value, own_minus, display) }
+      if range.has(value) { section.is_right_for(value, own_minus, style) }
     }
   }
 
-  look = display.look()
+  look = style.look
   if not range.has_negatives() { return Section { look } }
 
   is_always_visible = look.digits is some(digits) and range.to.at <= -digits.smallest_visible()
@@ -99,7 +100,7 @@ pub fn Section.showing(display: Display, range: Range, own_minus: OwnMinus) -> S
   match own_minus {
     :uncertain => none
     :added => {
-      is_enough = match display.sign.simplest() {
+      is_enough = match style.sign.simplest() {
         :minus => is_always_visible
         :minus_unless_zero => look.digits is not none
         :hidden => is_never_visible
@@ -112,7 +113,7 @@ pub fn Section.showing(display: Display, range: Range, own_minus: OwnMinus) -> S
       // A written sign would land on the range's other numbers too.
       if not range.is_within(Range.below(0)) { return none }
 
-      sign: WrittenSign = match display.sign.simplest() {
+      sign: WrittenSign = match style.sign.simplest() {
         :minus_unless_zero if is_never_visible => :unmarked
         :minus_unless_zero if look.digits is not none and not is_always_visible => return none
         :minus | :minus_unless_zero => :minus
@@ -172,23 +173,35 @@ pub proof fn text_has_no_effect(section: Section, condition: Str) {
 fn Section.body(self) -> Text {
   claim reads_as(result, @body_tokens())
 
-  body = if @sign is :mark(mark) {
-    // A mark shares the quotes of the text beside it, which keeps the code short.
-    start = mark.before + @look.prefix
-    end = @look.suffix + mark.after
-    digits = @digits_code()
-    if digits.is_empty() { quoted(start + end) } else { "{quoted(start)}{digits}{quoted(end)}" }
-  } else {
-    prove has_no_quoting(@sign.opening()) and has_no_quoting(@sign.closing())
-
-    // With no digits, the prefix has the caller's fields joined, which mustn't make it longer.
-    prefix = if @look.digits is none { tightly_quoted(@look.prefix) } else { quoted(@look.prefix) }
-    prove reads_as(prefix, as_literal(@look.prefix))
-    "{@sign.opening()}{prefix}{@digits_code()}{quoted(@look.suffix)}{@sign.closing()}"
-  }
+  body = if @look.digits is none { @text_only_body() } else { @body_with_digits() }
 
   // An empty code would mean the General format, so showing nothing takes empty quotes.
   if body.is_empty() { `""` } else { body }
+}
+
+fn Section.body_with_digits(self) -> Text {
+  claim reads_as(result, @body_tokens())
+
+  // A mark shares the quotes of the text beside it, which keeps the code short.
+  if @sign is :mark(mark) {
+    start = quoted(mark.before + @look.prefix)
+    return "{start}{@digits_code()}{quoted(@look.suffix + mark.after)}"
+  }
+
+  prove has_no_quoting(@sign.opening()) and has_no_quoting(@sign.closing())
+  "{@sign.opening()}{quoted(@look.prefix)}{@digits_code()}{quoted(@look.suffix)}{@sign.closing()}"
+}
+
+// The text is the caller's fields joined, and that mustn't make a code longer than they'd be apart.
+// Only text without a mark needs tight quotes for that. A mark and its text go in the same quotes
+// whichever fields that text came from, so joining those costs it nothing.
+fn Section.text_only_body(self) -> Text {
+  claim if @look.digits is none { reads_as(result, @body_tokens()) }
+
+  if @sign is :mark(mark) { return quoted(mark.before + @look.prefix + mark.after) }
+
+  prove has_no_quoting(@sign.opening()) and has_no_quoting(@sign.closing())
+  "{@sign.opening()}{tightly_quoted(@look.prefix)}{@sign.closing()}"
 }
 
 fn Section.color_code(self) -> Text {
@@ -205,9 +218,9 @@ fn Section.digits_code(self) -> Text {
 
 // Returns what a cell shows when a finite number reaches this section.
 pub fn Section.show(self, value: F64, own_minus: OwnMinus) -> Text {
-  claim every display: Display {
-    if value.is_finite() and @is_right_for(value, own_minus, display) {
-      result.bytes == display.text_for(value, @look.show_digits(value), @look.shows_zero(value))
+  claim every style: Style {
+    if value.is_finite() and @is_right_for(value, own_minus, style) {
+      result.bytes == style.text_for(value, @look.show_digits(value), @look.shows_zero(value))
     }
   }
 

@@ -1,5 +1,5 @@
 import ./digits { Digits }
-import ./display { Sign }
+import ./style { Sign }
 
 const credit = Sign.mark(Mark { after: " CR" })
 
@@ -13,7 +13,8 @@ const signs: List<Sign> = [
 ]
 
 fn written(sign: Sign, range: Range, own_minus: OwnMinus) -> Text? {
-  Section.showing(Display { prefix: "$", sign }, range, own_minus).map(section => section.code(""))
+  style = Style { look: Look { prefix: "$" }, sign }
+  Section.showing(style, range, own_minus).map(section => section.code(""))
 }
 
 test "where the spreadsheet drops the minus, the section writes the sign" {
@@ -54,12 +55,12 @@ test "an uncertain minus is never relied on, and other numbers get no sign" {
 }
 
 test "a section's code and what it shows" {
-  display = Display { digits: Digits { scale: :thousands }, suffix: "K", color: :palette(10) }
-  section = Section { look: display.look(), sign: :parentheses }
+  look = Look { digits: Digits { scale: :thousands }, suffix: "K", color: :palette(10) }
+  section = Section { look, sign: :parentheses }
   expect section.code("[<0]") == `[Color10][<0](0,"K")`
   expect section.show(-12_500, :dropped) == "(13K)"
 
-  plain = Section { look: display.look() }
+  plain = Section { look }
   expect plain.show(-500, :added) == "-1K" and plain.show(-499, :added) == "0K"
-  expect Section { look: Display.only_text("").look() }.code("") == `""`
+  expect Section { look: Look { digits: none } }.code("") == `""`
 }
