@@ -3,7 +3,7 @@
 
 import ./literal { Token, as_active, has_no_quoting, reads_as }
 import ./look { Look }
-import ./range { Range }
+import ./range { Cut, Range }
 import ./section { OwnMinus, Section }
 import ./style { Style }
 
@@ -18,6 +18,15 @@ pub table Comparison | symbol: Str {
 }
 
 pub data Condition { comparison: Comparison, bound: F64 }
+
+// These two hold for the numbers on one side of a cut.
+pub fn Condition.above_cut(cut: Cut) -> Condition {
+  Condition { comparison: if cut.is_after { :above } else { :at_least }, bound: cut.at }
+}
+
+pub fn Condition.below_cut(cut: Cut) -> Condition {
+  Condition { comparison: if cut.is_after { :at_most } else { :below }, bound: cut.at }
+}
 
 pub fn Condition.holds(self, value: F64) -> Bool {
   match @comparison {
@@ -63,9 +72,7 @@ pub fn conditions_of(range: Range) -> List<Condition> {
   Range { from, to } = range
   if from.at == to.at { return [Condition { comparison: :exactly, bound: from.at }] }
 
-  lower = Condition { comparison: if from.is_after { :above } else { :at_least }, bound: from.at }
-  upper = Condition { comparison: if to.is_after { :at_most } else { :below }, bound: to.at }
-  [lower, upper].filter(condition => condition.bound.is_finite())
+  [Condition.above_cut(from), Condition.below_cut(to)].filter(it => it.bound.is_finite())
 }
 
 const not_negative = Condition { comparison: :at_least, bound: 0 }
@@ -137,6 +144,21 @@ fn Routing.is_implied(self) -> Bool {
   }
 
   @conditions == [not_negative] or @conditions == [positive, negative]
+}
+
+fn Routing.condition_text(self, index: Size) -> Text {
+  claim has_no_quoting(result)
+
+  if @is_implied() { return "" }
+  condition = @conditions.get(index) else return ""
+  "[{condition.comparison.symbol}{condition.bound.without_exponent()}]"
+}
+
+// How much of a code's length isn't its sections: the conditions, and a semicolon for each.
+pub fn Routing.length(self) -> Int {
+  var length = 0
+  for index in 0..@conditions.size { length += @condition_text(index).size + 1 }
+  length
 }
 
 pub data Code { routing: Routing, sections: List<Section> }
@@ -224,7 +246,7 @@ pub fn Code.serves(self, style: Style, range: Range) -> Bool {
 // What a spreadsheet should find in the text of the first `count` sections.
 pub spec fn Code.tokens(self, count: Int) -> [Token] {
   if not (0 < count <= @sections.size) { return [] }
-  last = @sections[count - 1].tokens(@condition_text(count - 1))
+  last = @sections[count - 1].tokens(@routing.condition_text(count - 1))
   if count == 1 { last } else { @tokens(count - 1) + as_active(";") + last }
 }
 
@@ -237,7 +259,7 @@ pub fn Code.text(self) -> Text {
     invariant reads_as(text, @tokens(index))
 
     if index > 0 { text.push(';') }
-    text.add(section.code(@condition_text(index)))
+    text.add(section.code(@routing.condition_text(index)))
   }
 
   text
@@ -270,12 +292,4 @@ fn Code.serves_in_one_section(self, style: Style, range: Range) -> Bool {
 
   index = @routing.index_for_all(range) else return false
   Section.showing(style, range, @routing.own_minus(index)) == @sections[index]
-}
-
-fn Code.condition_text(self, index: Size) -> Text {
-  claim has_no_quoting(result)
-
-  if @routing.is_implied() { return "" }
-  condition = @routing.conditions.get(index) else return ""
-  "[{condition.comparison.symbol}{condition.bound.without_exponent()}]"
 }

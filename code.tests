@@ -57,3 +57,10 @@ test "a code doesn't serve a range whose boundary goes elsewhere" {
 }
 
 expect Code.showing(only_text("é😀"), Range.above(0)).length() == 5
+
+test "a code is as long as its routing and its sections" (routing: Routing) {
+  for conditions in [routing.conditions, [not_negative], [positive, negative]] {
+    code = lettered(conditions)
+    expect code.length() == code.routing.length() + `"a"`.size * code.sections.size
+  }
+}
