@@ -86,8 +86,12 @@ pub fn bands_for(rules: [Rule], otherwise: Display?) -> List<Band> fails Problem
     }
 
     invariant every value: F64 {
+      if has_band(bands, value) and not has_band(sorted, value) { otherwise is not none }
+    }
+
+    invariant every value: F64, style: Style {
       if has_band(bands, value) and not has_band(sorted, value) {
-        otherwise is some(display) and shows(bands, value, display.at(value))
+        if otherwise is some(display) and display.at(value) == style { shows(bands, value, style) }
       }
     }
 

@@ -46,10 +46,10 @@ internal spec fn Display.last_reached(self, count: Int, value: F64) -> Int {
   }
 }
 
+internal spec fn Display.level_for(self, value: F64) -> Int { @last_reached(@steps.size, value) }
+
 // How this display asks for one number to be shown.
-internal spec fn Display.at(self, value: F64) -> Style {
-  @written_out(@last_reached(@steps.size, value))
-}
+internal spec fn Display.at(self, value: F64) -> Style { @written_out(@level_for(value)) }
 
 spec fn Display.has_look(self, level: Int, look: Look) -> Bool {
   0 <= level <= @steps.size

@@ -8,10 +8,10 @@ import ./code { Code, conditions_of, has_no_added_sign, has_one_sign, is_short_e
 import ./color
 import ./digits { power_of_ten }
 import ./display
+import ./last_resort { plain_band_for }
 import ./layout { best_code }
 import ./literal { reads_as }
 import ./mark { one_sign_has_text }
-import ./last_resort { plain_band_for }
 import ./problem
 import ./range
 import ./refusals {
@@ -155,11 +155,9 @@ pub fn compile(rules: [Rule], otherwise: Display? = none) -> Format fails Proble
 
 // Nobody takes a loss for a gain, or a gain for a loss.
 pub proof fn sign_is_shown_once(rules: [Rule], otherwise: Display?, value: F64, display: Display) {
-  spec wanted = display.at(value)
-
-  require asks_for(rules, otherwise, value, wanted)
-
-  claim if compile(rules, otherwise) returns format
+  claim if display.written_out(display.level_for(value)) returns wanted
+      and asks_for(rules, otherwise, value, wanted)
+      and compile(rules, otherwise) returns format
       and wanted.look.shows_zero(value) returns is_zero {
     signs = format.code_for(value).sign_count(value, is_zero)
     if value >= 0 or wanted.sign == :hidden {
@@ -173,11 +171,15 @@ pub proof fn sign_is_shown_once(rules: [Rule], otherwise: Display?, value: F64, 
   }
 
   // So `:minus_unless_zero` can't hide a loss of half a unit or more, however the rounding goes.
-  claim if wanted.look.shows_zero(value) returns true {
+  claim if display.written_out(display.level_for(value)) returns wanted
+      and wanted.look.shows_zero(value) returns true {
     wanted.look.digits is some(shown) and value.abs() < shown.scale.unit() / 2
   }
 
-  if compile(rules, otherwise) returns format and wanted.look.shows_zero(value) returns is_zero {
+  if display.written_out(display.level_for(value)) returns wanted
+      and asks_for(rules, otherwise, value, wanted)
+      and compile(rules, otherwise) returns format
+      and wanted.look.shows_zero(value) returns is_zero {
     prove format.code_for(value).is_right_for(value, wanted)
     prove if value < 0 and wanted.sign != :hidden { wanted.look.signs_in_text() == 0 }
     prove has_good_mark(wanted, value)
@@ -197,9 +199,11 @@ pub proof fn code_alone_shows_one_sign(
   value: F64,
   display: Display,
 ) {
-  require asks_for(rules, otherwise, value, display.at(value)), value < 0, display.sign != :hidden
+  require value < 0, display.sign != :hidden
 
-  claim if compile(rules, otherwise) returns format
+  claim if display.written_out(display.level_for(value)) returns wanted
+      and asks_for(rules, otherwise, value, wanted)
+      and compile(rules, otherwise) returns format
       and format.main.look_for(value).shows_zero(value) returns is_zero {
     signs = format.main.sign_count(value, is_zero)
     (signs == 1 or (is_zero and signs == 0)) and not format.main.look_for(value).has_plus_in_text()
@@ -211,10 +215,10 @@ pub proof fn code_alone_shows_one_sign(
 pub proof fn steps_follow_the_size(display: Display, value: F64) {
   require display.has_good_steps(), value.is_finite()
 
-  spec level = display.last_reached(display.steps.size, value)
+  spec level = display.level_for(value)
 
   // A loss takes the same step as a gain of the same size.
-  claim level == display.last_reached(display.steps.size, -value)
+  claim level == display.level_for(-value)
   claim every at, step in display.steps {
     start = power_of_ten(step.magnitude())
     if at < level { value.abs() > start * 0.49 } else { value.abs() < start }
@@ -224,11 +228,10 @@ pub proof fn steps_follow_the_size(display: Display, value: F64) {
 // A preview has the color, the text and the sign that were asked for. How the digits are rounded
 // and written is only tested.
 pub proof fn preview_is_as_asked(rules: [Rule], otherwise: Display?, value: F64, display: Display) {
-  spec wanted = display.at(value)
-
-  require asks_for(rules, otherwise, value, wanted)
-
-  claim if compile(rules, otherwise) returns format and format.preview(value) returns preview {
+  claim if display.written_out(display.level_for(value)) returns wanted
+      and asks_for(rules, otherwise, value, wanted)
+      and compile(rules, otherwise) returns format
+      and format.preview(value) returns preview {
     look = wanted.look
     preview.value == value
       and preview.color == wanted.look.color
@@ -244,7 +247,7 @@ pub proof fn mark_adds_only_its_text(display: Display, mark: Mark, value: F64) {
 
   spec marked = Display { ..display, sign: :mark(mark) }
   spec hidden = Display { ..display, sign: :hidden }
-  spec level = marked.last_reached(display.steps.size, value)
+  spec level = marked.level_for(value)
 
   claim if marked.written_out(level) returns _ and hidden.written_out(level) returns _ {
     if compile([], marked) returns format and format.preview(value) returns shown {
@@ -360,6 +363,22 @@ fn format_for(bands: [Band], stepped: [Display]) -> Format fails Problem {
     every value: F64, wanted: Style {
       if value.is_finite() and shows(bands, value, wanted) {
         result.code_for(value).is_right_for(value, wanted)
+      }
+    }
+  }
+
+  // Without these two, the proofs in `compile` take a long search.
+  claim if succeeds {
+    every rule in result.extra_rules { rule.range.is_proper() }
+  }
+
+  claim if succeeds {
+    every value: F64, wanted: Style {
+      look = result.main.look_for(value)
+      if value.is_finite() and shows(bands, value, wanted) {
+        (wanted.look.digits is none or look.digits is not none)
+          and (value >= 0 or wanted.sign == :hidden or result.main.shows_as_loss(value))
+          and (look == wanted.look or every it in stepped { not it.is_unreached(look, value) })
       }
     }
   }

@@ -96,7 +96,7 @@ proof fn position_is_level(display: Display, position: Int, value: F64) {
   require end_at(display, position).is_above(value)
   require position == -display.steps.size or end_at(display, position - 1).is_below(value)
 
-  claim display.last_reached(display.steps.size, value) == position.abs()
+  claim display.level_for(value) == position.abs()
 }
 
 // Where the numbers at a position end. Gains that have reached n steps are at n, and losses at -n.
