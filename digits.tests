@@ -1,3 +1,5 @@
+import ./tests/helpers { has_only_zeros }
+
 test "placeholders" {
   expect Digits {}.code() == "0"
   expect Digits { is_grouped: true, places: 2 }.code() == "#,##0.00"
@@ -39,8 +41,6 @@ test "only 15 significant digits are shown" {
   expect Digits {}.show(1e300) == "1" + "0".repeat(300)
   expect Digits { places: 30 }.show(5e-324) == "0." + "0".repeat(30)
 }
-
-fn has_only_zeros(shown: Str) -> Bool { not shown.bytes.any(byte => byte is '1'..='9') }
 
 test "nothing from the smallest visible number up rounds to zero" (digits: Digits, value: F64) {
   smallest = digits.smallest_visible()

@@ -1,16 +1,7 @@
 // What a viewer that ignores extra rules shows.
 
 import numformat { Digits, Display, Format, Range, Rule, compile, standard_steps }
-import ./sheet { Account, Cell }
-import ./step_cases { expect_shown }
-
-fn expect_alone(format: Format, answers: [(F64, Str)], color: Str = "") {
-  for (x, text) in answers {
-    for account in Account.all {
-      expect (x, sheet.show(format.code(), x, account)) == (x, Cell { text, color })
-    }
-  }
-}
+import ./helpers { expect_alone, expect_shown }
 
 const dash_for_zero = Rule { range: Range.exactly(0), display: Display.only_text("-") }
 const percent = Display { digits: Digits { scale: :percent } }

@@ -2,7 +2,7 @@
 // as a viewer that ignores extra rules would.
 
 import numformat { Color, Digits, Display, Mark, Range, Rule, Sign, compile }
-import ./model { previewed }
+import ./helpers { Span, has_digits, has_only_zeros, previewed, shown_alone }
 import ./sheet { Account, Cell }
 
 const all_digits: List<Digits?> = [Digits {}, Digits { scale: :thousands }, none]
@@ -34,44 +34,39 @@ fn Style.display(self, has_losses: Bool) -> Display {
   }
 }
 
-// A range, with numbers at or near its ends.
-data Piece { range: Range, ends: [F64; 2] }
-
-const pieces: List<Piece> = [
-  Piece { range: Range.below(-2_000), ends: [-5e6, -2_000.5] },
-  Piece { range: Range.at_least(-2_000).and_below(-400), ends: [-2_000, -400.5] },
-  Piece { range: Range.at_least(-400).and_below(-0.4), ends: [-400, -0.41] },
-  Piece { range: Range.at_least(-0.4).and_below(0), ends: [-0.4, -1e-9] },
-  Piece { range: Range.exactly(0), ends: [0, 0] },
-  Piece { range: Range.above(0).and_below(1), ends: [1e-9, 0.99] },
-  Piece { range: Range.exactly(1), ends: [1, 1] },
-  Piece { range: Range.above(1).and_below(10), ends: [1.01, 9.99] },
-  Piece { range: Range.at_least(10).and_below(100), ends: [10, 99] },
-  Piece { range: Range.at_least(100).and_below(2_000), ends: [100, 1_999] },
-  Piece { range: Range.at_least(2_000), ends: [2_000, 5e6] },
+const spans: List<Span> = [
+  Span { range: Range.below(-2_000), ends: [-5e6, -2_000.5] },
+  Span { range: Range.at_least(-2_000).and_below(-400), ends: [-2_000, -400.5] },
+  Span { range: Range.at_least(-400).and_below(-0.4), ends: [-400, -0.41] },
+  Span { range: Range.at_least(-0.4).and_below(0), ends: [-0.4, -1e-9] },
+  Span { range: Range.exactly(0), ends: [0, 0] },
+  Span { range: Range.above(0).and_below(1), ends: [1e-9, 0.99] },
+  Span { range: Range.exactly(1), ends: [1, 1] },
+  Span { range: Range.above(1).and_below(10), ends: [1.01, 9.99] },
+  Span { range: Range.at_least(10).and_below(100), ends: [10, 99] },
+  Span { range: Range.at_least(100).and_below(2_000), ends: [100, 1_999] },
+  Span { range: Range.at_least(2_000), ends: [2_000, 5e6] },
 ]
 
-// Returns a rule for each piece. One with no style of its own goes on with the one before.
+// Returns a rule for each span. One with no style of its own goes on with the one before.
 fn rules_for(first: Style, styles: [Style?]) -> List<Rule> {
   var rules = List<Rule>(), style = first
-  for at, piece in pieces {
+  for at, span in spans {
     style = styles[at] else style
-    rules.push(Rule { range: piece.range, display: style.display(piece.ends[0] < 0) })
+    rules.push(Rule { range: span.range, display: style.display(span.ends[0] < 0) })
   }
 
   rules
 }
 
-fn has_digits(cell: Cell) -> Bool { cell.text.bytes.any(byte => byte.is_digit()) }
-
 // Whether a reader is misled by this cell. `wanted` is the number's own display, and `others` are
 // the cells that zero and the losses ask for.
 fn misleads(cell: Cell, x: F64, wanted: Display, others: [Cell]) -> Bool {
-  if wanted.digits is not none and not has_digits(cell) { return true }
+  if wanted.digits is not none and not has_digits(cell.text) { return true }
   if x >= 0 or wanted.sign == :hidden { return false }
 
   count = ["-", "(", " CR"].sum(sign => cell.text.count(sign))
-  is_zero = has_digits(cell) and not cell.text.bytes.any(byte => byte is '1'..='9')
+  is_zero = has_digits(cell.text) and has_only_zeros(cell.text)
   gain_texts = ["▲", " up"].filter(text => not others.any(it => it.text.contains(text)))
   not (count == 1 or (count == 0 and is_zero))
     or cell.text.has('+')
@@ -87,11 +82,11 @@ test "the code alone drops no digits, and shows no loss as a gain" (
   fewer = List.filled_by(11, at => if kept[at] { styles[at] } else { none })
   for rules in [rules_for(first, styles), rules_for(first, fewer)] {
     format = compile(rules)
-    others = pieces[..5].map(piece => previewed(format, piece.ends[0]))
-    for at, piece in pieces {
-      for x in piece.ends {
+    others = spans[..5].map(span => previewed(format, span.ends[0]))
+    for at, span in spans {
+      for x in span.ends {
         for account in Account.all {
-          cell = sheet.show(format.code(), x, account)
+          cell = shown_alone(format, x, account)
           expect (x, cell, misleads(cell, x, rules[at].display, others)) == (x, cell, false)
         }
       }
@@ -99,9 +94,9 @@ test "the code alone drops no digits, and shows no loss as a gain" (
   }
 }
 
-const few_pieces: List<Piece> = [Piece { range: Range.below(-400), ends: [-5e6, -400.5] }]
-  + pieces[2..6]
-  + [Piece { range: Range.at_least(1), ends: [1, 5e6] }]
+const few_spans: List<Span> = [Span { range: Range.below(-400), ends: [-5e6, -400.5] }]
+  + spans[2..6]
+  + [Span { range: Range.at_least(1), ends: [1, 5e6] }]
 
 // Each way to cut the number line between two of those, or to pick out zero.
 const conditions = [
@@ -140,7 +135,7 @@ fn most_served(rules: [Rule], wanted: [[Cell; 2]], first: Str, second: Str) -> I
   plain = "{first}0;{second}0;0"
   var served = Set<Int>()
   for at, rule in rules {
-    ends = few_pieces[at].ends
+    ends = few_spans[at].ends
     index = sheet.section_for(plain, ends[0])
     is_dropped = sheet.drops_minus(plain, ends[0], :by_wording)
     if ends[0] < 0 and is_dropped != sheet.drops_minus(plain, ends[0], :by_reach) { return 0 }
@@ -152,8 +147,8 @@ fn most_served(rules: [Rule], wanted: [[Cell; 2]], first: Str, second: Str) -> I
       if ends.map(x => sheet.show(code, x, :by_wording)) != wanted[at][..] { continue }
 
       var is_safe = true
-      for other, piece in few_pieces {
-        for x in piece.ends.filter(x => sheet.section_for(code, x) == index) {
+      for other, span in few_spans {
+        for x in span.ends.filter(x => sheet.section_for(code, x) == index) {
           own = rules[other].display
 
           // A dash in another number's text isn't trusted as a sign.
@@ -175,13 +170,12 @@ test "the code serves as many ranges as any other that misleads nobody" (
   tried: [(ConditionIndex, ConditionIndex); 6],
 ) {
   rules = List.filled_by(6, at => {
-    Piece { range, ends } = few_pieces[at]
+    Span { range, ends } = few_spans[at]
     Rule { range, display: Display { ..styles[at].display(ends[0] < 0), color: :palette(at + 1) } }
   })
 
   format = compile(rules)
-  wanted =
-    few_pieces.map(piece => [previewed(format, piece.ends[0]), previewed(format, piece.ends[1])])
+  wanted = few_spans.map(span => [previewed(format, span.ends[0]), previewed(format, span.ends[1])])
   for (first, second) in tried {
     expect 6 - format.extra_rules.size
       >= most_served(rules, wanted, conditions[first], conditions[second])

@@ -4,7 +4,7 @@
 import numformat {
   Digits, Display, Mark, MarkFault, Problem, Range, Rule, Sign, compile, standard_steps,
 }
-import ./step_cases { expect_shown }
+import ./helpers { expect_shown, problem_of }
 
 const credit = Sign.mark(Mark { after: " CR" })
 const debit = Sign.mark(Mark { after: " DR" })
@@ -262,24 +262,21 @@ fn Draft.text(self, field: Int) -> Text {
   @fields[field].filter_map(piece => piece).map(piece => pieces[piece]).join("")
 }
 
-fn problem_of(display: Display) -> Problem? {
-  _ = compile([], display) catch problem { return problem }
-  none
-}
-
 fn check_together(mark: Mark, own: Display) {
   // The mark and the text are each fine alone.
-  if problem_of(own) is not none or problem_of(Display { sign: :mark(mark) }) is not none { return }
+  if problem_of([], own) is not none or problem_of([], Display { sign: :mark(mark) }) is not none {
+    return
+  }
 
   // A reader sees only what's shown, so that's judged as if it were all a mark.
   bare = compile([], own).preview(5).text
   shown = "{mark.before}{bare}{mark.after}"
-  has_two = problem_of(Display { sign: pictured(shown.replace("5", "#")) })
+  has_two = problem_of([], Display { sign: pictured(shown.replace("5", "#")) })
     is some(:bad_mark(_, :two_signs))
 
   is_repeated = bare.starts_with(mark.before) and bare.ends_with(mark.after)
   is_built_in = ["-5", "(5)", "5-"].has("{mark.before}5{mark.after}")
-  problem = problem_of(Display { ..own, sign: :mark(mark) })
+  problem = problem_of([], Display { ..own, sign: :mark(mark) })
   if not is_built_in and (has_two or is_repeated) {
     expect (shown, problem) == (shown, some(:sign_in_text(Range.everything())))
   } else {

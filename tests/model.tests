@@ -2,6 +2,7 @@
 // the stand-in spreadsheet makes of the compiled text, and the preview.
 
 import numformat { Color, Digits, Display, Format, Mark, Range, Rule, Sign, compile }
+import ./helpers { SignIndex, has_digits, has_only_zeros, in_sheet, previewed, shown_alone, signs }
 import ./sheet { Account, Cell }
 
 const bounds = [-1e6, -1000.0, -0.5, -0.004, 0.0, 0.004, 1.0, 1000.0, 1e6]
@@ -18,20 +19,6 @@ const looks: List<Display> = [
   Display.only_text("n/a"),
 ]
 
-// Every kind of sign. There are few marks too, so that two displays often have the same one.
-pub const signs: List<Sign> = [
-  :minus,
-  :minus_unless_zero,
-  :parentheses,
-  :trailing_minus,
-  :hidden,
-  :mark(Mark { after: " CR" }),
-  :mark(Mark { before: "▲" }),
-  :mark(Mark { before: "<", after: ">" }),
-  :mark(Mark { before: "-" }),
-]
-
-pub type SignIndex = Int where 0 <= it < 9
 type LookIndex = Int where 0 <= it < 4
 type BoundIndex = Int where 0 <= it < 9
 data Style { look: LookIndex, sign: SignIndex }
@@ -88,24 +75,6 @@ fn asked(style: Style, x: F64) -> Cell {
   Cell { text: signed, color }
 }
 
-pub fn in_sheet(format: Format, x: F64, account: Account) -> Cell {
-  codes =
-    format.extra_rules.filter(rule => sheet.is_true(rule.formula("A1"), x)).map(rule => rule.code())
-  if codes.size > 1 { panic("extra rules overlap") }
-  sheet.show(sheet.reopened(codes.first() else format.code()), x, account)
-}
-
-pub fn previewed(format: Format, x: F64) -> Cell {
-  preview = format.preview(x)
-  color = match preview.color {
-    none => ""
-    some(:palette(index)) => "Color{index}"
-    some(named) => "{named}"[..1].upper_ascii() + "{named}"[1..]
-  }
-
-  Cell { text: preview.text, color }
-}
-
 fn styles_at(wishes: [Wish], otherwise: Style?, x: F64) -> List<Style> {
   styles = wishes.filter(wish => wish.covers(x)).map(wish => wish.style)
   if styles.is_empty() and otherwise is some(style) { [style] } else { styles }
@@ -119,8 +88,6 @@ fn is_consistent(wishes: [Wish], otherwise: Style?) -> Bool {
     styles.all(style => style.look == first.look and (x >= 0 or style.sign == first.sign))
   })
 }
-
-fn has_digits(cell: Cell) -> Bool { cell.text.bytes.any(byte => byte.is_digit()) }
 
 fn has_mark(cell: Cell) -> Bool { [" CR", "▲", "<"].any(mark => cell.text.contains(mark)) }
 
@@ -139,13 +106,13 @@ fn check(wishes: [Wish], otherwise: Style?) {
     for account in Account.all { expect (x, in_sheet(format, x, account)) == (x, wanted) }
 
     // Even without its extra rules, the code leaves no minus in doubt.
-    alone = sheet.show(format.code(), x, :by_wording)
-    expect alone == sheet.show(format.code(), x, :by_reach)
+    alone = shown_alone(format, x)
+    expect alone == shown_alone(format, x, :by_reach)
 
-    if has_digits(wanted) { expect (x, has_digits(alone)) == (x, true) }
+    if has_digits(wanted.text) { expect (x, has_digits(alone.text)) == (x, true) }
 
     // Nor does it show a loss as a gain, unless its own sign is hidden.
-    if x < 0 and signs[style.sign] != :hidden and alone.text.bytes.any(byte => byte is '1'..='9') {
+    if x < 0 and signs[style.sign] != :hidden and not has_only_zeros(alone.text) {
       expect alone.text.has('-') or alone.text.has('(') or has_mark(alone)
     }
 
@@ -275,7 +242,7 @@ test "literal text stays in its own section, in the code and in extra rules" (
 
 test "a mark is literal text, in the code and in extra rules" (
   texts: [[Tricky; 4]; 4],
-  has_digits: Bool,
+  is_number: Bool,
 ) {
   var rules = List<Rule>(), wanted = List<Text>()
   for n, drawn in texts {
@@ -286,10 +253,10 @@ test "a mark is literal text, in the code and in extra rules" (
     // Nor can the text have the whole mark already.
     is_repeated = parts[1].starts_with(before) and suffix.ends_with(after)
     prefix = if is_repeated { "a{parts[1]}" } else { parts[1] }
-    digits: Digits? = if has_digits { Digits {} } else { none }
+    digits: Digits? = if is_number { Digits {} } else { none }
     display = Display { digits, prefix, suffix, sign: :mark(Mark { before, after }) }
     rules.push(Rule { range: Range.exactly(F64(-n - 1)), display })
-    wanted.push("{before}{prefix}{if has_digits { "{n + 1}" } else { "" }}{suffix}{after}")
+    wanted.push("{before}{prefix}{if is_number { "{n + 1}" } else { "" }}{suffix}{after}")
   }
 
   format = compile(rules, Display {})
@@ -326,7 +293,7 @@ test "at every scale and place, no sign is lost or gained to save a rule" {
         blue = Rule { range, display: Display { digits, color: :blue, sign } }
         format = compile([blue], Display { digits })
         cell = in_sheet(format, x, :by_wording)
-        is_zero = not cell.text.bytes.any(byte => byte is '1'..='9')
+        is_zero = has_only_zeros(cell.text)
         expect cell.text.starts_with("-") == (sign != :hidden and not is_zero)
         expect cell.color == "Blue" and previewed(format, x) == cell
       }

@@ -2,6 +2,7 @@
 // the job, `compile` has to manage with no extra rules.
 
 import numformat { Digits, Display, Places, Range, Rule, Scale, Sign, compile }
+import ./helpers { Span, has_only_zeros, shown_alone }
 import ./sheet { Account }
 
 // Bounds in units of 1e-15 of the last place shown. The third is the furthest from zero that can be
@@ -32,24 +33,22 @@ data Sketch {
   sections: [Section; 3],
 }
 
-// A range with no bound inside it, and its lowest and highest numbers.
-data Piece { range: Range, ends: [F64; 2] }
-
 fn Sketch.bound(self, index: BoundIndex) -> F64 {
   F64.from_decimal(bounds[index], -15 - @places - @scale.power)
 }
 
-fn Sketch.pieces(self) -> List<Piece> {
-  var pieces = List<Piece>(), rest = Range.everything(), lowest = -1e20
+// Returns ranges with no bound inside them, each with its lowest and highest numbers.
+fn Sketch.spans(self) -> List<Span> {
+  var spans = List<Span>(), rest = Range.everything(), lowest = -1e20
   for index in 0..bounds.size {
     bound = @bound(index)
-    pieces.push(Piece { range: rest.and_below(bound), ends: [lowest, bound.nextafter(-1e20)] })
-    pieces.push(Piece { range: Range.exactly(bound), ends: [bound, bound] })
+    spans.push(Span { range: rest.and_below(bound), ends: [lowest, bound.nextafter(-1e20)] })
+    spans.push(Span { range: Range.exactly(bound), ends: [bound, bound] })
     rest = Range.above(bound)
     lowest = bound.nextafter(1e20)
   }
 
-  pieces + [Piece { range: rest, ends: [lowest, 1e20] }]
+  spans + [Span { range: rest, ends: [lowest, 1e20] }]
 }
 
 fn Sketch.placeholders(self) -> Text {
@@ -73,13 +72,13 @@ fn Sketch.code(self) -> Text {
   texts.join(";")
 }
 
-// Returns each display that asks for what the code shows in this piece.
-fn Sketch.displays_for(self, piece: Piece) -> List<Display> {
+// Returns each display that asks for what the code shows in this span.
+fn Sketch.displays_for(self, span: Span) -> List<Display> {
   code = @code()
-  section = @sections[sheet.section_for(code, piece.ends[0])]
-  signs = [Sign.minus, Sign.minus_unless_zero, Sign.hidden].filter(sign => piece.ends.all(x => {
+  section = @sections[sheet.section_for(code, span.ends[0])]
+  signs = [Sign.minus, Sign.minus_unless_zero, Sign.hidden].filter(sign => span.ends.all(x => {
     digits = sheet.show(@placeholders(), x.abs(), :by_wording).text + section.suffix()
-    is_zero = not digits.bytes.any(byte => byte is '1'..='9')
+    is_zero = has_only_zeros(digits)
     has_minus = x < 0 and (sign == :minus or (sign == :minus_unless_zero and not is_zero))
     sheet.show(code, x, :by_wording).text == if has_minus { "-{digits}" } else { digits }
   }))
@@ -93,7 +92,7 @@ fn Sketch.displays_for(self, piece: Piece) -> List<Display> {
 }
 
 // Returns rules that ask for what the code shows, if there are any. Where several signs would show
-// a piece alike, its item of `choices` picks one.
+// a span alike, its item of `choices` picks one.
 fn Sketch.rules(self, choices: [u8; 13]) -> List<Rule>? {
   code = @code()
 
@@ -103,17 +102,17 @@ fn Sketch.rules(self, choices: [u8; 13]) -> List<Rule>? {
   if code.has('x') and code.size > (if is_distrusted { 249 } else { 255 }) { return none }
 
   var rules = List<Rule>()
-  for at, piece in @pieces() {
+  for at, span in @spans() {
     // The package doesn't write a code that the two accounts read differently.
-    x = piece.ends[0]
+    x = span.ends[0]
     if x < 0 and sheet.drops_minus(code, x, :by_wording) != sheet.drops_minus(code, x, :by_reach) {
       return none
     }
 
     // Nobody can ask for two signs, or for a minus on a gain.
-    displays = @displays_for(piece)
+    displays = @displays_for(span)
     if displays.is_empty() { return none }
-    rules.push(Rule { range: piece.range, display: displays[Int(choices[at]) % displays.size] })
+    rules.push(Rule { range: span.range, display: displays[Int(choices[at]) % displays.size] })
   }
 
   rules
@@ -123,12 +122,10 @@ fn check(sketch: Sketch, rules: [Rule]) {
   code = sketch.code()
   format = compile(rules)
   expect (code, format.extra_rules.size) == (code, 0)
-  for x in sketch.pieces().flat_map(piece => piece.ends) {
+  for x in sketch.spans().flat_map(span => span.ends) {
     wanted = sheet.show(code, x, :by_wording)
     expect (x, format.preview(x).text) == (x, wanted.text)
-    for account in Account.all {
-      expect (x, sheet.show(format.code(), x, account)) == (x, wanted)
-    }
+    for account in Account.all { expect (x, shown_alone(format, x, account)) == (x, wanted) }
   }
 }
 

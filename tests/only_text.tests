@@ -1,8 +1,7 @@
 // Displays with no digits, whose text can be in any of their fields.
 
 import numformat { Display, Mark, Range, Rule, compile }
-import ./model { SignIndex, signs }
-import ./step_cases { expect_shown }
+import ./helpers { SignIndex, expect_shown, signs }
 
 test "the same text is one display, as a prefix, a suffix or a label" {
   zero = Rule { range: Range.exactly(0), display: Display { digits: none, prefix: "n/a" } }

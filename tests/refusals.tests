@@ -1,7 +1,7 @@
 // Which literal text `compile` refuses, and which it has to accept.
 
 import numformat { Digits, Display, Mark, Problem, Range, Rule, Sign, compile }
-import ./model { SignIndex, signs }
+import ./helpers { SignIndex, problem_of, signs }
 
 const shown_signs = signs.filter(sign => sign != :hidden)
 const minuses = ["-", "−", "–", "\u{2010}", "\u{2011}", "\u{2012}", "\u{fe63}", "\u{ff0d}"]
@@ -74,12 +74,7 @@ test "other dashes and parentheses are only text" {
   expect compile([], pictured(picture, :minus)).preview(-5).text == "-" + picture.replace("#", "5")
 }
 
-fn has_second_sign(display: Display) -> Bool {
-  _ = compile([], display) catch :sign_in_text(_) { return true }
-  false
-}
-
-fn pictures_a_sign(picture: Str) -> Bool { has_second_sign(pictured(picture, :minus)) }
+const second_sign = Problem.sign_in_text(Range.everything())
 
 const pieces = ["-", "(", ")", " ", ".", "$", "a"]
 type Piece = Int where 0 <= it < 7
@@ -109,8 +104,10 @@ fn lookalikes(text: Str) -> List<Text> {
 
 test "text that looks the same is judged the same" (before: List<Piece>, after: List<Piece>) {
   for picture in ["{text_of(before)}#{text_of(after)}", text_of(before)] {
+    problem = problem_of([], pictured(picture, :minus))
+    expect problem is none or problem == second_sign
     for other in lookalikes(picture) {
-      expect (other, pictures_a_sign(other)) == (other, pictures_a_sign(picture))
+      expect (other, problem_of([], pictured(other, :minus))) == (other, problem)
     }
   }
 }
@@ -119,13 +116,14 @@ test "with no digits, it doesn't matter where the prefix ends and the suffix sta
   drawn: List<Piece>,
 ) {
   text = text_of(drawn)
-  is_sign = pictures_a_sign(text)
+  problem = problem_of([], pictured(text, :minus))
+  expect problem is none or problem == second_sign
   for at in 0..=text.size {
     split = Display { digits: none, prefix: text[..at], suffix: text[at..] }
     other_prefixes = lookalikes(split.prefix).map(prefix => Display { ..split, prefix })
     other_suffixes = lookalikes(split.suffix).map(suffix => Display { ..split, suffix })
     for display in other_prefixes + other_suffixes + [split] {
-      expect (display, has_second_sign(display)) == (display, is_sign)
+      expect (display, problem_of([], display)) == (display, problem)
     }
   }
 }
@@ -149,7 +147,8 @@ test "a number's sign is still one with other words around it" {
     picture = compile([], Display { ..number, sign }).preview(-5).text.replace("5", "#")
     for space in spaces {
       for sentence in ["Net loss: @", "@ a year", "year-end @ (est.)"] {
-        expect pictures_a_sign(sentence.replace(" ", space).replace("@", picture))
+        whole = sentence.replace(" ", space).replace("@", picture)
+        expect problem_of([], pictured(whole, :minus)) == second_sign
       }
     }
   }
@@ -207,11 +206,6 @@ test "a plus is allowed after the digits, inside a word, and where the sign is h
   expect compile([], Display { prefix: "+", sign: :hidden }).preview(-5).text == "+5"
 }
 
-fn is_refused(rule: Rule) -> Bool {
-  _ = compile([rule], Display {}) catch _ { return true }
-  false
-}
-
 test "a plus is refused just where a dash in the prefix is" (
   before: List<Piece>,
   after: List<Piece>,
@@ -236,7 +230,8 @@ test "a plus is refused just where a dash in the prefix is" (
     for range in [Range.everything(), Range.exactly(-5), Range.above(-1e-9), Range.at_least(0)] {
       for (display, with_dash) in pairs {
         rule = Rule { range, display }
-        expect (rule, is_refused(rule)) == (rule, is_refused(Rule { range, display: with_dash }))
+        is_refused = problem_of([Rule { range, display: with_dash }], Display {}) is not none
+        expect (rule, problem_of([rule], Display {}) is not none) == (rule, is_refused)
       }
     }
   }
@@ -263,11 +258,6 @@ test "the two other characters that XML can't hold are refused, and not their ne
   expect compile([], Display { prefix: "\u{d7ff}\u{e000}\u{fffd}\u{10000}\u{10ffff}" }) succeeds
 }
 
-fn is_too_long(rules: [Rule]) -> Bool {
-  _ = compile(rules, Display {}) catch :too_long(_) { return true }
-  false
-}
-
 test "rules are only too long together if one of them is by itself" {
   // One section has room for 252 characters of text, and two for 124 each at most.
   look = Display {
@@ -284,7 +274,10 @@ test "rules are only too long together if one of them is by itself" {
 
   for sign in signs {
     rules = [low, high].map(range => Rule { range, display: Display { ..look, sign } })
-    expect (sign, is_too_long(rules)) == (sign, rules.any(rule => is_too_long([rule])))
+    together = problem_of(rules, Display {})
+    apart = rules.filter_map(rule => problem_of([rule], Display {}))
+    expect together is none | some(:too_long(_)) and apart.all(problem => problem is :too_long(_))
+    expect (sign, together is none) == (sign, apart.is_empty())
   }
 }
 

@@ -2,21 +2,12 @@
 // spreadsheet shows.
 
 import numformat { Digits, Display, Format, Range, Rule, Step, StepFault, compile, standard_steps }
-import ./model { in_sheet, previewed }
-import ./sheet { Account, Cell }
+import ./helpers { expect_alone, expect_shown, problem_of, shown_alone }
 
 const thousands = Step { unit: :thousands, places: 1, label: "K" }
 const millions = Step { unit: :millions, places: 1, label: "M" }
 const short = Display { steps: standard_steps }
 const dollars = Display { ..short, prefix: "$" }
-
-pub fn expect_shown(format: Format, answers: [(F64, Str)], color: Str = "") {
-  for (x, text) in answers {
-    wanted = Cell { text, color }
-    expect (x, previewed(format, x)) == (x, wanted)
-    for account in Account.all { expect (x, in_sheet(format, x, account)) == (x, wanted) }
-  }
-}
 
 test "a number rolls over to the next step" {
   expect_shown(compile([], dollars), [
@@ -195,11 +186,10 @@ test "steps need digits in ones" {
 }
 
 fn message(display: Display) -> Text {
-  _ = compile([Rule { range: Range.at_least(0), display }], Display {}) catch problem {
-    return "{problem}".trim_prefix("the steps for [0, Infinity) can't be used: ")
-  }
+  problem =
+    problem_of([Rule { range: Range.at_least(0), display }], Display {}) else return "accepted"
 
-  "accepted"
+  "{problem}".trim_prefix("the steps for [0, Infinity) can't be used: ")
 }
 
 test "a refusal says what to change" {
@@ -216,15 +206,10 @@ test "a refusal says what to change" {
   )
 }
 
-// What a viewer that ignores extra rules shows.
-fn alone(format: Format, values: [F64]) -> List<Text> {
-  values.map(x => sheet.show(format.code(), x, :by_wording).text)
-}
-
 test "the code alone shows no number in a step that it hasn't reached" {
   format = compile([], Display { ..dollars, sign: each(:minus, :minus_unless_zero) })
-  expect alone(format, [12, -12, 5_000, 5e6]) == ["$12", "-$12", "$5.0K", "$5000.0K"]
-  expect alone(compile([], three_digits), [1.5, -1.5, 15]) == ["1.50", "-1.50", "15.0"]
+  expect_alone(format, [(12.0, "$12"), (-12.0, "-$12"), (5_000.0, "$5.0K"), (5e6, "$5000.0K")])
+  expect_alone(compile([], three_digits), [(1.5, "1.50"), (-1.5, "-1.50"), (15.0, "15.0")])
 }
 
 const by_hand = Display {
@@ -238,7 +223,7 @@ test "a number can share a step's section if its own rule asks for that look" {
   zero = Rule { range: Range.exactly(0), display: Display {} }
   format = compile([large, zero], by_hand)
   expect format.extra_rules.is_empty()
-  expect alone(format, [-500, 0, 500, 5_000]) == ["-0.5K", "0", "0.5K", "5.0K"]
+  expect_alone(format, [(-500.0, "-0.5K"), (0.0, "0"), (500.0, "0.5K"), (5_000.0, "5.0K")])
 }
 
 test "a number whose display has no steps isn't shown in another's too early" {
@@ -256,7 +241,7 @@ test "a number whose display has no steps isn't shown in another's too early" {
 
   large = Rule { range: Range.at_least(1e4), display: short }
   format = compile(small + tiny + [large], plain)
-  expect not alone(format, [-500, 0, 1, 12, 500]).any(text => text.has('K'))
+  expect not [-500.0, 0.0, 1.0, 12.0, 500.0].any(x => shown_alone(format, x).text.has('K'))
 }
 
 // Returns rules for the numbers nearest to zero, which take turns at looking like K and like M.
@@ -270,12 +255,12 @@ fn lookalikes() -> List<Rule> {
 
 test "if every look near zero is a step, the code falls back to one that isn't" {
   format = compile(lookalikes(), short)
-  expect alone(format, [12, -12]) == ["12", "-12"]
+  expect_alone(format, [(12.0, "12"), (-12.0, "-12")])
   expect_shown(format, [(0.0, "0.0M"), (1.0, "0.0K"), (12.0, "12"), (5_000.0, "5.0K")])
 
   // Plain whole numbers are the step from 100 here.
   rounder = Display { ..three_digits, steps: three_digits.steps[..2] + [thousands, millions] }
-  expect alone(compile(lookalikes(), rounder), [12, -12]) == ["1200%", "-1200%"]
+  expect_alone(compile(lookalikes(), rounder), [(12.0, "1200%"), (-12.0, "-1200%")])
 }
 
 test "a look that's also under the first step needn't be reached" {
@@ -285,7 +270,7 @@ test "a look that's also under the first step needn't be reached" {
     Step { unit: :ones, start: :hundred, places: 1 },
   ]
 
-  expect alone(compile([], Display { steps }), [0.2, -0.2, 5]) == ["0", "-0", "5.0"]
+  expect_alone(compile([], Display { steps }), [(0.2, "0"), (-0.2, "-0"), (5.0, "5.0")])
 }
 
 test "where two displays have the same step, the code alone waits for the later start" {
@@ -294,7 +279,7 @@ test "where two displays have the same step, the code alone waits for the later 
   losses = Rule { range: Range.below(0), display: Display { ..plain, steps: [thousands] } }
   odd = Rule { range: Range.exactly(9_999), display: Display { suffix: "!" } }
   format = compile([losses, odd], late)
-  expect not alone(format, [12, 999.5, 9_999, 9_999.4]).any(text => text.has('K'))
+  expect not [12.0, 999.5, 9_999.0, 9_999.4].any(x => shown_alone(format, x).text.has('K'))
 }
 
 test "the code alone keeps a number just short of a step out of it" {
@@ -305,5 +290,5 @@ test "the code alone keeps a number just short of a step out of it" {
 
   rest = Rule { range: Range.at_most(999.4), display: Display { sign: :minus_unless_zero } }
   format = compile([just_short, rest], labeled("K"))
-  expect alone(format, [999.45, 999.499999999999, 999.5]) == ["999", "999", "1.0K"]
+  expect_alone(format, [(999.45, "999"), (999.499999999999, "999"), (999.5, "1.0K")])
 }

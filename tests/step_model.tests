@@ -2,7 +2,7 @@
 // step by showing it in the stand-in spreadsheet.
 
 import numformat { Digits, Display, Format, Range, Rule, Scale, Sign, Start, Step, Unit, compile }
-import ./model { SignIndex, in_sheet, previewed, signs }
+import ./helpers { SignIndex, has_only_zeros, in_sheet, previewed, shown_alone, signs }
 import ./sheet { Cell }
 
 const units = ["", "K", "M", "B", "T"]
@@ -96,7 +96,7 @@ fn asked(level: Level, sign: Sign, x: F64) -> Cell {
   signed = match sign {
     _ if x >= 0 => text
     :hidden => text
-    :minus_unless_zero if not text.bytes.any(byte => byte is '1'..='9') => text
+    :minus_unless_zero if has_only_zeros(text) => text
     :minus | :minus_unless_zero => "-{text}"
     :parentheses => "({text})"
     :trailing_minus => "{text}-"
@@ -149,7 +149,7 @@ fn check_number(format: Format, zones: [Zone], x: F64) {
   expect (x, in_sheet(format, x, :by_reach)) == (x, wanted)
   if own.levels.get(at + 1)?.start is some(next) { expect not own.levels[at].shows_power(x, next) }
 
-  alone = sheet.show(format.code(), x, :by_wording)
+  alone = shown_alone(format, x)
   if own.levels[at].is_seen_in(alone, x) { return }
   for zone in zones {
     first = zone.levels.find_where(level => level.is_seen_in(alone, x)) else continue
