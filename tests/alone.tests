@@ -1,7 +1,8 @@
 // What a viewer that ignores extra rules shows.
 
-import numformat { Digits, Display, Format, Range, Rule, compile, standard_steps }
-import ./helpers { expect_alone, expect_shown }
+import numformat { Digits, Display, Range, Rule, Step, compile }
+import ./helpers { expect_alone, expect_shown, shown_alone }
+import ./step_samples { dollars, millions, short, thousands, three_digits, with_step_label }
 
 const dash_for_zero = Rule { range: Range.exactly(0), display: Display.only_text("-") }
 const percent = Display { digits: Digits { scale: :percent } }
@@ -51,17 +52,17 @@ test "README.md's examples keep their losses and their nearest ranges" {
     display: Display { ..whole, color: :red, sign: :parentheses },
   }
 
-  millions = Rule {
+  large = Rule {
     range: Range.at_least(1_000_000),
     display: Display { digits: Digits { places: 1, scale: :millions }, suffix: "M" },
   }
 
-  format = compile([losses, dash_for_zero, millions], whole)
+  format = compile([losses, dash_for_zero, large], whole)
   expect format.code() == `#,##0;[Red](#,##0);"-"`
-  expect format.extra_rules.map(rule => rule.range) == [millions.range]
+  expect format.extra_rules.map(rule => rule.range) == [large.range]
 
-  dollars = compile([], Display { prefix: "$", steps: standard_steps })
-  expect_alone(dollars, [(950.0, "$950"), (5_000.0, "$5.0K"), (-950.0, "-$950")])
+  stepped = compile([], dollars)
+  expect_alone(stepped, [(950.0, "$950"), (5_000.0, "$5.0K"), (-950.0, "-$950")])
 }
 
 test "plain digits make room for a range that would otherwise need a rule" {
@@ -148,4 +149,91 @@ test "another range's look is preferred to plain digits" {
   expect format.code() == "[Green]0;(0\"{long.suffix}\")"
   expect format.extra_rules.map(rule => rule.range) == [Range.exactly(0)]
   expect_alone(format, [(0.0, "0")], "Green")
+}
+
+test "the code alone shows no number in a step that it hasn't reached" {
+  format = compile([], Display { ..dollars, sign: each(:minus, :minus_unless_zero) })
+  expect_alone(format, [(12.0, "$12"), (-12.0, "-$12"), (5_000.0, "$5.0K"), (5e6, "$5000.0K")])
+  expect_alone(compile([], three_digits), [(1.5, "1.50"), (-1.5, "-1.50"), (15.0, "15.0")])
+}
+
+const by_hand = Display {
+  digits: Digits { places: 1, scale: :thousands },
+  suffix: "K",
+  sign: :minus_unless_zero,
+}
+
+test "a number can share a step's section if its own rule asks for that look" {
+  large = Rule { range: Range.at_least(2_000), display: with_step_label("K") }
+  zero = Rule { range: Range.exactly(0), display: Display {} }
+  format = compile([large, zero], by_hand)
+  expect format.extra_rules.is_empty()
+  expect_alone(format, [(-500.0, "-0.5K"), (0.0, "0"), (500.0, "0.5K"), (5_000.0, "5.0K")])
+}
+
+test "a number whose display has no steps isn't shown in another's too early" {
+  plain = Display { sign: :minus_unless_zero }
+  small = List.filled_by(20, n => Rule {
+    range: Range.exactly(F64(n + 1)),
+    display: Display { suffix: "/{n}" },
+  })
+
+  // These eight are the nearest to zero, and half of them look like the step.
+  tiny = List.filled_by(8, n => Rule {
+    range: Range.at_least(F64(n) / 100).and_below(F64(n + 1) / 100),
+    display: if n % 2 == 1 { by_hand } else { Display { suffix: "/{n}" } },
+  })
+
+  large = Rule { range: Range.at_least(1e4), display: short }
+  format = compile(small + tiny + [large], plain)
+  expect not [-500.0, 0.0, 1.0, 12.0, 500.0].any(x => shown_alone(format, x).text.has('K'))
+}
+
+// Returns rules for the numbers nearest to zero, which take turns at looking like K and like M.
+fn lookalikes() -> List<Rule> {
+  in_millions = Display { ..by_hand, digits: Digits { places: 1, scale: :millions }, suffix: "M" }
+  List.filled_by(11, n => Rule {
+    range: Range.above(F64(n - 6)).and_at_most(F64(n - 5)),
+    display: if n % 2 == 0 { by_hand } else { in_millions },
+  })
+}
+
+test "if every look near zero is a step, the code falls back to one that isn't" {
+  format = compile(lookalikes(), short)
+  expect_alone(format, [(12.0, "12"), (-12.0, "-12")])
+  expect_shown(format, [(0.0, "0.0M"), (1.0, "0.0K"), (12.0, "12"), (5_000.0, "5.0K")])
+
+  // Plain whole numbers are the step from 100 here.
+  rounder = Display { ..three_digits, steps: three_digits.steps[..2] + [thousands, millions] }
+  expect_alone(compile(lookalikes(), rounder), [(12.0, "1200%"), (-12.0, "-1200%")])
+}
+
+test "a look that's also under the first step needn't be reached" {
+  steps: List<Step> = [
+    Step { unit: :ones, places: 1 },
+    Step { unit: :ones, start: :ten },
+    Step { unit: :ones, start: :hundred, places: 1 },
+  ]
+
+  expect_alone(compile([], Display { steps }), [(0.2, "0"), (-0.2, "-0"), (5.0, "5.0")])
+}
+
+test "where two displays have the same step, the code alone waits for the later start" {
+  plain = Display { sign: :minus_unless_zero }
+  late = Display { ..plain, steps: [Step { ..thousands, start: :ten }] }
+  losses = Rule { range: Range.below(0), display: Display { ..plain, steps: [thousands] } }
+  odd = Rule { range: Range.exactly(9_999), display: Display { suffix: "!" } }
+  format = compile([losses, odd], late)
+  expect not [12.0, 999.5, 9_999.0, 9_999.4].any(x => shown_alone(format, x).text.has('K'))
+}
+
+test "the code alone keeps a number just short of a step out of it" {
+  just_short = Rule {
+    range: Range.above(999.4).and_at_most(999.499999999999),
+    display: Display { suffix: "x".repeat(250) },
+  }
+
+  rest = Rule { range: Range.at_most(999.4), display: Display { sign: :minus_unless_zero } }
+  format = compile([just_short, rest], with_step_label("K"))
+  expect_alone(format, [(999.45, "999"), (999.499999999999, "999"), (999.5, "1.0K")])
 }

@@ -110,10 +110,6 @@ test "marks that differ take a section each, and then extra rules" {
   expect_shown(format, [(-101.0, "▲101"), (-100.0, "100 DR"), (-10.0, "10 CR"), (0.0, "0")])
 }
 
-test "a label shows with no steps" {
-  expect_shown(compile([], Display { label: " g" }), [(5_000.0, "5000 g"), (-5.0, "-5 g")])
-}
-
 test "a mark counts toward a code's length, where there are negative numbers" {
   longest = Sign.mark(Mark { after: "x".repeat(250) })
   expect_shown(compile([], Display { sign: longest }), [(-5.0, "5" + "x".repeat(250)), (5.0, "5")])
@@ -166,12 +162,6 @@ test "a mark that a workbook can't store is refused" {
   sign = pictured(each("@#", "#@").replace("@", each("CR\r", "\u{1}", "a\u{ffff}")))
   expect compile([], Display { sign }) fails :control_character(Range.everything())
   expect compile([signed(Range.at_least(0), sign)], Display {}) succeeds
-}
-
-test "a mark is judged after the length, and before a plus in the text" {
-  expect compile([], Display { prefix: "+", suffix: " CR", sign: credit }) fails :sign_in_text(_)
-  expect compile([], Display { sign: pictured("-".repeat(100_000) + "#") }) fails :too_long(_)
-  expect compile([], Display { prefix: "+", sign: pictured("#") }) fails :bad_mark(_, :blank)
 }
 
 test "any mark is refused for a reason, or adds just its text to a loss" (mark: Mark, whole: i32) {

@@ -201,3 +201,38 @@ test "a code of 255 characters gets no extra rules, whatever its conditions" {
     }
   }
 }
+
+test "whatever one code can show gets no extra rules" {
+  conditions = [-1000, 0, 1000].flat_map(bound => operators.map(operator => "[{operator}{bound}]"))
+  first = each(conditions)
+  for second in conditions + [""] {
+    check_fits(if second.is_empty() { "{first}0;0" } else { "{first}0;{second}0;0" })
+  }
+}
+
+// Asks for what the code would show if each section had its own suffix, and parentheses wherever
+// the minus is dropped.
+fn check_fits(code: Str) {
+  samples = [
+    (Range.below(-1000), -2000.0),
+    (Range.exactly(-1000), -1000.0),
+    (Range.above(-1000).and_below(0), -5.0),
+    (Range.exactly(0), 0.0),
+    (Range.above(0).and_below(1000), 5.0),
+    (Range.exactly(1000), 1000.0),
+    (Range.above(1000), 2000.0),
+  ]
+
+  var rules = List<Rule>()
+  for (range, x) in samples {
+    is_dropped = x < 0 and sheet.drops_minus(code, x, :by_wording)
+
+    // The package doesn't write a code that the two accounts read differently.
+    if x < 0 and is_dropped != sheet.drops_minus(code, x, :by_reach) { return }
+
+    sign: Sign = if is_dropped { :parentheses } else { :minus_unless_zero }
+    rules.push(Rule { range, display: Display { suffix: "/{sheet.section_for(code, x)}", sign } })
+  }
+
+  expect (code, compile(rules).extra_rules.size) == (code, 0)
+}

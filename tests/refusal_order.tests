@@ -45,3 +45,26 @@ test "the lowest range that's too long is named, unless no range can be served" 
   expect compile([short], long) fails :too_long(Range.below(0))
   expect compile([], long) fails :too_long(Range.at_least(0))
 }
+
+test "a mark is judged after the length, and before a plus in the text" {
+  expect compile([], Display {
+    prefix: "+",
+    suffix: " CR",
+    sign: :mark(Mark { after: " CR" }),
+  }) fails :sign_in_text(_)
+
+  expect compile([], Display { sign: :mark(Mark { before: "-".repeat(100_000) }) }) fails :too_long(
+    _
+  )
+  expect compile([], Display { prefix: "+", sign: :mark(Mark {}) }) fails :bad_mark(_, :blank)
+}
+
+test "a plus is only reported if nothing else is wrong" {
+  plus = Display { prefix: "+" }
+  expect compile([], Display { prefix: each("+-", "-+") }) fails :sign_in_text(_)
+  expect compile([], Display { ..plus, suffix: "\r" }) fails :control_character(_)
+  expect compile([], Display { ..plus, suffix: "x".repeat(253) }) fails :too_long(_)
+
+  dash = Rule { range: Range.exactly(-5), display: Display.only_text("-") }
+  expect compile([dash], plus) fails :sign_in_text(dash.range)
+}

@@ -183,16 +183,6 @@ test "a plus on a loss is refused" {
   expect compile([losses], Display {}) fails :plus_in_text(losses.range)
 }
 
-test "a plus is only reported if nothing else is wrong" {
-  plus = Display { prefix: "+" }
-  expect compile([], Display { prefix: each("+-", "-+") }) fails :sign_in_text(_)
-  expect compile([], Display { ..plus, suffix: "\r" }) fails :control_character(_)
-  expect compile([], Display { ..plus, suffix: "x".repeat(253) }) fails :too_long(_)
-
-  dash = Rule { range: Range.exactly(-5), display: Display.only_text("-") }
-  expect compile([dash], plus) fails :sign_in_text(dash.range)
-}
-
 test "a plus can be given to just the gains" {
   gains = Rule { range: Range.above(0), display: Display { digits: percent, prefix: "+" } }
   format = compile([gains], Display { digits: percent })
