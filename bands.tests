@@ -1,4 +1,4 @@
-fn suffixed(range: Range, suffix: Str) -> Rule { Rule { range, display: Display { suffix } } }
+import ./tests/helpers { suffixed }
 
 fn outline(rules: [Rule], otherwise: Display? = none) -> Text {
   bands_for(rules, otherwise).map(band => "{band.range}{band.style.look.suffix}").join(" ")

@@ -1,8 +1,8 @@
+import ./tests/helpers { suffixed }
+
 fn shown(format: Format, values: [F64]) -> List<Text> {
   format.previews(values).map(preview => preview.text)
 }
-
-fn labeled(range: Range, suffix: Str) -> Rule { Rule { range, display: Display { suffix } } }
 
 test "one display for every number" {
   money = Display {
@@ -39,13 +39,13 @@ test "a literal percent sign doesn't scale" {
 
 test "ranges that don't fit the code get extra rules" {
   format = compile([
-    labeled(Range.below(-1e21), "a"),
-    labeled(Range.at_least(-1e21).and_at_most(-5), "b"),
-    labeled(Range.above(-5).and_below(0), "c"),
-    labeled(Range.exactly(0), "d"),
-    labeled(Range.above(0).and_below(5), "e"),
-    labeled(Range.exactly(5), "f"),
-    labeled(Range.above(5), "g"),
+    suffixed(Range.below(-1e21), "a"),
+    suffixed(Range.at_least(-1e21).and_at_most(-5), "b"),
+    suffixed(Range.above(-5).and_below(0), "c"),
+    suffixed(Range.exactly(0), "d"),
+    suffixed(Range.above(0).and_below(5), "e"),
+    suffixed(Range.exactly(5), "f"),
+    suffixed(Range.above(5), "g"),
   ])
 
   rules = format.extra_rules.map(rule => "{rule.formula("B2")} {rule.code()}")
@@ -109,7 +109,7 @@ test "ranges on both sides of zero share a section" {
 }
 
 test "single values are picked out of a range" {
-  format = compile([dash_for_zero, labeled(Range.exactly(1), " day")], Display {
+  format = compile([dash_for_zero, suffixed(Range.exactly(1), " day")], Display {
     ..plain,
     suffix: " days",
   })
@@ -158,8 +158,8 @@ test "when they don't all fit, the code keeps the ranges nearest to zero" {
 }
 
 test "of two ranges as near to zero, the code keeps the positive one" {
-  loss = labeled(Range.at_most(-1), "a".repeat(200))
-  format = compile([loss, labeled(Range.at_least(1), "b".repeat(200))], plain)
+  loss = suffixed(Range.at_most(-1), "a".repeat(200))
+  format = compile([loss, suffixed(Range.at_least(1), "b".repeat(200))], plain)
   expect format.extra_rules.map(rule => rule.range) == [loss.range]
 }
 
@@ -167,9 +167,9 @@ test "the search reaches the eighth range from zero" {
   // The six in between are too long to share a code.
   between = List.filled_by(
     6,
-    n => labeled(Range.above(F64(n + 1)).and_at_most(F64(n + 2)), "{n}".repeat(250)),
+    n => suffixed(Range.above(F64(n + 1)).and_at_most(F64(n + 2)), "{n}".repeat(250)),
   )
-  format = compile(between + [labeled(Range.above(7), "far")], plain)
+  format = compile(between + [suffixed(Range.above(7), "far")], plain)
   expect format.code() == `[>7]0"far";0` and format.extra_rules.size == 6
 }
 
@@ -180,19 +180,19 @@ test "ranges whose signs show alike don't use up the search" {
     display: Display { sign },
   })
 
-  format = compile(alike + [labeled(Range.below(-100), "far")], plain)
+  format = compile(alike + [suffixed(Range.below(-100), "far")], plain)
   expect format.extra_rules.is_empty()
   expect shown(format, [-101, -5, -0.05]) == ["-101far", "-5", "0"]
 }
 
 test "sections that are too long together are split up" {
-  long = [labeled(Range.exactly(1), "a".repeat(200)), labeled(Range.exactly(2), "b".repeat(200))]
+  long = [suffixed(Range.exactly(1), "a".repeat(200)), suffixed(Range.exactly(2), "b".repeat(200))]
   format = compile(long, plain)
   expect format.code().size <= 255 and format.extra_rules.size == 1
 }
 
 test "a long display isn't written twice to make its minus certain" {
-  far = labeled(each(Range.below(-10), Range.at_most(-10)), "far")
+  far = suffixed(each(Range.below(-10), Range.at_most(-10)), "far")
   format = compile([far], Display { ..plain, suffix: "x".repeat(130) })
   expect format.extra_rules.is_empty()
   expect format.code().ends_with(`x";0`)
@@ -208,20 +208,20 @@ test "a long bound isn't written twice to make a minus certain" {
 }
 
 test "sections that come to exactly 255 characters stay in one code" {
-  first = labeled(Range.exactly(1), "a".repeat(119))
-  full = compile([first, labeled(Range.exactly(2), "b".repeat(119))], plain)
+  first = suffixed(Range.exactly(1), "a".repeat(119))
+  full = compile([first, suffixed(Range.exactly(2), "b".repeat(119))], plain)
   expect full.code().size == 255 and full.extra_rules.is_empty()
 
-  over = compile([first, labeled(Range.exactly(2), "b".repeat(120))], plain)
+  over = compile([first, suffixed(Range.exactly(2), "b".repeat(120))], plain)
   expect over.code() == `[=1]0"` + "a".repeat(119) + `";0`
   expect over.extra_rules.map(rule => rule.range) == [Range.exactly(2)]
 }
 
 test "an extra rule's code may have 255 characters, counted in UTF-16 units" {
   suffix = each("x".repeat(252), "€".repeat(252), "😀".repeat(126), `"`.repeat(126))
-  format = compile([labeled(Range.above(1), suffix)], plain)
+  format = compile([suffixed(Range.above(1), suffix)], plain)
   expect format.extra_rules.size == 1 and shown(format, [2]) == ["2{suffix}"]
-  expect compile([labeled(Range.above(1), "{suffix}x")], plain) fails :too_long(Range.above(1))
+  expect compile([suffixed(Range.above(1), "{suffix}x")], plain) fails :too_long(Range.above(1))
 }
 
 test "losses and gains that only fit apart aren't refused for looking alike" {
@@ -234,7 +234,7 @@ test "losses and gains that only fit apart aren't refused for looking alike" {
 }
 
 test "thousands of ranges" {
-  rules = List.filled_by(5_000, n => labeled(Range.at_least(F64(n)).and_below(F64(n + 1)), "/{n}"))
+  rules = List.filled_by(5_000, n => suffixed(Range.at_least(F64(n)).and_below(F64(n + 1)), "/{n}"))
   format = compile(rules, plain)
   expect format.extra_rules.size == 4_999
   expect shown(format, [0, 1, 4_999, 5_000]) == ["0/0", "1/1", "4999/4999", "5000"]

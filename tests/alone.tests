@@ -190,7 +190,7 @@ test "a number whose display has no steps isn't shown in another's too early" {
 }
 
 // Returns rules for the numbers nearest to zero, which take turns at looking like K and like M.
-fn lookalikes() -> List<Rule> {
+fn rules_like_steps() -> List<Rule> {
   in_millions = Display { ..by_hand, digits: Digits { places: 1, scale: :millions }, suffix: "M" }
   List.filled_by(11, n => Rule {
     range: Range.above(F64(n - 6)).and_at_most(F64(n - 5)),
@@ -199,13 +199,13 @@ fn lookalikes() -> List<Rule> {
 }
 
 test "if every look near zero is a step, the code falls back to one that isn't" {
-  format = compile(lookalikes(), short)
+  format = compile(rules_like_steps(), short)
   expect_alone(format, [(12.0, "12"), (-12.0, "-12")])
   expect_shown(format, [(0.0, "0.0M"), (1.0, "0.0K"), (12.0, "12"), (5_000.0, "5.0K")])
 
   // Plain whole numbers are the step from 100 here.
   rounder = Display { ..three_digits, steps: three_digits.steps[..2] + [thousands, millions] }
-  expect_alone(compile(lookalikes(), rounder), [(12.0, "1200%"), (-12.0, "-1200%")])
+  expect_alone(compile(rules_like_steps(), rounder), [(12.0, "1200%"), (-12.0, "-1200%")])
 }
 
 test "a look that's also under the first step needn't be reached" {

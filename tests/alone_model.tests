@@ -9,7 +9,7 @@ const all_digits: List<Digits?> = [Digits {}, Digits { scale: :thousands }, none
 const prefixes = ["", "▲", "+", "-"]
 const colors: List<Color?> = [none, :green, :red]
 
-const signs: List<Sign> = [
+const few_signs: List<Sign> = [
   :minus,
   :minus_unless_zero,
   :parentheses,
@@ -17,12 +17,20 @@ const signs: List<Sign> = [
   :mark(Mark { after: " CR" }),
 ]
 
-type Three = Int where 0 <= it < 3
-type Four = Int where 0 <= it < 4
-type Five = Int where 0 <= it < 5
-data Style { digits: Three, prefix: Four, has_suffix: Bool, color: Three, sign: Five }
+type DigitsIndex = Int where 0 <= it < 3
+type PrefixIndex = Int where 0 <= it < 4
+type ColorIndex = Int where 0 <= it < 3
+type FewSignsIndex = Int where 0 <= it < 5
 
-fn Style.display(self, has_losses: Bool) -> Display {
+data DrawnStyle {
+  digits: DigitsIndex,
+  prefix: PrefixIndex,
+  has_suffix: Bool,
+  color: ColorIndex,
+  sign: FewSignsIndex,
+}
+
+fn DrawnStyle.display(self, has_losses: Bool) -> Display {
   prefix = prefixes[@prefix]
   Display {
     digits: all_digits[@digits],
@@ -30,7 +38,7 @@ fn Style.display(self, has_losses: Bool) -> Display {
     suffix: if @has_suffix { " up" } else { "" },
     color: colors[@color],
     // A loss can only have a sign in its text if its own is hidden.
-    sign: if has_losses and prefix is "+" | "-" { :hidden } else { signs[@sign] },
+    sign: if has_losses and prefix is "+" | "-" { :hidden } else { few_signs[@sign] },
   }
 }
 
@@ -49,7 +57,7 @@ const spans: List<Span> = [
 ]
 
 // Returns a rule for each span. One with no style of its own goes on with the one before.
-fn rules_for(first: Style, styles: [Style?]) -> List<Rule> {
+fn rules_for(first: DrawnStyle, styles: [DrawnStyle?]) -> List<Rule> {
   var rules = List<Rule>(), style = first
   for at, span in spans {
     style = styles[at] else style
@@ -75,8 +83,8 @@ fn misleads(cell: Cell, x: F64, wanted: Display, others: [Cell]) -> Bool {
 }
 
 test "the code alone drops no digits, and shows no loss as a gain" (
-  first: Style,
-  styles: [Style?; 11],
+  first: DrawnStyle,
+  styles: [DrawnStyle?; 11],
   kept: [Bool; 11],
 ) {
   fewer = List.filled_by(11, at => if kept[at] { styles[at] } else { none })
@@ -166,7 +174,7 @@ fn most_served(rules: [Rule], wanted: [[Cell; 2]], first: Str, second: Str) -> I
 }
 
 test "the code serves as many ranges as any other that misleads nobody" (
-  styles: [Style; 6],
+  styles: [DrawnStyle; 6],
   tried: [(ConditionIndex, ConditionIndex); 6],
 ) {
   rules = List.filled_by(6, at => {

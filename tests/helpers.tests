@@ -1,4 +1,4 @@
-// What several files of tests need: to read a format back, to judge a cell, and to see a refusal.
+// What several files of tests need to make rules, to read a format back and to see a refusal.
 
 import numformat { Display, Format, Mark, Problem, Range, Rule, Sign, compile }
 import ./sheet { Account, Cell }
@@ -17,6 +17,9 @@ pub const signs: List<Sign> = [
 ]
 
 pub type SignIndex = Int where 0 <= it < 9
+
+// Returns a rule that's told from others by its suffix.
+pub fn suffixed(range: Range, suffix: Str) -> Rule { Rule { range, display: Display { suffix } } }
 
 // A range, with numbers at or near its ends.
 pub data Span { range: Range, ends: [F64; 2] }

@@ -120,14 +120,14 @@ test "a mark counts toward a code's length, where there are negative numbers" {
 }
 
 // Makes a mark from a picture such as "<#>", where the # stands for the number.
-fn pictured(picture: Str) -> Sign {
+fn mark_from(picture: Str) -> Sign {
   (before, after) = picture.cut('#')
   :mark(Mark { before, after: after else panic("a picture has a #") })
 }
 
 // The mark has to be refused just where a negative number would take it.
-fn expect_fault(picture: Str, fault: MarkFault) {
-  sign = pictured(picture)
+fn expect_bad_mark(picture: Str, fault: MarkFault) {
+  sign = mark_from(picture)
   expect compile([], Display { sign }) fails :bad_mark(Range.everything(), fault)
   for range in [Range.below(0), Range.exactly(-5), Range.above(-1e-9)] {
     expect compile([signed(range, sign)], Display { color: :blue }) fails :bad_mark(range, fault)
@@ -139,27 +139,27 @@ fn expect_fault(picture: Str, fault: MarkFault) {
 
 test "a mark that can't be seen is refused" {
   blank = each("", " ", "\t\n", "\u{a0}\u{3000}", "\u{200b}", "\u{200e} ", "\u{7f}")
-  expect_fault(each("@#", "#@", "@#@").replace("@", blank), :blank)
+  expect_bad_mark(each("@#", "#@", "@#@").replace("@", blank), :blank)
 }
 
 test "a mark with two signs is refused" {
   picture = each("-#-", "--#", "#--", "(-#)", "-(#)", "(#-)", "(#)-", "((#))", "（-\u{200e}#）")
-  expect_fault(picture.replace("-", each("-", "−")), :two_signs)
+  expect_bad_mark(picture.replace("-", each("-", "−")), :two_signs)
 }
 
 test "a mark with a plus before the digits is refused" {
-  expect_fault(each("+#", "＋#", "+# CR", "(+#)", "-+#", "\u{200e}+ #"), :plus)
+  expect_bad_mark(each("+#", "＋#", "+# CR", "(+#)", "-+#", "\u{200e}+ #"), :plus)
 }
 
 test "a mark with one sign and other text is accepted" {
   picture = each("-# CR", "(#) CR", "-# (CR)", "(# write-off)", "- write-off #", "#+", "▲#▲", " #−")
-  expect_shown(compile([], Display { sign: pictured(picture) }), [
+  expect_shown(compile([], Display { sign: mark_from(picture) }), [
     (-5.0, picture.replace("#", "5")),
   ])
 }
 
 test "a mark that a workbook can't store is refused" {
-  sign = pictured(each("@#", "#@").replace("@", each("CR\r", "\u{1}", "a\u{ffff}")))
+  sign = mark_from(each("@#", "#@").replace("@", each("CR\r", "\u{1}", "a\u{ffff}")))
   expect compile([], Display { sign }) fails :control_character(Range.everything())
   expect compile([signed(Range.at_least(0), sign)], Display {}) succeeds
 }
@@ -199,9 +199,9 @@ test "a mark that the text repeats, or adds a sign to, is refused" {
     Display { sign: credit, suffix: " CR" },
     Display { sign: credit, suffix: " USD CR" },
     Display { sign: credit, label: " CR" },
-    Display { sign: pictured("▲#"), prefix: "▲¥" },
-    Display { sign: pictured("-(#"), suffix: ")" },
-    Display { sign: pictured("-#)"), prefix: "(" },
+    Display { sign: mark_from("▲#"), prefix: "▲¥" },
+    Display { sign: mark_from("-(#"), suffix: ")" },
+    Display { sign: mark_from("-#)"), prefix: "(" },
   )
 
   expect compile([], display) fails :sign_in_text(Range.everything())
@@ -224,7 +224,7 @@ test "with no digits, the mark is judged with the whole text" {
     digits: none,
     prefix: text[..at],
     suffix: text[at..],
-    sign: pictured(picture),
+    sign: mark_from(picture),
   }
 
   expect compile([], display) fails :sign_in_text(Range.everything())
@@ -233,23 +233,23 @@ test "with no digits, the mark is judged with the whole text" {
 test "text that's only like the mark is accepted" {
   (display, text) = each(
     (Display { sign: credit, suffix: " SCR" }, "5 SCR CR"),
-    (Display { sign: pictured("(#)"), suffix: " (est.)" }, "(5 (est.))"),
-    (Display { sign: pictured("(#)"), prefix: "(a) ", suffix: " (b)" }, "((a) 5 (b))"),
-    (Display { sign: pictured("<#>"), prefix: "<" }, "<<5>"),
-    (Display { ..Display.only_text("short- or long"), sign: pictured("−#") }, "−short- or long"),
+    (Display { sign: mark_from("(#)"), suffix: " (est.)" }, "(5 (est.))"),
+    (Display { sign: mark_from("(#)"), prefix: "(a) ", suffix: " (b)" }, "((a) 5 (b))"),
+    (Display { sign: mark_from("<#>"), prefix: "<" }, "<<5>"),
+    (Display { ..Display.only_text("short- or long"), sign: mark_from("−#") }, "−short- or long"),
   )
 
   expect_shown(compile([], display), [(-5.0, text)])
 }
 
-const pieces = ["-", "(", ")", " ", "CR", "▲"]
-type Piece = Int where 0 <= it < 6
+const snippets = ["-", "(", ")", " ", "CR", "▲"]
+type SnippetIndex = Int where 0 <= it < 6
 
 // The mark's text before, the prefix, the label, the suffix and the mark's text after.
-data Draft { fields: [[Piece?; 2]; 5] }
+data DrawnTexts { fields: [[SnippetIndex?; 2]; 5] }
 
-fn Draft.text(self, field: Int) -> Text {
-  @fields[field].filter_map(piece => piece).map(piece => pieces[piece]).join("")
+fn DrawnTexts.text(self, field: Int) -> Text {
+  @fields[field].filter_map(index => index).map(index => snippets[index]).join("")
 }
 
 fn check_together(mark: Mark, own: Display) {
@@ -261,7 +261,7 @@ fn check_together(mark: Mark, own: Display) {
   // A reader sees only what's shown, so that's judged as if it were all a mark.
   bare = compile([], own).preview(5).text
   shown = "{mark.before}{bare}{mark.after}"
-  has_two = problem_of([], Display { sign: pictured(shown.replace("5", "#")) })
+  has_two = problem_of([], Display { sign: mark_from(shown.replace("5", "#")) })
     is some(:bad_mark(_, :two_signs))
 
   is_repeated = bare.starts_with(mark.before) and bare.ends_with(mark.after)
@@ -274,10 +274,12 @@ fn check_together(mark: Mark, own: Display) {
   }
 }
 
-test "a mark and its text are refused just where a loss would show two signs" (drafts: [Draft; 8]) {
-  for draft in drafts {
-    mark = Mark { before: draft.text(0), after: draft.text(4) }
-    own = Display { prefix: draft.text(1), label: draft.text(2), suffix: draft.text(3) }
+test "a mark and its text are refused just where a loss would show two signs" (
+  drawn: [DrawnTexts; 8],
+) {
+  for texts in drawn {
+    mark = Mark { before: texts.text(0), after: texts.text(4) }
+    own = Display { prefix: texts.text(1), label: texts.text(2), suffix: texts.text(3) }
     check_together(mark, own)
     check_together(mark, Display { ..own, prefix: mark.before + own.prefix, suffix: mark.after })
   }

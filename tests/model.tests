@@ -21,11 +21,11 @@ const looks: List<Display> = [
 
 type LookIndex = Int where 0 <= it < 4
 type BoundIndex = Int where 0 <= it < 9
-data Style { look: LookIndex, sign: SignIndex }
+data DrawnStyle { look: LookIndex, sign: SignIndex }
 data End { bound: BoundIndex, is_included: Bool }
-data Wish { low: End?, high: End?, style: Style }
+data Wish { low: End?, high: End?, style: DrawnStyle }
 
-fn Style.display(self) -> Display { Display { ..looks[@look], sign: signs[@sign] } }
+fn DrawnStyle.display(self) -> Display { Display { ..looks[@look], sign: signs[@sign] } }
 
 fn Wish.covers(self, x: F64) -> Bool {
   if @low is some(low)
@@ -58,7 +58,7 @@ fn Wish.rule(self) -> Rule {
 }
 
 // What a style asks for, by way of a code that's written by hand for the number's size alone.
-fn asked(style: Style, x: F64) -> Cell {
+fn asked(style: DrawnStyle, x: F64) -> Cell {
   codes = ["0", `[Red]"$"#,##0.00`, `0.#,",%"\"";0"`, `"n/a"`]
   Cell { text, color } = sheet.show(codes[style.look], x.abs(), :by_wording)
   is_zero = ["0", "$0.00", `0.,%";0`].has(text)
@@ -75,13 +75,13 @@ fn asked(style: Style, x: F64) -> Cell {
   Cell { text: signed, color }
 }
 
-fn styles_at(wishes: [Wish], otherwise: Style?, x: F64) -> List<Style> {
+fn styles_at(wishes: [Wish], otherwise: DrawnStyle?, x: F64) -> List<DrawnStyle> {
   styles = wishes.filter(wish => wish.covers(x)).map(wish => wish.style)
   if styles.is_empty() and otherwise is some(style) { [style] } else { styles }
 }
 
 // Rules have to be refused exactly when a range is empty, or some number has no display or two.
-fn is_consistent(wishes: [Wish], otherwise: Style?) -> Bool {
+fn is_consistent(wishes: [Wish], otherwise: DrawnStyle?) -> Bool {
   wishes.all(wish => probes.any(x => wish.covers(x))) and probes.all(x => {
     styles = styles_at(wishes, otherwise, x)
     first = styles.first() else return false
@@ -91,7 +91,7 @@ fn is_consistent(wishes: [Wish], otherwise: Style?) -> Bool {
 
 fn has_mark(cell: Cell) -> Bool { [" CR", "▲", "<"].any(mark => cell.text.contains(mark)) }
 
-fn check(wishes: [Wish], otherwise: Style?) {
+fn check(wishes: [Wish], otherwise: DrawnStyle?) {
   rules = wishes.map(wish => wish.rule())
   format = compile(rules, otherwise.map(style => style.display())) catch _ {
     expect not is_consistent(wishes, otherwise)
@@ -122,15 +122,15 @@ fn check(wishes: [Wish], otherwise: Style?) {
 
 test "any rules are either refused for a reason, or shown as asked" (
   wishes: List<Wish>,
-  otherwise: Style?,
+  otherwise: DrawnStyle?,
 ) {
   for count in 0..=min(wishes.size, 3) { check(wishes[..count], otherwise) }
   check(wishes, otherwise)
 }
 
 test "rules that divide up the numbers are shown as asked" (
-  steps: List<(End, Style)>,
-  last: Style,
+  steps: List<(End, DrawnStyle)>,
+  last: DrawnStyle,
 ) {
   var wishes = List<Wish>(), low: End? = none
   for (high, style) in steps.sorted_by(((end, _)) => (end.bound, end.is_included)) {
@@ -143,14 +143,14 @@ test "rules that divide up the numbers are shown as asked" (
   check(wishes.reversed(), last)
 }
 
-test "rules for the numbers just below zero are shown as asked" (styles: [Style; 3]) {
+test "rules for the numbers just below zero are shown as asked" (styles: [DrawnStyle; 3]) {
   low = End { bound: 3, is_included: true }
   zero = End { bound: 4, is_included: true }
   for sign in 0..signs.size {
     small = Wish {
       low,
       high: End { ..zero, is_included: false },
-      style: Style { ..styles[0], sign },
+      style: DrawnStyle { ..styles[0], sign },
     }
 
     check([small, Wish { low: zero, high: zero, style: styles[1] }], styles[2])

@@ -8,7 +8,7 @@ const minuses = ["-", "−", "–", "\u{2010}", "\u{2011}", "\u{2012}", "\u{fe63
 const spaces = [" ", "\u{a0}", "\u{202f}"]
 
 // Makes a display from a picture such as "$(#)", where a # stands for the digits.
-fn pictured(picture: Str, sign: Sign) -> Display {
+fn display_from(picture: Str, sign: Sign) -> Display {
   (prefix, after) = picture.cut('#')
   suffix = after else return Display { digits: none, prefix, sign }
   Display { prefix, suffix, sign }
@@ -17,7 +17,7 @@ fn pictured(picture: Str, sign: Sign) -> Display {
 // The text has to be refused just where a negative number would get a second sign from it.
 fn expect_sign(picture: Str) {
   for sign in shown_signs {
-    display = pictured(picture, sign)
+    display = display_from(picture, sign)
     expect compile([], display) fails :sign_in_text(Range.everything())
     for range in [Range.below(0), Range.exactly(-5), Range.above(-1e-9)] {
       expect compile([Rule { range, display }], Display {}) fails :sign_in_text(range)
@@ -27,7 +27,7 @@ fn expect_sign(picture: Str) {
     expect gains.preview(5).text == picture.replace("#", "5")
   }
 
-  expect compile([], pictured(picture, :hidden)).preview(-5).text == picture.replace("#", "5")
+  expect compile([], display_from(picture, :hidden)).preview(-5).text == picture.replace("#", "5")
 }
 
 test "a minus of any kind in the text is a second sign" {
@@ -70,16 +70,19 @@ test "other dashes and parentheses are only text" {
   parentheses = ["(est.) #", "# (est.)", "(a) # (b)", "(a) # b)", "(a # (b)", "(a) or (b)", "a (b)"]
   labels = ["Total - $#", "#.- net", "# short- or long-term"]
   picture = each(dashes[..] + parentheses + labels).replace("-", each("-", "–"))
-  for sign in shown_signs { expect compile([], pictured(picture, sign)) succeeds }
-  expect compile([], pictured(picture, :minus)).preview(-5).text == "-" + picture.replace("#", "5")
+  for sign in shown_signs { expect compile([], display_from(picture, sign)) succeeds }
+  expect compile([], display_from(picture, :minus)).preview(-5).text
+    == "-" + picture.replace("#", "5")
 }
 
 const second_sign = Problem.sign_in_text(Range.everything())
 
-const pieces = ["-", "(", ")", " ", ".", "$", "a"]
-type Piece = Int where 0 <= it < 7
+const symbols = ["-", "(", ")", " ", ".", "$", "a"]
+type SymbolIndex = Int where 0 <= it < 7
 
-fn text_of(drawn: [Piece]) -> Text { drawn.first_items(4).map(piece => pieces[piece]).join("") }
+fn text_of(drawn: [SymbolIndex]) -> Text {
+  drawn.first_items(4).map(index => symbols[index]).join("")
+}
 
 // Direction marks, an isolate, a zero-width space, a word joiner and a byte order mark.
 const invisibles = [
@@ -102,21 +105,24 @@ fn lookalikes(text: Str) -> List<Text> {
   others
 }
 
-test "text that looks the same is judged the same" (before: List<Piece>, after: List<Piece>) {
+test "text that looks the same is judged the same" (
+  before: List<SymbolIndex>,
+  after: List<SymbolIndex>,
+) {
   for picture in ["{text_of(before)}#{text_of(after)}", text_of(before)] {
-    problem = problem_of([], pictured(picture, :minus))
+    problem = problem_of([], display_from(picture, :minus))
     expect problem is none or problem == second_sign
     for other in lookalikes(picture) {
-      expect (other, problem_of([], pictured(other, :minus))) == (other, problem)
+      expect (other, problem_of([], display_from(other, :minus))) == (other, problem)
     }
   }
 }
 
 test "with no digits, it doesn't matter where the prefix ends and the suffix starts" (
-  drawn: List<Piece>,
+  drawn: List<SymbolIndex>,
 ) {
   text = text_of(drawn)
-  problem = problem_of([], pictured(text, :minus))
+  problem = problem_of([], display_from(text, :minus))
   expect problem is none or problem == second_sign
   for at in 0..=text.size {
     split = Display { digits: none, prefix: text[..at], suffix: text[at..] }
@@ -137,7 +143,7 @@ test "a preview's own sign can't be given back as text" {
   suffix = each(texts)
   for sign in built_in_signs {
     picture = compile([], Display { prefix, suffix, sign }).preview(-5).text.replace("5", "#")
-    expect compile([], pictured(picture, :minus)) fails :sign_in_text(_)
+    expect compile([], display_from(picture, :minus)) fails :sign_in_text(_)
   }
 }
 
@@ -148,7 +154,7 @@ test "a number's sign is still one with other words around it" {
     for space in spaces {
       for sentence in ["Net loss: @", "@ a year", "year-end @ (est.)"] {
         whole = sentence.replace(" ", space).replace("@", picture)
-        expect problem_of([], pictured(whole, :minus)) == second_sign
+        expect problem_of([], display_from(whole, :minus)) == second_sign
       }
     }
   }
@@ -197,8 +203,8 @@ test "a plus is allowed after the digits, inside a word, and where the sign is h
 }
 
 test "a plus is refused just where a dash in the prefix is" (
-  before: List<Piece>,
-  after: List<Piece>,
+  before: List<SymbolIndex>,
+  after: List<SymbolIndex>,
   drawn: SignIndex,
 ) {
   sign = signs[drawn]

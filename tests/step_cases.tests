@@ -107,7 +107,7 @@ test "a step that no number takes isn't judged for its characters or its length"
 }
 
 // The steps have to be refused even where no number takes them.
-fn expect_fault(display: Display, fault: StepFault) {
+fn expect_bad_steps(display: Display, fault: StepFault) {
   expect compile([], display) fails :bad_steps(none, fault)
 
   all = Rule { range: Range.everything(), display: Display {} }
@@ -118,29 +118,32 @@ fn expect_fault(display: Display, fault: StepFault) {
 }
 
 test "starts have to rise" {
-  expect_fault(Display { steps: [millions, thousands] }, :not_rising(1))
-  expect_fault(Display { steps: [thousands, Step { ..thousands, places: 2 }] }, :not_rising(1))
+  expect_bad_steps(Display { steps: [millions, thousands] }, :not_rising(1))
+  expect_bad_steps(Display { steps: [thousands, Step { ..thousands, places: 2 }] }, :not_rising(1))
 
   ten_millions = Step { ..millions, start: :ten }
-  expect_fault(Display { steps: [thousands, ten_millions, millions] }, :not_rising(2))
+  expect_bad_steps(Display { steps: [thousands, ten_millions, millions] }, :not_rising(2))
 }
 
 test "two units can't share a label" {
-  expect_fault(Display { steps: [thousands, Step { ..millions, label: "K" }] }, :shared_label("K"))
-  expect_fault(with_step_label(""), :shared_label(""))
-  expect_fault(Display { ..short, label: "T" }, :shared_label("T"))
+  expect_bad_steps(
+    Display { steps: [thousands, Step { ..millions, label: "K" }] },
+    :shared_label("K"),
+  )
+  expect_bad_steps(with_step_label(""), :shared_label(""))
+  expect_bad_steps(Display { ..short, label: "T" }, :shared_label("T"))
 
   apart: List<Step> = [Step { unit: :ones, label: "M" }, thousands, millions]
-  expect_fault(Display { steps: apart }, :shared_label("M"))
+  expect_bad_steps(Display { steps: apart }, :shared_label("M"))
 }
 
 test "steps need digits in ones" {
   scale = each(numformat.Scale.all.filter(scale => scale != :ones))
-  expect_fault(Display { ..short, digits: Digits { scale } }, :own_scale)
-  expect_fault(Display { ..short, digits: none }, :no_digits)
+  expect_bad_steps(Display { ..short, digits: Digits { scale } }, :own_scale)
+  expect_bad_steps(Display { ..short, digits: none }, :no_digits)
 }
 
-fn message(display: Display) -> Text {
+fn advice_for(display: Display) -> Text {
   problem =
     problem_of([Rule { range: Range.at_least(0), display }], Display {}) else return "accepted"
 
@@ -148,13 +151,13 @@ fn message(display: Display) -> Text {
 }
 
 test "a refusal says what to change" {
-  expect message(Display { ..short, digits: none })
+  expect advice_for(Display { ..short, digits: none })
     == "give the display digits, or remove its steps"
-  expect message(Display { ..short, digits: Digits { scale: :percent } })
+  expect advice_for(Display { ..short, digits: Digits { scale: :percent } })
     == "set the display's own scale to :ones, or remove its steps"
-  expect message(Display { steps: [millions, thousands] })
+  expect advice_for(Display { steps: [millions, thousands] })
     == "make step 2 start higher than step 1, or remove one"
-  expect message(Display { ..short, label: "K" })
+  expect advice_for(Display { ..short, label: "K" })
     == `two units have the label "K", so give one of them another`
   expect "{numformat.Problem.bad_steps(none, :no_digits)}".starts_with(
     "the steps of the `otherwise` display can't be used: give"

@@ -9,22 +9,27 @@ const units = ["", "K", "M", "B", "T"]
 
 // A start, as a power of ten.
 type Power = Int where 0 <= it <= 14
-type Few = Int where 0 <= it <= 2
+type FewPlaces = Int where 0 <= it <= 2
 
 // With few places and no more than two colors, displays often share the look of a step.
-data Style { places: Few, is_red: Bool, sign: SignIndex, steps: [(Power, Few)?; 4] }
+data DrawnStyle {
+  places: FewPlaces,
+  is_red: Bool,
+  sign: SignIndex,
+  steps: [(Power, FewPlaces)?; 4],
+}
 
 // How a style shows numbers from some start on. Under the first step there's none.
 data Level { start: Power?, unit: Int, places: Int, is_red: Bool }
 
-fn Style.levels(self) -> List<Level> {
+fn DrawnStyle.levels(self) -> List<Level> {
   var steps = @steps.filter_map(step => step).sorted()
   steps.dedup_by(((start, _)) => start)
   own: List<Level> = [Level { start: none, unit: 0, places: @places, is_red: @is_red }]
   own + steps.map(((start, places)) => Level { start, unit: start / 3, places, is_red: @is_red })
 }
 
-fn Style.display(self) -> Display {
+fn DrawnStyle.display(self) -> Display {
   steps = @levels().filter_map(level => level.start.map(start => Step {
     unit: Unit.all[level.unit],
     start: Start.all[start % 3],
@@ -110,14 +115,14 @@ const bounds = [-2e6, -999.5, -5.0, 0.0, 0.5, 10.0, 999.5, 1e3, 1e9]
 type BoundIndex = Int where 0 <= it < 9
 
 // A style and its range, with what the model has worked out about it.
-data Zone { range: Range, style: Style, levels: List<Level>, switches: List<F64> }
+data Stretch { range: Range, style: DrawnStyle, levels: List<Level>, switches: List<F64> }
 
-fn zone(range: Range, style: Style) -> Zone {
-  Zone { range, style, levels: style.levels(), switches: switches(style.levels()) }
+fn stretch(range: Range, style: DrawnStyle) -> Stretch {
+  Stretch { range, style, levels: style.levels(), switches: switches(style.levels()) }
 }
 
 // Returns rules without steps that ask for the same.
-fn Zone.by_hand(self) -> List<Rule> {
+fn Stretch.by_hand(self) -> List<Rule> {
   losses = @switches.reversed().map(size => numformat.Cut.before(-size))
   cuts = losses + @switches.map(size => numformat.Cut.after(size))
   inside = cuts.filter(cut => {
@@ -141,8 +146,9 @@ fn Level.is_seen_in(self, cell: Cell, x: F64) -> Bool {
   Cell { ..cell, text: unsigned } == asked(self, :hidden, x)
 }
 
-fn check_number(format: Format, zones: [Zone], x: F64) {
-  own = zones.first_where(zone => zone.range.has(x)) else panic("the zones have no gaps")
+fn check_number(format: Format, stretches: [Stretch], x: F64) {
+  own = stretches.first_where(stretch => stretch.range.has(x))
+    else panic("the stretches have no gaps")
   at = level_of(own.levels, x)
   wanted = asked(own.levels[at], signs[own.style.sign], x)
   expect (x, previewed(format, x)) == (x, wanted)
@@ -151,43 +157,45 @@ fn check_number(format: Format, zones: [Zone], x: F64) {
 
   alone = shown_alone(format, x)
   if own.levels[at].is_seen_in(alone, x) { return }
-  for zone in zones {
-    first = zone.levels.find_where(level => level.is_seen_in(alone, x)) else continue
-    expect (x, first <= level_of(zone.levels, x)) == (x, true)
+  for stretch in stretches {
+    first = stretch.levels.find_where(level => level.is_seen_in(alone, x)) else continue
+    expect (x, first <= level_of(stretch.levels, x)) == (x, true)
   }
 }
 
-// The last zone is given as the `otherwise` display.
-fn check(zones: [Zone]) {
-  rules = zones.map(zone => Rule { range: zone.range, display: zone.style.display() })
+// The last stretch is given as the `otherwise` display.
+fn check(stretches: [Stretch]) {
+  rules = stretches.map(stretch => Rule { range: stretch.range, display: stretch.style.display() })
   format = compile(rules[..rules.size - 1].reversed(), rules[rules.size - 1].display)
 
-  edges = zones.flat_map(zone => zone.switches.flat_map(size => [size, -size])) + bounds
+  edges = stretches.flat_map(stretch => stretch.switches.flat_map(size => [size, -size])) + bounds
   for edge in edges {
     outward = edge.nextafter(edge * 2)
     next = if edge < 0 { -raised(outward) } else { raised(outward) }
-    for x in [edge, outward, next.nextafter(0), next, edge / 3] { check_number(format, zones, x) }
+    for x in [edge, outward, next.nextafter(0), next, edge / 3] {
+      check_number(format, stretches, x)
+    }
   }
 
   // Steps cost no extra rule where the same ranges, written by hand, fit in one code.
-  by_hand = compile(zones.flat_map(zone => zone.by_hand()))
+  by_hand = compile(stretches.flat_map(stretch => stretch.by_hand()))
   expect format.extra_rules.is_empty() == by_hand.extra_rules.is_empty()
 }
 
-test "one display with any steps is shown as asked" (style: Style) {
-  check([zone(Range.everything(), style)])
+test "one display with any steps is shown as asked" (style: DrawnStyle) {
+  check([stretch(Range.everything(), style)])
 }
 
 test "ranges that cut through steps are shown as asked" (
-  drawn: [(BoundIndex, Style)?; 3],
-  last: Style,
+  drawn: [(BoundIndex, DrawnStyle)?; 3],
+  last: DrawnStyle,
 ) {
-  var zones = List<Zone>(), rest = Range.everything()
+  var stretches = List<Stretch>(), rest = Range.everything()
   for (bound, style) in drawn.filter_map(it => it).sorted_by(((bound, _)) => bound) {
     range = rest.and_below(bounds[bound])
-    if not range.is_empty() { zones.push(zone(range, style)) }
+    if not range.is_empty() { stretches.push(stretch(range, style)) }
     rest = Range.at_least(bounds[bound])
   }
 
-  check(zones + [zone(rest, last)])
+  check(stretches + [stretch(rest, last)])
 }
