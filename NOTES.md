@@ -50,6 +50,6 @@ These are the ones that neither SPEC.md nor README.md gives.
 
 ### Refusals
 - If several things are wrong, I'm told of the first of these: a bad bound, an empty range or bad steps; a gap or an overlap; text that can't be stored or has a second sign; a code that's too long; a problem with a mark, by itself or with the text; a plus on a loss.
-- A problem with text, a length or a mark names the merged range, as it would if each step were written out by hand. If the range around zero was split, a length or a mark names its half, and a plus still names the whole.
+- A problem with text, a length or a mark names the merged range, as it would if each step were written out by hand. If the range around zero was split, a length or a mark names its half, and a plus still names the whole. Of several such ranges, the lowest is named, but one that's too long and has zero in it comes first if no code can serve any range near zero.
 - Steps are refused even if no number takes them, as in an `otherwise` display that fills no gap. Labels are compared exactly.
 - Marks are compared exactly too. Where rules overlap on negative numbers, a mark conflicts with every other kind of sign, even `-` with `:minus`.

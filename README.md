@@ -1,7 +1,10 @@
 # numformat
-Compiles rules for displaying numbers into a spreadsheet's format code, so that an exported cell stays a number while it shows thousands, a loss in parentheses or a dash for zero. The codes are Excel's, as an .xlsx file stores them.
+This package writes number formats for a program that exports spreadsheets. With one, a cell stays a number while it shows thousands, a loss in parentheses or a dash for zero. You say how each range of numbers should look, and you get back a format code, any conditional rules that it needs, and previews of what a cell would show.
 
-Add it to a Stet program with `stet add DIR sheets/numformat`, where DIR is this folder.
+The codes are Excel's, as an .xlsx file stores them. **Nothing has been tried in a real spreadsheet.**
+
+## Getting started
+In your Stet program's folder, run `stet add DIR sheets/numformat`, where DIR is this folder. Then save this as example.stet, and run `stet run example.stet`. The comments say what it prints.
 
 ```stet
 import sheets/numformat { Digits, Display, Range, Rule, compile }
@@ -28,7 +31,9 @@ fn main() {
 }
 ```
 
-Give the cells `format.code()` as their number format, and **add each extra rule** as a conditional format, in any order. A code has room for only three sections, and the ranges that didn't fit are shown wrongly without their rules. A viewer that ignores the rules still keeps digits and signs, as described below. If you write the XML yourself, a code goes in an attribute, so escape its quote marks, tabs and line feeds as well as `&` and `<`. demo/main.stet is another example.
+Give the cells `format.code()` as their number format, and **add each extra rule** as a conditional format, in any order. A code has room for only three sections, and the ranges that didn't fit are shown wrongly without their rules. If you write the XML yourself, a code goes in an attribute, so escape its quote marks, tabs and line feeds as well as `&` and `<`.
+
+For another example, run `stet run demo/main.stet` in this folder.
 
 ## Describing a display
 A **Range** is `everything()`, `exactly(x)`, `below(x)`, `at_most(x)`, `above(x)` or `at_least(x)`. The last two can go on with `.and_below(y)` or `.and_at_most(y)`. It's about the cell's value, before any scaling or rounding.
@@ -48,6 +53,8 @@ A display with only text still gets its sign, as in `-n/a`, unless that's `:hidd
 With `:trailing_minus` and only optional places, -5 shows as `5.-`. **That can be read as a price** of 5, as it's written in Switzerland, so give such a display a fixed place or another sign.
 
 ### A sign in your text
+The package only recognizes dashes, parentheses and a plus before the digits as signs. Anything else in a prefix, a suffix or a label is only text, so -5 can show as `-▲5`, `-5 CR` or `-5+`.
+
 To write a sign yourself, set the sign to `:hidden`, in a rule for just the losses that it's meant for.
 - **`<-999%` needs a hidden sign.** Its dash isn't recognized as one, so `Display.only_text("<-999%")` is accepted, and shows a loss as `-<-999%`.
 - `-/- 5` is refused as a mark, since it looks like two signs. Give `Range.below(0)` the prefix `-/- ` and a hidden sign.
@@ -72,7 +79,7 @@ fn main() {
 }
 ```
 
-A mark is literal text, and goes where parentheses would, outside the prefix and the suffix. No space is added. It's the number's one sign, even if it has text on both sides. Every negative number gets it, at any step, even if it rounds to zero or its display has only text. Where two rules overlap on negative numbers, different marks are a conflict.
+A mark is literal text, and goes where parentheses would, outside the prefix and the suffix. No space is added. It's the number's one sign, even if it has text on both sides. Every negative number gets it, at any step, even if it rounds to zero or its display has only text. Where two rules overlap on negative numbers, different marks are a conflict. Any mark that's accepted counts as a sign, even if a reader wouldn't take it for one, as in `5+`.
 
 A display is refused if its text would give a loss a second sign beside the mark:
 - The text has the whole mark already, as in `5 CR CR` or `▲▲¥5`. That is, it starts with the mark's `before` and ends with its `after`, compared exactly. So `5 SCR CR`, `5 cr CR` and `CR 5 CR` are accepted, and so is text with just one side of a mark that has two.
@@ -121,6 +128,7 @@ Steps often need extra rules. A viewer that ignores those may show a number in a
 ## Without the extra rules
 Some viewers ignore conditional formats, and show the code alone. A range that has an extra rule then gets the look of another, or plain digits as a last resort. Even so:
 - A number keeps its digits, if its own display has any. They may be scaled or rounded differently.
+- No number shows in a step that it hasn't reached, unless its own rule asks for that look.
 - A loss shows exactly one sign, or at most one if it shows as zero, unless its own sign is `:hidden`. It may not be the kind of sign that you chose.
 - That loss gets no text or color that you gave only to numbers above zero.
 
@@ -142,45 +150,30 @@ These come before saving an extra rule. Within them, the code serves as many as 
 
 Overlaps, text and length are judged as if you'd written each step out by hand, with its label joined to the suffix. A step that none of the display's numbers take isn't judged for those.
 
-## What's proved
-When `compile` succeeds and the extra rules are applied, these hold for every finite number:
-- It reaches a section with the digits, text, color and sign that its rule asked for, even on a boundary. With steps, that's the last step that it reaches.
-- It meets at most one extra rule, so their order doesn't matter. Each rule's comparisons pick out just the numbers in its range.
-- A negative number shows exactly one sign, unless it's `:hidden`. A mark counts as that sign, and the prefix and the suffix add no second one, alone or together with it.
-- The one exception is `:minus_unless_zero`, which shows no sign on a number that rounds to zero. A loss of half a unit or more, such as -0.5, or -500 in thousands, always keeps its sign.
-- No sign is added to a number that's `:hidden`, zero or positive. It keeps your text, such as a dash for zero.
-- Its text, and any mark that it gets, have only characters that XML can hold.
-- Its preview has the color, the text and the sign that were asked for. `preview` refuses only NaN and the infinities.
-- A mark changes nothing else. If you give just an `otherwise` display with a mark, each preview is the one that a hidden sign would give, with the mark added to a negative number. That mark is never empty.
+`preview` refuses only NaN and the infinities. It's a mistake in your program, and panics, to ask for over 30 places, a `min_width` outside 1 to 255 or a palette color outside 1 to 56.
 
-Without its extra rules, the code does these for every finite number. `compile` checks them on every call, and the proof rests on that check.
-- It shows digits, if the number's own display has any.
-- It shows exactly one sign on a loss whose own sign isn't `:hidden`, or at most one if it shows it as zero, and no plus before its digits.
+## What's proved and what's only tested
+The proofs cover every finite number, whenever `compile` succeeds. They don't say that it accepts good rules, or that no call panics. The tests compare examples and generated rules with a stand-in spreadsheet in tests/, which reads only a code's text. Run `stet prove` and `stet test` in this folder to check both.
 
-For a display with steps:
-- A loss takes the same step as a gain of the same size.
-- A number whose size is at least a step's start takes that step or a later one. One whose size is at most 49% of the start takes an earlier one.
-- Without its extra rules, the code never shows a number in a step that it hasn't reached, as in `$0.0K` for 12, unless its own rule asks for that look. That covers the steps of all your displays. If two of a display's steps look alike, reaching the first is enough. `compile` checks this on every call, and the proof rests on that check.
-- `compile` only accepts steps if the display has digits in ones, the starts strictly rise, and no two units share a label.
+**These are proved.** All but the last take it that the extra rules are applied.
+- **Ranges.** A number reaches a section with the digits, text, color and sign that its rule asked for, even on a boundary. It meets at most one extra rule, whose comparisons pick out just the numbers in its range.
+- **Signs.** A negative number shows exactly one sign unless that's `:hidden`, and its text adds no second one. The exception is `:minus_unless_zero`, which shows none on a number that rounds to zero, but keeps it on any loss of half a unit or more, such as -500 in thousands. No sign is added to a number that's `:hidden`, zero or positive.
+- **Marks.** A mark counts as the number's one sign, and is never empty. If you give just an `otherwise` display with a mark, each preview is the one that a hidden sign would give, with the mark added to a negative number.
+- **Steps.** A number takes the last step that it reaches, and a loss takes the same one as a gain of its size. At a step's start, a number takes that step or a later one, and at up to 49% of the start, an earlier one. Steps are only accepted if the display has digits in ones, the starts strictly rise, and no two units share a label.
+- **Literal text.** Each prefix, suffix, label and mark reads back from a code exactly as written, on its own side of the digits. None of it acts as code, or as one of an .xlsx file's `_x0022_` escapes. The text and any mark that a number gets have only characters that XML can hold.
+- **Size.** Each code has at most 255 characters, counted in UTF-16 units. Its type allows only two conditions and three sections, which is checked whenever one is made.
+- **Previews.** A preview has the color, the text and the sign that were asked for. No finite number is refused one.
+- **The code without its extra rules.** A number keeps its digits, if its display has any. It isn't shown in any display's step that it hasn't reached, unless its own rule asks for that look. If two of a display's steps look alike, reaching the first is enough. A loss whose sign isn't `:hidden` has no plus before its digits, and has exactly one sign, or at most one if it shows as zero. `compile` checks these on every call, and the proof rests on that check. A code that fails it is replaced with plain digits.
 
-For the text that `format.code()` and each extra rule's `code()` return:
-- Each prefix, suffix, label and mark reads back as literal text, exactly as written and on its own side of the digits. Nothing in them acts as code, or as one of an .xlsx file's `_x0022_` escapes.
-- It has at most 255 characters, counted in UTF-16 units.
+**These are only tested.**
+- **Spelling.** Each bound, comparison, color, placeholder and formula is written correctly. The proofs about ranges stop before the code becomes text.
+- **What counts as a sign.** The right texts are taken for signs, and the right marks are refused, alone or beside text. The proofs count only the signs that the package recognizes.
+- **Where a step begins.** The switch comes at the right place between 49% of a step's start and the start itself. So **that you never see `1000.0K` is tested and not proved,** for every start, unit and number of places. A step also gets the start, unit, places and label that you gave it, and the display's grouping and width.
+- **Rounding.** A preview has the right digits, and the right numbers under half a unit round to zero. The proofs rely on that rounding where a minus is left out to save an extra rule.
+- **The choice of code.** There are no extra rules when one code would do, as NOTES.md defines that, and the code keeps the right ranges when they don't all fit. Without its extra rules, it gives a loss no text or color that you gave only to numbers above zero.
+- **Refusals.** Good rules are accepted, empty ranges and bad bounds are refused, and bad rules get the right `Problem`.
 
-### Where the proofs stop
-- **Excel.** The proofs rest on this package's account of how Excel picks a section, when it adds a minus, and how it reads quotes and escapes. **Nothing has been tried in a real spreadsheet.**
+**These are neither proved nor tested,** since that takes a real spreadsheet.
+- **Excel's reading.** It behaves as this package expects in how it picks a section, when it adds a minus, and how it reads quotes and escapes.
 - **Comparisons.** They're taken to be exact. Excel's formulas may compare only 15 digits, and then an extra rule would treat 0.1 + 0.2 as 0.3, where a preview has it just above.
-- **Spelling.** Which section a number reaches is proved before the code is written as text. That each bound, comparison, color, placeholder and formula is then spelled correctly is only tested.
-- **Signs in your text.** "One sign" counts only those that the package recognizes, and which it recognizes is only tested. It looks for dashes, parentheses and a plus before the digits. Anything else in a prefix, a suffix or a label is only text, so -5 can show as `-▲5`, `-5 CR` or `-5+`.
-- **Marks.** Any mark that's accepted counts as one sign, even if a reader wouldn't take it for one, as in `5+`. Which marks are refused as blank, as two signs or as a plus is only tested, and so is which text counts as a second sign beside one.
-- **Rounding.** A preview rounds the first 15 digits of the shortest decimal that reads back as the number. Its digits are only tested, and so is which numbers under half a unit round to zero. The proofs rely on that rounding where a minus is left out to save an extra rule.
-- **Steps.** Exactly where the switch comes, between 49% of a step's start and the start itself, is only tested. So **that you never see `1000.0K` is tested and not proved,** at the switch for every start, unit and number of places. It's also only tested that a step gets the start, unit, places and label that you gave it, and the display's grouping and width.
-- **Refusals and panics.** The proofs don't say that `compile` accepts good rules, or that no call panics.
-
-## What's only tested
-Besides the above: that good rules are accepted, which `Problem` bad ones get, that empty ranges and bad bounds are refused, which ranges the code keeps, that the code alone gives a loss no text or color of the gains, and that there are no extra rules when one code would do. That counts a code if its conditions are at zero, at your bounds or at a switch between steps, written without an exponent, and it leaves no minus in doubt (see NOTES.md). Generated rules are compared with a stand-in spreadsheet in tests/, which reads only the text.
-
-## What's checked at run time
-A code's type allows at most two conditions and three sections, and `Digits` or a `Step` at most 30 places. Those are checked whenever one is made, unless the compiler can tell that they hold. Asking for more places panics, and so does a `min_width` outside 1 to 255 or a palette color outside 1 to 56.
-
-`compile` also checks that the code alone shows no step too early, drops no digits and shows no loss as a gain. It replaces one that does with a plain code.
+- **A cell's digits.** It's taken to round as a preview does, from the first 15 digits of the shortest decimal that reads back as the number.
