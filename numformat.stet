@@ -387,6 +387,7 @@ fn format_for(bands: [Band], stepped: [Display]) -> Format fails Problem {
   Format { main, extra_rules: extra_rules_for(bands, main) }
 }
 
+// Returns the best code that the search finds, or else plain digits.
 fn main_code_for(bands: [Band], stepped: [Display]) -> Code fails Problem {
   claim if succeeds { is_short_enough(result.text()) }
   claim if succeeds { misleads_nobody(result, bands, stepped) }
@@ -395,8 +396,8 @@ fn main_code_for(bands: [Band], stepped: [Display]) -> Code fails Problem {
     // The search passes over barred sections, but it isn't proved to, so its answer is checked.
     some(best) => if is_safe_alone(best, bands, stepped) { return best }
 
-    // Each band near zero is too long, or its section would mislead a reader about other numbers.
-    // If the one at zero is too long, it's named ahead of any other.
+    // No code that's safe and short enough serves any band near zero. If the band at zero is too
+    // long, it's named now, ahead of any lower one that `extra_rules_for` would come to first.
     none => _ = short_code_for(bands[center_of(bands)])
   }
 

@@ -134,13 +134,11 @@ pub fn check_pluses(bands: [Band]) fails Problem {
   for at, band in bands {
     if not (signs_losses(band) and band.style.look.has_plus_in_text()) { continue }
 
-    // Like any problem with the text, this names all of a band that was split at zero. Only its
-    // two halves can be neighbors with the same style.
-    is_half = bands.get(at + 1)?.style == band.style
-    fail :plus_in_text(Range {
-      ..band.range,
-      to: bands[if is_half { at + 1 } else { at }].range.to,
-    })
+    // Like `check_text`, this names all of a band that's split at zero. Only its two halves can be
+    // neighbors with the same style.
+    var range = band.range
+    if bands.get(at + 1) is some(next) and next.style == band.style { range.to = next.range.to }
+    fail :plus_in_text(range)
   }
 }
 
