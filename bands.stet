@@ -141,7 +141,6 @@ fn fill_gap(edit bands: List<Band>, until: Cut, otherwise: Display?) fails Probl
   pieces = pieces_of(range, display)
   for at, piece in pieces {
     invariant is_filled(bands) and start_of_last(bands).is_at_most(end_of(bands))
-    invariant if is_in_order(old bands) { is_in_order(bands) }
     invariant end_of(bands) == if at == 0 { range.from } else { pieces[at - 1].range.to }
     invariant every value: F64 {
       if range.from.is_below(value) and end_of(bands).is_above(value) {

@@ -265,6 +265,7 @@ pub proof fn mark_adds_only_its_text(display: Display, mark: Mark, value: F64) {
 
   if marked.written_out(level) returns with_mark
       and hidden.written_out(level) returns without_mark {
+    // The two differ only in their sign.
     prove with_mark.look == without_mark.look
     prove asks_for([], marked, value, with_mark) and asks_for([], hidden, value, without_mark)
     if compile([], marked) returns _ and value < 0 { one_sign_has_text(mark) }

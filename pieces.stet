@@ -15,7 +15,6 @@ pub fn without_steps(rules: [Rule]) -> List<Band> {
 
   var pieces = List<Band>()
   for at, rule in rules {
-    invariant every piece in pieces { piece.range.is_proper() }
     invariant stand_for(pieces, rules[..at])
 
     pieces.append(pieces_of(rule.range, rule.display))

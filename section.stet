@@ -166,6 +166,8 @@ pub proof fn text_has_no_effect(section: Section, condition: Str) {
   }
 
   literal.literal_text_is_not_active(section.look.prefix)
+
+  // The same goes for the other side of the digits.
   literal.literal_text_is_not_active(section.look.suffix)
   prove active_part(section.body_tokens()) == active_part(bare.body_tokens())
 }
