@@ -16,14 +16,14 @@ spec fn may_show(
   own_minus: OwnMinus,
   value: F64,
   band: Band,
-  stepped: [Display],
+  is_too_small: Bool,
 ) -> Bool {
   (band.style.look.digits is none or section.look.digits is not none)
     and (value >= 0 or band.style.sign == :hidden or section.shows_as_loss(value, own_minus))
-    and (band.style.look == section.look or not is_too_early(section.look, value, stepped))
+    and (band.style.look == section.look or not is_too_small)
 }
 
-spec fn is_too_early(look: Look, value: F64, stepped: [Display]) -> Bool {
+spec fn is_unreached_step(look: Look, value: F64, stepped: [Display]) -> Bool {
   any display in stepped { display.is_unreached(look, value) }
 }
 
@@ -32,8 +32,10 @@ pub spec fn misleads_nobody(code: Code, bands: [Band], stepped: [Display]) -> Bo
   every band in bands {
     every value: F64 {
       index = code.routing.index_for(value)
+      section = code.sections[index]
       if value.is_finite() and band.range.has(value) {
-        may_show(code.sections[index], code.routing.own_minus(index), value, band, stepped)
+        is_too_small = is_unreached_step(section.look, value, stepped)
+        may_show(section, code.routing.own_minus(index), value, band, is_too_small)
       }
     }
   }
@@ -44,7 +46,8 @@ pub fn is_safe_alone(code: Code, bands: [Band], stepped: [Display]) -> Bool {
   claim if result { misleads_nobody(code, bands, stepped) }
 
   for index, section in code.sections {
-    barred = ranges_barred_from(section, code.routing.own_minus(index), bands, stepped)
+    too_small = too_small_for(section.look, stepped)
+    barred = ranges_barred_from(section, code.routing.own_minus(index), bands, too_small)
     if barred.any(range => code.routing.may_send(range, index)) { return false }
   }
 
@@ -52,16 +55,17 @@ pub fn is_safe_alone(code: Code, bands: [Band], stepped: [Display]) -> Bool {
 }
 
 // Returns the numbers that mustn't go to this section, in ranges that don't cross zero.
+// `too_small` comes from `too_small_for`, which the search only has to ask once for each look.
 pub fn ranges_barred_from(
   section: Section,
   own_minus: OwnMinus,
   bands: [Band],
-  stepped: [Display],
+  too_small: Range?,
 ) -> List<Range> {
   claim every band in bands {
     every value: F64 {
       if value.is_finite() and band.range.has(value) {
-        may_show(section, own_minus, value, band, stepped)
+        may_show(section, own_minus, value, band, too_small?.has(value) else false)
           or any range in result { range.has(value) }
       }
     }
@@ -69,14 +73,12 @@ pub fn ranges_barred_from(
 
   look = section.look
   lowest = if is_for_gains(look, bands) { 0.0 } else { lowest_loss_shown(section, own_minus) }
-  too_small = too_small_for(look, stepped)
-
   var barred = List<Range>()
   for at, band in bands {
     invariant every done in bands[..at] {
       every value: F64 {
         if value.is_finite() and done.range.has(value) {
-          may_show(section, own_minus, value, done, stepped)
+          may_show(section, own_minus, value, done, too_small?.has(value) else false)
             or any range in barred { range.has(value) }
         }
       }
@@ -133,9 +135,9 @@ fn lowest_loss_shown(section: Section, own_minus: OwnMinus) -> F64 {
 }
 
 // Returns the numbers that haven't reached this look, if it's a step of some display.
-fn too_small_for(look: Look, stepped: [Display]) -> Range? {
+pub fn too_small_for(look: Look, stepped: [Display]) -> Range? {
   claim every value: F64 {
-    if value.is_finite() and is_too_early(look, value, stepped) {
+    if value.is_finite() and is_unreached_step(look, value, stepped) {
       result is some(range) and range.has(value)
     }
   }
@@ -143,7 +145,7 @@ fn too_small_for(look: Look, stepped: [Display]) -> Range? {
   var largest: F64? = none
   for at, display in stepped {
     invariant every value: F64 {
-      if value.is_finite() and is_too_early(look, value, stepped[..at]) {
+      if value.is_finite() and is_unreached_step(look, value, stepped[..at]) {
         largest is some(size) and value.abs() <= size
       }
     }

@@ -1,6 +1,6 @@
 // The sections that the search can put in a code, and which zones each one suits.
 
-import ./alone { ranges_barred_from }
+import ./alone { ranges_barred_from, too_small_for }
 import ./bands { Band }
 import ./code { max_length, utf16_length }
 import ./display { Display }
@@ -43,6 +43,7 @@ pub fn choices_for(zones: [Zone], bands: [Band], stepped: [Display]) -> List<Cho
 
   for look in looks {
     alike = zones_where(zones, zone => zone.style is some(style) and style.look == look)
+    too_small = too_small_for(look, stepped)
     for (section, own_minus) in sections_with(look, zones) {
       // This comes first, since a long mark takes long to judge.
       length = utf16_length(section.code(""))
@@ -52,7 +53,7 @@ pub fn choices_for(zones: [Zone], bands: [Band], stepped: [Display]) -> List<Cho
         zone.style is some(style) and Section.showing(style, zone.range, own_minus) == section
       })
 
-      ranges = ranges_barred_from(section, own_minus, bands, stepped)
+      ranges = ranges_barred_from(section, own_minus, bands, too_small)
       barred = zones_where(zones, zone => ranges.any(range => not range.misses(zone.range)))
       choices.push(Choice { section, own_minus, length, served, alike, barred })
     }
